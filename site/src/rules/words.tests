@@ -1,0 +1,18 @@
+test "every built-in word is three to five capitals" {
+  for word in all_words {
+    expect 3 <= word.size <= 5 and word.bytes.all(letter => letter is 'A'..='Z')
+  }
+}
+
+test "no word is listed twice" {
+  expect all_words.size == everyday.size + words_in(others_text).size
+}
+
+test "rarer words and plurals count, though no yard is built from them" {
+  for word in ["GNU", "DOGS", "TARN", "BONES", "QUIRK"] {
+    expect is_word(word) and not everyday.has(word)
+  }
+}
+
+expect is_word("DOG") and is_word("SNOW") and is_word("SCARF")
+expect not is_word("") and not is_word("DGO") and not is_word("D_G")
