@@ -1,0 +1,58 @@
+import ./grid { Direction }
+import ./sketch { read_yard }
+import ./walk { walk_along }
+
+// She can go up through both gaps, with one segment between them.
+const ladder = """
+  ......
+  ......
+  ......
+  ......
+  C_T...
+  ......
+  D_G...
+  .@<<<<
+  """
+
+fn after(sweater: Str, sketch: Str, route: [Direction]) -> Walk {
+  walk_along(read_yard(sweater, sketch), route) else panic("the route is blocked")
+}
+
+fn climbed(sweater: Str, steps: Size) -> Walk {
+  after(sweater, ladder, List.filled(steps, Direction.up))
+}
+
+fn readings(walk: Walk) -> List<(Text, Verdict)> {
+  walk.yard.lines.map(line => (spelling(walk, line), verdict(walk, line)))
+}
+
+test "her letters pass through the gaps in order, and her head has none" {
+  expect readings(climbed("AXOZ", 1)) == [("C_T", :unfinished), ("D_G", :unfinished)]
+  expect readings(climbed("AXOZ", 2)) == [("C_T", :unfinished), ("DAG", :nonsense)]
+  expect readings(climbed("AXOZ", 3)) == [("C_T", :unfinished), ("DXG", :nonsense)]
+  expect readings(climbed("AXOZ", 4)) == [("CAT", :word), ("DOG", :word)]
+  expect readings(climbed("AXOZ", 5)) == [("CXT", :nonsense), ("DZG", :nonsense)]
+}
+
+test "she wins only while all the words are complete together" {
+  expect [3, 4, 5].map(steps => is_won(climbed("AXOZ", steps))) == [false, true, false]
+
+  // DOG is made first and CAT later, but never both at once.
+  expect verdict(climbed("OAXZ", 2), climbed("OAXZ", 2).yard.lines[1]) == :word
+  expect readings(climbed("OAXZ", 5)) == [("CAT", :word), ("DZG", :nonsense)]
+  expect [2, 3, 4, 5, 6].all(steps => not is_won(climbed("OAXZ", steps)))
+}
+
+test "any built-in words win" {
+  expect readings(climbed("OUIU", 4)) == [("COT", :word), ("DIG", :word)]
+  expect readings(climbed("OUIU", 5)) == [("CUT", :word), ("DUG", :word)]
+  expect is_won(climbed("OUIU", 4)) and is_won(climbed("OUIU", 5))
+}
+
+test "a shared gap has to suit both its row and its column, which is read downward" {
+  corner = "..@<< .._AT ..U.. ..B.."
+  route: List<Direction> = [:down, :left]
+  expect readings(after("CX", corner, route)) == [("CAT", :word), ("CUB", :word)]
+  expect readings(after("MX", corner, route)) == [("MAT", :word), ("MUB", :nonsense)]
+  expect not is_won(after("MX", corner, route))
+}
