@@ -1,4 +1,3 @@
-import ./ground { Ground }
 import ./sketch { read_yard }
 import ./yard { Yard }
 

@@ -40,6 +40,7 @@ test "a dead end leaves her stuck until the step is undone" {
   expect not walk.is_stuck() and places(walk) == places(after([:up]))
 }
 
+expect after([:up, :right, :right, :down]).route() == [:up, :right, :right, :down]
 expect walk_along(read_yard("WAG", garden), [:up, :down]) is none
 
 type Move = step(Direction) | undo

@@ -1,0 +1,27 @@
+import ./spelling { is_won }
+
+test "a built yard has the promised size, and takes some work" {
+  for size in DogSize.all {
+    for seed in 0..12 {
+      puzzle = build(size, seed)
+      yard = puzzle.start().yard
+      expect (yard.ground.width(), yard.ground.height()) == (size.width, size.height)
+      expect yard.lines.size == size.words
+      expect yard.start.all(spot => yard.ground.at(spot) == :snow)
+      expect not is_won(puzzle.start()) and puzzle.par() >= yard.dog_length() + 3
+    }
+  }
+}
+
+test "every word has two blocks or more, and one or two gaps" (seed: u32) {
+  yard = build(:long, seed).start().yard
+  for line in yard.lines {
+    gaps = line.spots().count(spot => yard.ground.at(spot) == :gap)
+    expect 1 <= gaps <= 2 and line.size - gaps >= 2
+  }
+}
+
+test "a seed always gives the same yard, and another seed gives another" {
+  expect build(:longer, 5) == build(:longer, 5)
+  expect build(:longer, 5) != build(:longer, 6)
+}
