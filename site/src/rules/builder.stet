@@ -5,8 +5,6 @@ import ./grid { Direction, Spot }
 import ./ground { Ground, Square }
 import ./lines { Heading, Line, find_lines }
 import ./puzzle { Puzzle }
-import ./solver { solve }
-import ./walk { Walk }
 import ./words
 import ./yard { Yard }
 
@@ -35,11 +33,10 @@ pub fn build(size: DogSize, seed: Int) -> Puzzle {
   var rng = random.new(seed)
   loop {
     yard = propose(size, edit rng) else continue
-    solution = solve(Walk(yard)) else continue
+    puzzle = Puzzle.of(yard) else continue
 
     // A yard is dull if she can win it before she has gone her own length and a little more.
-    if solution.steps() < yard.dog_length() + 3 { continue }
-    if Puzzle.checked(yard, solution.route()) is some(puzzle) { return puzzle }
+    if puzzle.par() >= yard.dog_length() + 3 { return puzzle }
   }
 }
 

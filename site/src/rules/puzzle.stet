@@ -1,17 +1,14 @@
 // The page plays only Puzzles, and a Puzzle can't be made without a route that wins its yard.
-import ./grid { Direction }
+import ./solver { solve }
 import ./spelling { is_won }
-import ./walk { Walk, walk_along }
+import ./walk { Walk }
 import ./yard { Yard }
 
 pub type Puzzle { pub readonly solution: Walk }
   claim is_won(@solution)
 
-// Returns none unless she can walk this route, and it leaves her in a winning pose.
-pub fn Puzzle.checked(take yard: Yard, route: [Direction]) -> Puzzle? {
-  solution = try walk_along(yard, route)
-  if is_won(solution) { Puzzle { solution } } else { none }
-}
+// Returns none if there's no route to a winning pose.
+pub fn Puzzle.of(take yard: Yard) -> Puzzle? { Puzzle { solution: try solve(Walk(yard)) } }
 
 pub fn Puzzle.start(self) -> Walk {
   // The route was checked in the very yard that the player is given, from the same start.
@@ -20,5 +17,5 @@ pub fn Puzzle.start(self) -> Walk {
   Walk(@solution.yard)
 }
 
-// The number of steps to match.
+// The fewest steps that win.
 pub fn Puzzle.par(self) -> Int { @solution.steps() }

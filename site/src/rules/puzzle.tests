@@ -1,13 +1,7 @@
 import ./sketch { read_yard }
 
-fn par_by(route: [Direction]) -> Int? {
-  Puzzle.checked(read_yard("WAG", "..... D_M.. .@<<<"), route).map(puzzle => puzzle.par())
-}
-
-test "a yard is accepted only with a route that can be walked and that wins" {
-  expect par_by([:up, :up, :left]) == 3
-  expect par_by([]) is none
-  expect par_by([:up, :up]) is none
-  expect par_by([:up, :up, :right, :right]) is none
-  expect par_by([:up, :up, :up]) is none
+test "a yard is accepted only if it can be won" {
+  puzzle = Puzzle.of(read_yard("WAG", "..... D_M.. .@<<<")) else panic("it was refused")
+  expect puzzle.par() == 3 and puzzle.start().steps() == 0
+  expect Puzzle.of(read_yard("WXG", "..... D_M.. .@<<<")) is none
 }

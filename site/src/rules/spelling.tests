@@ -1,6 +1,5 @@
 import ./grid { Direction }
-import ./sketch { read_yard }
-import ./walk { walk_along }
+import ./helpers { walked }
 
 // She can go up through both gaps, with one segment between them.
 const ladder = """
@@ -14,12 +13,8 @@ const ladder = """
   .@<<<<
   """
 
-fn after(sweater: Str, sketch: Str, route: [Direction]) -> Walk {
-  walk_along(read_yard(sweater, sketch), route) else panic("the route is blocked")
-}
-
 fn climbed(sweater: Str, steps: Size) -> Walk {
-  after(sweater, ladder, List.filled(steps, Direction.up))
+  walked(sweater, ladder, List.filled(steps, Direction.up))
 }
 
 fn readings(walk: Walk) -> List<(Text, Verdict)> {
@@ -52,7 +47,7 @@ test "any built-in words win" {
 test "a shared gap has to suit both its row and its column, which is read downward" {
   corner = "..@<< .._AT ..U.. ..B.."
   route: List<Direction> = [:down, :left]
-  expect readings(after("CX", corner, route)) == [("CAT", :word), ("CUB", :word)]
-  expect readings(after("MX", corner, route)) == [("MAT", :word), ("MUB", :nonsense)]
-  expect not is_won(after("MX", corner, route))
+  expect readings(walked("CX", corner, route)) == [("CAT", :word), ("CUB", :word)]
+  expect readings(walked("MX", corner, route)) == [("MAT", :word), ("MUB", :nonsense)]
+  expect not is_won(walked("MX", corner, route))
 }

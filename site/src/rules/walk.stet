@@ -78,16 +78,6 @@ pub fn Walk.undo(edit self) {
   if @steps() > 0 { _ = @trail.pop() }
 }
 
-// Returns none if any step of the route is blocked.
-pub fn walk_along(take yard: Yard, route: [Direction]) -> Walk? {
-  var walk = Walk(yard)
-  for direction in route {
-    if not walk.step(direction) { return none }
-  }
-
-  walk
-}
-
 // She's always in one piece, on open ground, and never on top of herself.
 pub proof fn stays_whole(walk: Walk) {
   spec pose = walk.pose()

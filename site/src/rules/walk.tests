@@ -1,4 +1,4 @@
-import ./sketch { read_yard }
+import ./helpers { walked }
 
 const garden = """
   C_T.#
@@ -6,9 +6,7 @@ const garden = """
   .@<<<
   """
 
-fn after(route: [Direction]) -> Walk {
-  walk_along(read_yard("WAG", garden), route) else panic("the route is blocked")
-}
+fn after(route: [Direction]) -> Walk { walked("WAG", garden, route) }
 
 fn places(walk: Walk) -> List<(Int, Int)> { walk.pose().map(spot => (spot.x, spot.y)) }
 
@@ -41,7 +39,6 @@ test "a dead end leaves her stuck until the step is undone" {
 }
 
 expect after([:up, :right, :right, :down]).route() == [:up, :right, :right, :down]
-expect walk_along(read_yard("WAG", garden), [:up, :down]) is none
 
 type Move = step(Direction) | undo
 
