@@ -1,15 +1,15 @@
 ABS ADO ADS AFT AHA AIL ALE ALP ALT AMP APP APT ARK ASP AUK AWE AWL AYE BAA BAH BEY BID BIO BIZ
 BOA BOB BOD BOO BOP BOT BRA BRO BRR BUM BUR BYE CAD CAM CAW CAY CHI CIS COB CON COO COP COS COX
-COY CUD CUR DAL DIE DIS DOC DON DOS DUB DUD DUN DUO EBB EEK EFT EGO EKE ELL EMS EON ERE ERG ERR
-ETA FAB FAD FAX FEN FEY FEZ FIB FIE FLU FOB FOP GAB GAD GAG GAL GAR GEE GIG GIN GIT GNU GOB GOD
-GOO GUN GYM HAG HAH HEP HEW HEX HEY HIE HMM HOB HOD HOE HUH ICK IDS IFS ILK INS ION IRE IRK JAG
-JIB JOT JUT KEN KIN KIP KOI LAG LAM LAX LEA LEE LEI LIB LOB LOO LOP LUG LUX LYE MAC MAR MAW MAX
-MEH MEW MIC MID MOD MOM MOO MOW MUM NAB NAG NAH NAY NEB NIB NIL NIP NIT NIX NOG NON NTH NUB NUN
-OAF OBI ODE OFT OHM OHO OLE OOH OPS OPT ORC OVA OWE PAP PAR PAX PEC PEE PEP PER PEW PHI PIC PIP
-PIS PIX PLY POX PRO PRY PSI PUS QAT RAD RAP REF REP REV REX RHO ROE RUE RUM RUT RYE SAC SAX SEC
-SEX SHH SIC SIM SIN SIS SOD SOL SOP SOT SOY STY SUB SUE SUP TAD TAM TAT TAU TAW TEE THY TIC TIS
-TOG TOM TOR TOT TUN TUT TUX UGH UMP UPS VEG VIA VIE VIM WAD WAN WEE WIZ WOE WOK WOO WOW WRY YAW
-YAY YEA YEN YEP YEW YIN YIP YON YUK YUM YUP ZAG ZED ZEN ZIG ZIT
+COY CUD CUR DAL DAW DIE DIS DOC DON DOS DUB DUD DUN DUO EBB EEK EFT EGO EKE ELL EMS EON ERE ERG
+ERR ETA FAB FAD FAX FEN FEY FEZ FIB FIE FLU FOB FOP GAB GAD GAG GAL GAR GEE GIG GIN GIT GNU GOB
+GOD GOO GUN GYM HAG HAH HEP HEW HEX HEY HIE HMM HOB HOD HOE HUH ICK IDS IFS ILK INS ION IRE IRK
+JAG JIB JOT JUT KEN KIN KIP KOI LAG LAM LAX LEA LEE LEI LIB LOB LOO LOP LUG LUX LYE MAC MAR MAW
+MAX MEH MEW MIC MID MOD MOM MOO MOW MUM NAB NAG NAH NAY NEB NIB NIL NIP NIT NIX NOG NON NTH NUB
+NUN OAF OBI ODE OFT OHM OHO OLE OOH OPS OPT ORC OVA OWE PAP PAR PAX PEC PEE PEP PER PEW PHI PIC
+PIP PIS PIX PLY POX PRO PRY PSI PUS QAT RAD RAP REF REP REV REX RHO ROE RUE RUM RUT RYE SAC SAX
+SEC SEX SHH SIC SIM SIN SIS SOD SOL SOP SOT SOY STY SUB SUE SUP TAD TAM TAT TAU TAW TEE THY TIC
+TIS TOG TOM TOR TOT TUN TUT TUX UGH UMP UPS VEG VIA VIE VIM WAD WAN WEE WEN WIZ WOE WOK WOO WOT
+WOW WRY YAW YAY YEA YEN YEP YEW YIN YIP YON YUK YUM YUP ZAG ZED ZEN ZIG ZIT
 
 ABED ABET ABLY ABUT ACED ACES ACHY ACME ACTS ADDS AEON AFAR AFRO AGAR AGED AGES AGOG AGUE AHEM
 AHOY AIDE AIDS AILS AIMS AIRS AIRY AJAR AKIN ALAS ALEE ALES ALGA ALIT ALLY ALMS ALOE ALPS ALTO
@@ -25,70 +25,70 @@ CARP CARS CASH CASK CATS CAWS CEDE CENT CHAD CHAR CHEZ CHIC CHIT CHOW CHUG CHUM 
 CLEF CLOD CLOP CLOT COAX COBS CODA CODS COED COGS COIF COKE COLA COMA CONS CONY COOP COOS COOT
 COPE COPS COSH COSY COTS COUP COWL COWS CRAG CRAM CRUD CRUX CUBS CUDS CUES CUFF CULL CULT CUPS
 CURD CURS CURT CUSP CUSS CUTS CYAN CYST CZAR DABS DADO DADS DAFT DAIS DALE DALS DAME DAMN DAMS
-DANG DANK DARN DATA DAUB DAYS DAZE DEAD DEAN DEBT DEEM DEFT DEFY DELI DELL DEMO DENS DENY DEWS
-DEWY DHAL DHOW DIBS DIED DIES DIGS DIKE DILL DIMS DING DINS DINT DIPS DIRE DISC DISK DISS DITZ
-DIVA DOCS DODO DOFF DOGS DOJO DOLE DOLT DONS DOOM DOPE DORK DORM DOST DOTE DOTH DOTS DOUR DOZE
-DOZY DRAB DRAM DRAT DRAY DRUB DRUG DUAL DUBS DUCT DUDE DUDS DUES DUFF DULY DUMB DUMP DUNG DUNK
-DUOS DUPE DUTY DYAD DYED DYER DYES EARL EARS EATS EAVE EBBS EDDY EDGY EDIT EELS EFTS EGAD EGGS
-EGOS EKED EKES ELKS ELLS ELMS EMIR EMIT EMUS ENDS ENVY EONS EPEE EPIC ERAS ERGO ERGS ERRS ESPY
-ETCH EURO EVES EVIL EWER EWES EXEC EXPO EYED EYES FADS FANG FANS FATE FATS FAUN FAUX FAZE FEAT
-FEES FEND FENS FESS FETA FETE FEUD FIAT FIBS FIEF FIFE FIGS FINK FINS FIRS FITS FLAB FLAK FLAN
-FLAW FLAX FLAY FLED FLEE FLEX FLIT FLOE FLOG FLUB FLUE FLUX FOBS FOCI FOES FOGS FOGY FOPS FORD
-FORE FOUL FOWL FOXY FRAT FRAY FRET FUME FUNK FURL FURS FURY FUSE FUZZ GABS GADS GAFF GAGA GAGS
-GAIT GALA GALL GALS GAMY GANG GAPE GAPS GARB GARS GASH GASP GAWK GEEK GELD GELS GEMS GENE GENT
-GETS GHEE GIBE GIGS GILD GILL GILT GINS GIRD GIST GLAM GLEN GLIB GLOB GLUM GLUT GNAT GNAW GNUS
-GOAD GOBS GOBY GODS GOOF GOON GOOP GORE GORY GOSH GOTH GOUT GRAD GRAM GREY GRIM GRIT GROG GROK
-GROT GRUB GUFF GUMS GUNK GUNS GURU GUSH GUTS GUYS GYMS GYRO HACK HAGS HAKE HALE HALO HAMS HANK
-HARK HART HASH HAST HATE HATH HATS HAYS HAZE HECK HEED HEFT HEIR HELL HELM HEMP HEMS HENS HERS
-HEWN HEWS HICK HILT HIND HIPS HISS HITS HOAR HOAX HOBO HOBS HOCK HODS HOED HOES HOGS HOMY HONE
-HONK HOPS HUBS HUED HUES HUFF HUGS HULA HULK HULL HUMP HUMS HUNK HURL HUSK HUTS HYMN HYPE IAMB
-IBEX IBIS ICED ICES ICKY IDOL IFFY ILEX ILKS IMPS INFO INKS INKY INNS IONS IOTA IRES IRIS IRKS
-ISLE JABS JACK JADE JAGS JAMB JAMS JAPE JARS JAWS JAYS JAZZ JEAN JEER JERK JEST JETS JIBE JIBS
-JIFF JIGS JILT JINN JINX JIVE JOBS JOCK JOGS JOLT JOTS JOWL JOYS JUDO JUGS JUKE JUNK JURY JUTE
-JUTS KALE KEEL KEGS KELP KENS KERB KEYS KIDS KILL KILN KILO KINK KIPS KITH KITS KOHL KOOK LABS
-LACY LADE LADS LAGS LAIN LAME LAMS LANK LAPS LARD LASH LASS LATH LAUD LAVA LAWS LAYS LAZE LEAS
-LEEK LEER LEES LEGS LEIS LENT LEST LETS LEVY LEWD LIAR LICE LIDO LIDS LIED LIEN LIES LIEU LILT
-LILY LIMN LIMO LIMP LIMY LINT LIPS LIRA LISP LITE LOAM LOBE LOBS LOCH LOCI LOCO LODE LOGE LOGO
-LOGS LOIN LOLL LONE LOON LOOS LOOT LOPE LOPS LORE LOSS LOTH LOTS LOUT LOWS LUAU LUBE LUGE LUGS
-LULL LURK LUSH LUST LUTE LYNX LYRE MACE MACH MAGE MAGI MAIM MALE MALT MAMA MANS MAPS MARS MART
-MASS MATH MATS MAUL MAWS MAXI MAYO MEAD MEGA MELD MEME MEMO MEOW MERE MESA MESH METE MEWL MEWS
-MICA MICS MIEN MIFF MIKE MIME MINI MINK MINX MIRE MISO MITE MOAN MOBS MOCK MODE MODS MOJO MOLD
-MOLT MOMS MONK MONO MOOS MOOT MOPE MOPS MORN MOSH MOTE MOWN MOWS MUCK MUDS MUFF MUGS MULL MUMS
-MUON MURK MUSE MUSH MUSK MUSS MUTE MUTT MYTH NAAN NABS NADA NAFF NAGS NAIF NAPE NAPS NARY NAVE
-NAYS NEON NERD NETS NIBS NICK NIGH NIPS NITS NODE NODS NOGS NOPE NORM NOSH NOSY NOUN NOUS NOVA
-NUBS NUDE NUKE NULL NUMB NUNS NUTS OAFS OAKS OAKY OARS OATS OBIT OBOE ODDS ODES ODOR OGEE OGLE
-OGRE OHMS OILS OILY OINK OKAY OKRA OLEO OMEN OMIT ONES ONTO ONUS ONYX OOPS OOZE OOZY OPAL OPTS
-OPUS ORAL ORBS ORCA ORCS ORES ORZO OUCH OURS OUST OUTS OUZO OWED OWES OWLS OWNS OXEN PACT PADS
-PALL PALS PANG PANS PAPA PAPS PARA PARE PARS PATE PATS PAWN PAWS PAYS PEAL PEAS PEAT PECS PEEK
-PEER PEES PEGS PELT PENS PENT PEON PEPS PERK PERM PERT PESO PETS PEWS PHEW PICA PICS PIED PIES
-PIGS PING PINS PIPS PITA PITH PITS PIXY PLEA PLEB PLED PLIE PLOD PLOP PLOW PLOY POCK PODS POKY
-POLL POLO POLY POMP PONG POOP POPE POPS PORE POSY POTS POUT POXY PRAM PREP PREY PRIG PRIM PROD
-PROF PROM PROS PROW PUBS PUCE PUCK PUGS PUKE PUMA PUNK PUNS PUNT PUNY PUPA PUPS PUSS PUTS PUTT
-PYRE PYRO QATS QUAD QUAY QUID QUIP RACY RADS RAGS RAID RAJA RAMS RANT RAPS RAPT RASH RASP RATS
-RAVE RAYS RAZE RAZZ REAM REAP REAR REDO REDS REEK REFS REIN RELY REND REPS REVS RIAL RIBS RICK
-RIDS RIFE RIFF RIFT RIGS RILE RILL RIME RIMS RIND RIOT RIPS RITE RITZ ROAN ROBS RODS ROES ROIL
-ROMP ROOK ROPY ROTA ROTE ROTS ROUT ROUX ROVE ROWS RUBE RUBS RUCK RUED RUES RUFF RUGS RUIN RUMP
-RUMS RUNE RUNS RUNT RUSE RUSK RUTS RYES SACS SAGA SAGO SAGS SAKE SAKI SANE SANS SAPS SARI SASH
-SASS SATE SAWN SAWS SAYS SCAB SCAM SCAN SCAT SCOW SCUD SCUM SEAR SEAS SECS SECT SEEN SEEP SEER
-SEES SEMI SERE SERF SETS SEWN SEWS SEXY SHAG SHAH SHAM SHIM SHIV SHOD SHOO SHUN SIFT SILL SILO
-SILT SIMS SINE SINS SIPS SIRE SIRS SITS SKEW SKIM SKIS SKIT SKUA SLAG SLAP SLAT SLAW SLAY SLEW
-SLIT SLOB SLOE SLOG SLOP SLUM SLUR SMOG SMUG SMUT SNAG SNIP SNIT SNOB SNOT SNUB SOBS SODS SOLE
-SOLO SOLS SONS SOOT SOPS SOTS SOUL SOWN SOWS SOYA SPAN SPAR SPAS SPAT SPAY SPEC SPED SPEW SPIT
-SPIV SPRY SPUD SPUR STAB STAG STAT STET STOW STUB STUD STUN STYE SUBS SUDS SUED SUES SUET SULK
-SUMO SUMP SUMS SUNK SUNS SUPS SURF SWAB SWAG SWAM SWAT SWIG SWUM SYNC TABS TABU TACK TACO TACT
-TADS TAGS TALC TAMP TAMS TANG TANS TAPS TARE TARN TARO TARP TARS TART TATS TAUS TAUT TAXI TEAK
-TEAL TEAS TEAT TECH TEEM TEEN TEES TELE TENS TERN THEE THOU THRU THUD THUG THUS TICS TIED TIER
-TIES TIFF TIKE TIKI TILL TINE TING TINS TINT TIPS TOED TOES TOFU TOGA TOGS TOIL TOKE TOLL TOMB
-TOME TOMS TONG TONS TOON TOOT TOPE TOPS TORS TORT TOTE TOTS TOUT TOWS TOYS TRAM TREK TREY TRIG
-TRIO TROD TROY TSAR TUBS TUFF TUFT TUGS TUNS TURF TUSH TUTS TUTU TWAS TWEE TWIT TWOS TYKE TYPO
-TYRE TYRO UMPS UNDO UNTO UREA URGE URNS USED USES VAIN VALE VAMP VANE VANS VARY VATS VEAL VEER
-VEND VENT VERB VETO VETS VIAL VIBE VICE VIED VIES VILE VIOL VISA VISE VIVA VOID VOLE VOLT VOWS
-WACK WADI WADS WAFT WAGS WAIF WAIL WANE WARD WARE WARP WARS WART WARY WASP WATT WAVY WAXY WAYS
-WEAL WEAN WEBS WEDS WEEP WEFT WEIR WELD WELT WEND WEPT WERT WETS WHAM WHEE WHET WHEW WHEY WHIM
-WHIR WHIT WHIZ WHOA WHOM WHOP WHUP WICK WIGS WILE WILT WILY WIMP WINO WINS WIRY WISP WITS WOES
-WOKS WOMB WONK WONT WOOS WOVE WOWS WRIT YAKS YAMS YANK YAPS YAWL YAWS YEAH YEAS YENS YETI YEWS
-YIPS YOGA YOGI YOKE YORE YOWL YUAN YUCK YULE YURT ZAGS ZANY ZAPS ZEAL ZEBU ZEDS ZETA ZIGS ZINC
-ZING ZIPS ZITI ZITS ZOOM ZOOS
+DANG DANK DARN DATA DAUB DAWS DAYS DAZE DEAD DEAN DEBT DEEM DEFT DEFY DELI DELL DEMO DENS DENY
+DEWS DEWY DHAL DHOW DIBS DIED DIES DIGS DIKE DILL DIMS DING DINS DINT DIPS DIRE DISC DISK DISS
+DITZ DIVA DOCS DODO DOFF DOGS DOJO DOLE DOLT DONS DOOM DOPE DORK DORM DOST DOTE DOTH DOTS DOUR
+DOZE DOZY DRAB DRAM DRAT DRAY DRUB DRUG DUAL DUBS DUCT DUDE DUDS DUES DUFF DULY DUMB DUMP DUNG
+DUNK DUOS DUPE DUTY DYAD DYED DYER DYES EARL EARS EATS EAVE EBBS EDDY EDGY EDIT EELS EFTS EGAD
+EGGS EGOS EKED EKES ELKS ELLS ELMS EMIR EMIT EMUS ENDS ENVY EONS EPEE EPIC ERAS ERGO ERGS ERRS
+ESPY ETCH EURO EVES EVIL EWER EWES EXEC EXPO EYED EYES FADS FANG FANS FATE FATS FAUN FAUX FAZE
+FEAT FEES FEND FENS FESS FETA FETE FEUD FIAT FIBS FIEF FIFE FIGS FINK FINS FIRS FITS FLAB FLAK
+FLAN FLAW FLAX FLAY FLED FLEE FLEX FLIT FLOE FLOG FLUB FLUE FLUX FOBS FOCI FOES FOGS FOGY FOPS
+FORD FORE FOUL FOWL FOXY FRAT FRAY FRET FUME FUNK FURL FURS FURY FUSE FUZZ GABS GADS GAFF GAGA
+GAGS GAIT GALA GALL GALS GAMY GANG GAPE GAPS GARB GARS GASH GASP GAWK GEEK GELD GELS GEMS GENE
+GENT GETS GHEE GIBE GIGS GILD GILL GILT GINS GIRD GIST GLAM GLEN GLIB GLOB GLUM GLUT GNAT GNAW
+GNUS GOAD GOBS GOBY GODS GOOF GOON GOOP GORE GORY GOSH GOTH GOUT GRAD GRAM GREY GRIM GRIT GROG
+GROK GROT GRUB GUFF GUMS GUNK GUNS GURU GUSH GUTS GUYS GYMS GYRO HACK HAGS HAKE HALE HALO HAMS
+HANK HARK HART HASH HAST HATE HATH HATS HAYS HAZE HECK HEED HEFT HEIR HELL HELM HEMP HEMS HENS
+HERS HEWN HEWS HICK HILT HIND HIPS HISS HITS HOAR HOAX HOBO HOBS HOCK HODS HOED HOES HOGS HOMY
+HONE HONK HOPS HUBS HUED HUES HUFF HUGS HULA HULK HULL HUMP HUMS HUNK HURL HUSK HUTS HYMN HYPE
+IAMB IBEX IBIS ICED ICES ICKY IDOL IFFY ILEX ILKS IMPS INFO INKS INKY INNS IONS IOTA IRES IRIS
+IRKS ISLE JABS JACK JADE JAGS JAMB JAMS JAPE JARS JAWS JAYS JAZZ JEAN JEER JERK JEST JETS JIBE
+JIBS JIFF JIGS JILT JINN JINX JIVE JOBS JOCK JOGS JOLT JOTS JOWL JOYS JUDO JUGS JUKE JUNK JURY
+JUTE JUTS KALE KEEL KEGS KELP KENS KERB KEYS KIDS KILL KILN KILO KINK KIPS KITH KITS KOHL KOOK
+LABS LACY LADE LADS LAGS LAIN LAME LAMS LANK LAPS LARD LASH LASS LATH LAUD LAVA LAWS LAYS LAZE
+LEAS LEEK LEER LEES LEGS LEIS LENT LEST LETS LEVY LEWD LIAR LICE LIDO LIDS LIED LIEN LIES LIEU
+LILT LILY LIMN LIMO LIMP LIMY LINT LIPS LIRA LISP LITE LOAM LOBE LOBS LOCH LOCI LOCO LODE LOGE
+LOGO LOGS LOIN LOLL LONE LOON LOOS LOOT LOPE LOPS LORE LOSS LOTH LOTS LOUT LOWS LUAU LUBE LUGE
+LUGS LULL LURK LUSH LUST LUTE LYNX LYRE MACE MACH MAGE MAGI MAIM MALE MALT MAMA MANS MAPS MARS
+MART MASS MATH MATS MAUL MAWS MAXI MAYO MEAD MEGA MELD MEME MEMO MEOW MERE MESA MESH METE MEWL
+MEWS MICA MICS MIEN MIFF MIKE MIME MINI MINK MINX MIRE MISO MITE MOAN MOBS MOCK MODE MODS MOJO
+MOLD MOLT MOMS MONK MONO MOOS MOOT MOPE MOPS MORN MOSH MOTE MOWN MOWS MUCK MUDS MUFF MUGS MULL
+MUMS MUON MURK MUSE MUSH MUSK MUSS MUTE MUTT MYTH NAAN NABS NADA NAFF NAGS NAIF NAPE NAPS NARY
+NAVE NAYS NEON NERD NESS NETS NIBS NICK NIGH NIPS NITS NOCK NODE NODS NOGS NOPE NORM NOSH NOSY
+NOUN NOUS NOVA NUBS NUDE NUKE NULL NUMB NUNS NUTS OAFS OAKS OAKY OARS OATS OBIT OBOE ODDS ODES
+ODOR OGEE OGLE OGRE OHMS OILS OILY OINK OKAY OKRA OLEO OMEN OMIT ONES ONTO ONUS ONYX OOPS OOZE
+OOZY OPAL OPTS OPUS ORAL ORBS ORCA ORCS ORES ORZO OUCH OURS OUST OUTS OUZO OWED OWES OWLS OWNS
+OXEN PACT PADS PALL PALS PANG PANS PAPA PAPS PARA PARE PARS PATE PATS PAWN PAWS PAYS PEAL PEAS
+PEAT PECS PEEK PEER PEES PEGS PELT PENS PENT PEON PEPS PERK PERM PERT PESO PETS PEWS PHEW PICA
+PICS PIED PIES PIGS PING PINS PIPS PITA PITH PITS PIXY PLEA PLEB PLED PLIE PLOD PLOP PLOW PLOY
+POCK PODS POKY POLL POLO POLY POMP PONG POOP POPE POPS PORE POSY POTS POUT POXY PRAM PREP PREY
+PRIG PRIM PROD PROF PROM PROS PROW PUBS PUCE PUCK PUGS PUKE PUMA PUNK PUNS PUNT PUNY PUPA PUPS
+PUSS PUTS PUTT PYRE PYRO QATS QUAD QUAY QUID QUIP RACY RADS RAGS RAID RAJA RAMS RANT RAPS RAPT
+RASH RASP RATS RAVE RAYS RAZE RAZZ REAM REAP REAR REDO REDS REEK REFS REIN RELY REND REPS REVS
+RIAL RIBS RICK RIDS RIFE RIFF RIFT RIGS RILE RILL RIME RIMS RIND RIOT RIPS RITE RITZ ROAN ROBS
+RODS ROES ROIL ROMP ROOK ROPY ROTA ROTE ROTS ROUT ROUX ROVE ROWS RUBE RUBS RUCK RUED RUES RUFF
+RUGS RUIN RUMP RUMS RUNE RUNS RUNT RUSE RUSK RUTS RYES SACS SAGA SAGO SAGS SAKE SAKI SANE SANS
+SAPS SARI SASH SASS SATE SAWN SAWS SAYS SCAB SCAM SCAN SCAT SCOW SCUD SCUM SEAR SEAS SECS SECT
+SEEN SEEP SEER SEES SEMI SERE SERF SETS SEWN SEWS SEXY SHAG SHAH SHAM SHIM SHIV SHOD SHOO SHUN
+SIFT SILL SILO SILT SIMS SINE SINS SIPS SIRE SIRS SITS SKEW SKIM SKIS SKIT SKUA SLAG SLAP SLAT
+SLAW SLAY SLEW SLIT SLOB SLOE SLOG SLOP SLUM SLUR SMOG SMUG SMUT SNAG SNIP SNIT SNOB SNOT SNUB
+SOBS SODS SOLE SOLO SOLS SONS SOOT SOPS SOTS SOUL SOWN SOWS SOYA SPAN SPAR SPAS SPAT SPAY SPEC
+SPED SPEW SPIT SPIV SPRY SPUD SPUR STAB STAG STAT STET STOW STUB STUD STUN STYE SUBS SUDS SUED
+SUES SUET SULK SUMO SUMP SUMS SUNK SUNS SUPS SURF SWAB SWAG SWAM SWAT SWIG SWUM SYNC TABS TABU
+TACK TACO TACT TADS TAGS TALC TAMP TAMS TANG TANS TAPS TARE TARN TARO TARP TARS TART TATS TAUS
+TAUT TAXI TEAK TEAL TEAS TEAT TECH TEEM TEEN TEES TELE TENS TERN THEE THOU THRU THUD THUG THUS
+TICS TIED TIER TIES TIFF TIKE TIKI TILL TINE TING TINS TINT TIPS TOCK TOED TOES TOFU TOGA TOGS
+TOIL TOKE TOLL TOMB TOME TOMS TONG TONS TOON TOOT TOPE TOPS TORS TORT TOTE TOTS TOUT TOWS TOYS
+TRAM TREK TREY TRIG TRIO TROD TROY TSAR TUBS TUFF TUFT TUGS TUNS TURF TUSH TUTS TUTU TWAS TWEE
+TWIT TWOS TYKE TYPO TYRE TYRO UMPS UNDO UNTO UREA URGE URNS USED USES VAIN VALE VAMP VANE VANS
+VARY VATS VEAL VEER VEND VENT VERB VETO VETS VIAL VIBE VICE VIED VIES VILE VIOL VISA VISE VIVA
+VOID VOLE VOLT VOWS WACK WADI WADS WAFT WAGS WAIF WAIL WANE WARD WARE WARP WARS WART WARY WASP
+WATT WAVY WAXY WAYS WEAL WEAN WEBS WEDS WEEP WEFT WEIR WELD WELT WEND WENS WEPT WERT WETS WHAM
+WHEE WHET WHEW WHEY WHIM WHIR WHIT WHIZ WHOA WHOM WHOP WHUP WICK WIGS WILE WILT WILY WIMP WINO
+WINS WIRY WISP WITS WOES WOKS WOMB WONK WONT WOOS WOVE WOWS WRIT YAKS YAMS YANK YAPS YAWL YAWS
+YEAH YEAS YENS YETI YEWS YIPS YOGA YOGI YOKE YORE YOWL YUAN YUCK YULE YURT ZAGS ZANY ZAPS ZEAL
+ZEBU ZEDS ZETA ZIGS ZINC ZING ZIPS ZITI ZITS ZOOM ZOOS
 
 ABACK ABASE ABASH ABATE ABBEY ABBOT ABETS ABHOR ABIDE ABLER ABODE ABORT ABOVE ABUSE ABUTS ABUZZ
 ABYSS ACHED ACHES ACIDS ACMES ACRES ACRID ACTED ACUTE ADAGE ADAPT ADDED ADDER ADDLE ADEPT ADIEU
@@ -175,151 +175,151 @@ GLAZE GLEAN GLENS GLINT GLITZ GLOAT GLOBS GLOOM GLORY GLOSS GLOWS GLUED GLUES GL
 GNARL GNASH GNATS GNAWS GNOME GOADS GOALS GOATS GODLY GOFER GOING GOLDS GOLEM GOLFS GOLLY GONER
 GONGS GOODS GOODY GOOEY GOOFS GOOFY GOONS GOOPS GORED GORES GORGE GORSE GOTHS GOUGE GOURD GOUTS
 GOUTY GOWNS GRABS GRADS GRAFT GRAIL GRAMS GRANT GRAPH GRASP GRAVE GRAYS GRAZE GREBE GREED GREYS
-GRIDS GRIEF GRIME GRIMY GRIND GRINS GRIPE GRIPS GRIST GRITS GROAN GROAT GROIN GROPE GROSS GROUT
-GROWN GROWS GRUBS GRUEL GRUFF GRUMP GRUNT GUAVA GUILD GUILE GUILT GUISE GULCH GULFS GULLS GULLY
-GULPS GUMBO GUMMY GUPPY GURUS GUSHY GUSTO GUSTS GUSTY GUTSY GYROS HACKS HAIKU HAILS HAIRS HAIRY
-HAKES HALAL HALLS HALOS HALTS HALVE HAMMY HANDS HANGS HANKS HANKY HARDY HAREM HARES HARKS HARMS
-HARPS HARPY HARRY HARSH HARTS HASTE HASTY HATED HATER HATES HAULS HAUNT HAUTE HAVEN HAVES HAVOC
-HAWKS HAZED HAZEL HAZES HEADS HEADY HEALS HEAPS HEARD HEARS HEATH HEATS HEAVE HEEDS HEELS HEFTS
-HEFTY HEIRS HEIST HELIX HELLS HELMS HELPS HEMPS HENCE HENNA HERBS HERDS HERTZ HEWED HEWER HEXED
-HEXES HICKS HIDER HIDES HIGHS HIKED HIKER HIKES HILLS HILLY HILTS HINDS HINTS HIPPO HIPPY HIRED
-HIRES HITCH HIVED HIVES HOARD HOARY HOBOS HOCKS HOIST HOKEY HOKUM HOLDS HOLED HOLES HOLEY HOMED
-HOMER HOMES HOMEY HONED HONES HONKS HONOR HOOCH HOODS HOOEY HOOFS HOOKS HOOKY HOOPS HOOTS HOPED
-HOPES HORDE HORNS HOSED HOSES HOSTS HOTLY HOURS HOVEL HOVER HOWDY HOWLS HUBBY HUFFS HUFFY HUGER
-HULAS HULKS HULLS HUMID HUMOR HUMPH HUMPS HUMUS HUNCH HUNKS HUNKY HUNTS HURLS HURTS HUSKS HUSKY
-HUTCH HYDRA HYENA HYMNS HYPED HYPER HYPES IAMBS ICIER ICILY ICING ICONS IDEAL IDEAS IDIOM IDIOT
-IDLED IDLER IDLES IDOLS IDYLL IMAGE IMBUE IMPEL IMPLY INANE INAPT INBOX INCUR INDEX INDIE INEPT
-INERT INFER INGOT INKED INLAY INLET INNER INPUT INSET INTER INTRO INURE IOTAS IRATE IRKED IRONS
-IRONY ISLES ISLET ISSUE ITCHY ITEMS IVIED IVIES JACKS JADED JADES JAILS JAMBS JAPES JAUNT JAWED
-JAZZY JEANS JEEPS JEERS JERKS JERKY JESTS JETTY JIBED JIBES JIFFY JILTS JIVED JIVES JOCKS JOINS
-JOINT JOIST JOKED JOKER JOKES JOLTS JOULE JOUST JOWLS JOWLY JUICY JUKES JULEP JUMBO JUMPS JUMPY
-JUNCO JUNKS JUNKY JUNTA JUROR KABOB KALES KAPPA KAPUT KARAT KARMA KAZOO KEBAB KEELS KEENS KEEPS
-KERBS KETCH KEYED KHAKI KICKS KICKY KIDDO KIDDY KILLS KILNS KILOS KILTS KINDS KINGS KINKS KINKY
-KIOSK KITED KITES KIWIS KLUTZ KNACK KNAVE KNEAD KNEED KNEES KNELL KNELT KNITS KNOBS KNOLL KNOTS
-KNOWN KNOWS KOOKS KOOKY KRILL KUDOS KUDZU LABOR LACED LACES LACKS LADEN LADES LAGER LAIRD LAIRS
-LAITY LAKES LAMBS LAMED LAMER LAMES LAMPS LANAI LANCE LANDS LANES LANKY LAPEL LAPSE LARCH LARDS
-LARDY LARGO LARKS LARVA LASER LASSO LASTS LATCH LATEX LATHE LATTE LAUDS LAWNS LAXLY LAZED LAZES
-LEACH LEADS LEAFS LEAFY LEAKS LEAKY LEANS LEANT LEAPS LEAPT LEASE LEECH LEEKS LEERS LEERY LEFTS
-LEFTY LEGAL LEGGY LEGIT LEMUR LENDS LEPER LETUP LEVEE LEVER LIARS LIBEL LICKS LIDOS LIEGE LIENS
-LIFER LIFTS LIKED LIKEN LIKES LILTS LIMBO LIMBS LIMED LIMES LIMIT LIMOS LIMPS LINED LINER LINES
-LINGO LINKS LINTS LIONS LIPID LIRAS LISPS LISTS LITER LITHE LITRE LIVED LIVEN LIVER LIVES LIVID
-LOADS LOAMS LOAMY LOANS LOATH LOBBY LOBED LOBES LOCHS LOCKS LOCUS LODES LOFTS LOFTY LOGIC LOGIN
-LOGOS LOINS LOLLS LONER LONGS LOOKS LOOMS LOONS LOONY LOOPS LOOPY LOOTS LOPED LOPES LORDS LORES
-LORRY LOSER LOSES LOTTO LOTUS LOUSE LOUSY LOUTS LOVED LOVER LOVES LOWED LOWER LOWLY LUAUS LUBES
-LUCID LUCRE LUGES LULLS LUMEN LUMPS LUMPY LUNAR LUNGE LUNGS LUPIN LURCH LURED LURES LURID LURKS
-LUSTS LUSTY LUTES LYING LYMPH LYRES LYRIC MACAW MACES MACHO MACRO MADAM MADLY MAFIA MAGES MAGMA
-MAIDS MAILS MAIMS MAINS MAIZE MAJOR MAKER MAKES MALES MALLS MALTS MALTY MAMAS MAMBA MAMBO MANED
-MANES MANGA MANGE MANGY MANIA MANIC MANLY MANNA MANOR MANSE MARES MARKS MARRY MARTS MASKS MASON
-MASTS MATED MATES MATEY MATHS MATTE MATZO MAULS MAUVE MAVEN MAXED MAXIM MAZES MEADS MEALS MEALY
-MEANS MEANT MEATS MEATY MECCA MEDIA MEDIC MEETS MELDS MELEE MELTS MEMES MEMOS MENDS MENUS MEOWS
-MERCY MERGE MERIT MESAS MESSY METED METER METES METRE METRO MEWED MEWLS MICRO MIDGE MIDST MIFFS
-MIKES MILES MILKS MILKY MILLS MIMED MIMES MIMIC MINCE MINDS MINED MINER MINES MINIM MINIS MINKS
-MINOR MINTS MINUS MIRED MIRES MIRTH MISER MISSY MISTS MITER MITES MITRE MITTS MIXED MIXER MIXES
-MIXUP MOANS MOATS MOCHA MOCKS MODAL MODEM MODES MOGUL MOIST MOLAR MOLDS MOLDY MOLES MOLTS MOMMY
-MONKS MOOCH MOODS MOODY MOOED MOONS MOORS MOOTS MOPED MOPES MORAL MORAY MOREL MORNS MORON MORPH
-MOSEY MOSSY MOTEL MOTES MOTHS MOTIF MOTTO MOULD MOULT MOURN MOUSY MOVED MOVER MOVES MOWED MOWER
-MOXIE MUCKS MUCKY MUCUS MUFFS MUGGY MULCH MULES MULLS MUMMY MUNCH MUONS MURAL MURKY MUSED MUSES
-MUSHY MUSKS MUSKY MUSTS MUSTY MUTED MUTES MUTTS MYRRH MYTHS NABOB NACHO NADIR NAIAD NAILS NAIVE
-NAKED NAMED NAMES NANNY NAPES NAPPY NASAL NASTY NATAL NATTY NAVAL NAVEL NAVES NEARS NECKS NEEDS
-NEEDY NEIGH NEONS NERDS NERDY NERVE NERVY NESTS NEWEL NEWER NEWLY NEWSY NEWTS NEXUS NICER NICHE
-NICKS NIECE NIFTY NINES NINJA NINNY NINTH NIPPY NITTY NIXED NOBLY NODAL NODES NOISY NOMAD NONCE
-NOOKS NOONS NOOSE NORMS NOSED NOSES NOSEY NOTCH NOTED NOTES NOUNS NOVAS NUBBY NUDES NUDGE NUKES
-NULLS NUMBS NUTTY NYLON NYMPH OAKEN OARED OASES OASIS OATEN OATHS OBESE OBEYS OBOES OCCUR OCHER
-OCHRE OCTAL OCTET ODDER ODDLY ODIUM ODORS ODOUR OFFAL OGLED OGLES OGRES OILED OILER OINKS OKAPI
-OKAYS OKRAS OLDEN OLDER OLDIE OMEGA OMENS OMITS ONSET OOMPH OOZED OOZES OPALS OPENS OPERA OPINE
-OPIUM OPTED OPTIC ORALS ORATE ORCAS ORGAN OSIER OUGHT OUSTS OUTDO OUTED OUTER OVALS OVARY OVATE
-OVENS OVERS OVERT OVINE OVOID OWING OWLET OWNED OXBOW OXIDE OZONE PACED PACER PACES PACKS PACTS
-PADDY PADRE PAEAN PAGAN PAGED PAGER PAGES PAILS PAINS PAIRS PALED PALER PALES PALLS PALMS PALSY
-PANES PANGS PANIC PANSY PANTS PAPAL PAPAS PARED PARES PARKA PARKS PARRY PARSE PARTS PASSE PASTS
-PASTY PATES PATHS PATIO PATSY PATTY PAVED PAVER PAVES PAWED PAWNS PAYEE PAYER PEAKS PEAKY PEALS
-PEARS PEATS PEATY PECAN PECKS PEEKS PEELS PEEPS PEERS PEEVE PELTS PENAL PENCE PENNE PEONS PEONY
-PEPPY PERIL PERKS PERKY PERMS PESKY PESOS PESTO PESTS PETER PETTY PEWEE PHASE PHIAL PHLOX PHONY
-PICAS PICKS PICKY PIERS PIETY PIGGY PIKES PILAF PILED PILES PILLS PINED PINES PINEY PINGS PINKS
-PINKY PINTO PINTS PIOUS PIPED PIPER PIPES PIPIT PIQUE PITAS PITHS PITHY PITON PIVOT PIXEL PIXIE
-PLAID PLAIT PLANS PLAYS PLAZA PLEAD PLEAS PLEAT PLEBS PLIED PLIER PLIES PLINK PLODS PLONK PLOPS
-PLOTS PLOWS PLOYS PLUGS PLUMB PLUME PLUMS PLUNK PLUSH POACH POCKS PODGY POEMS POESY POETS POISE
-POKED POKER POKES POKEY POLED POLES POLIO POLKA POLLS POLOS POLYP PONDS POOLS POOPS POPES POPPY
-PORED PORES PORKY PORTS POSED POSER POSES POSIT POSSE POSTS POTTY POURS POUTS POUTY PRAMS PRANK
-PRATE PRAWN PRAYS PREEN PREPS PREYS PRICK PRIED PRIES PRIGS PRIMA PRIME PRIMP PRIOR PRISE PRISM
-PRIVY PROBE PRODS PROFS PROMO PROMS PRONE PRONG PROOF PROPS PROSE PROVE PROWS PROXY PRUDE PRUNE
-PSALM PSYCH PUCKS PUDGY PUFFS PUFFY PUKES PULLS PULPY PULSE PUMAS PUMPS PUNCH PUNKS PUNTS PUPAE
-PUPAS PUPIL PUREE PURER PURGE PURRS PUSHY PUTTS PUTTY PYGMY PYLON PYRES QUACK QUADS QUAFF QUAIL
-QUAKE QUALM QUARK QUART QUASH QUASI QUAYS QUEER QUELL QUERY QUEUE QUIDS QUIFF QUILL QUIPS QUIRK
-QUITS QUOTA QUOTE QUOTH RABBI RABID RACED RACER RACES RACKS RADAR RADII RADON RAFTS RAGED RAGES
-RAIDS RAILS RAINS RAINY RAJAH RAKED RAKES RALLY RAMEN RAMPS RANDY RANGY RANKS RANTS RAPID RARER
-RASPS RASPY RATED RATES RATIO RATTY RAVED RAVEL RAVES RAWER RAYON RAZED RAZES RAZOR REACT READS
-REALM REAMS REAPS REARM REARS REBAR REBEL REBUS REBUT RECAP RECUR RECUT REDID REEDS REEDY REEFS
-REEKS REELS REFER REFIT REGAL REHAB REIGN REINS RELAY RELIC RELIT REMIT REMIX RENAL RENDS RENEW
-RENTS REPAY REPEL RERAN RERUN RESET RESIN RESTS RETCH RETIE RETRO RETRY REUSE REVEL REVUE RHEUM
-RHINO RICED RICER RICKS RIDES RIFFS RIFLE RIFTS RIGID RIGOR RILED RILES RILLS RIMES RINDS RINGS
-RINKS RIOTS RIPEN RIPER RISEN RISER RISES RISKS RISKY RITES RITZY RIVAL RIVEN RIVET ROACH ROADS
-ROAMS ROANS ROARS ROBED ROBES ROCKS RODEO ROGER ROGUE ROILS ROLES ROLLS ROMAN ROMPS RONDO ROOFS
-ROOKS ROOMS ROOMY ROOST ROOTS ROPED ROPES ROSES ROSIN ROTAS ROTOR ROUGE ROUGH ROUSE ROUST ROUTS
-ROVED ROVER ROVES ROWAN ROWDY ROWED ROWER RUBES RUBLE RUCKS RUDDY RUDER RUFFS RUGBY RUING RUINS
-RULED RULES RUMBA RUMMY RUMOR RUMPS RUNES RUNGS RUNIC RUNNY RUNTS RUPEE RURAL RUSES RUSKS RUSTS
-RUSTY SABER SABLE SABRE SACKS SADLY SAFER SAFES SAGAS SAGER SAGES SAGGY SAGOS SAILS SAINT SAKES
-SALES SALLY SALON SALSA SALTS SALTY SALVE SALVO SAMBA SANDS SANER SAPPY SARIS SASSY SATAY SATED
-SATES SATIN SATYR SAUCY SAUNA SAUTE SAVED SAVER SAVES SAVOR SAVVY SAWED SAXES SCABS SCALD SCALP
-SCALY SCAMP SCAMS SCANS SCANT SCARE SCARP SCARS SCARY SCATS SCION SCOFF SCOLD SCONE SCOOT SCOPE
-SCORN SCOUR SCOWL SCOWS SCRAM SCREE SCREW SCRIM SCRIP SCRUB SCRUM SCUBA SCUDS SCUFF SCULL SCUMS
-SEALS SEAMS SEARS SEATS SECTS SEDAN SEDGE SEEDS SEEDY SEEKS SEEMS SEEPS SEERS SEGUE SEIZE SELLS
-SEMIS SENDS SEPIA SERFS SERGE SERIF SERUM SERVO SETUP SEVER SEWED SEWER SEXES SHACK SHADY SHAFT
-SHAHS SHAKY SHALE SHALL SHALT SHAME SHAMS SHANK SHARD SHAVE SHEAF SHEAR SHEDS SHEEN SHEER SHEIK
-SHIED SHIER SHIES SHIFT SHILL SHIMS SHINS SHIPS SHIRE SHIRK SHIVS SHOAL SHOCK SHOES SHONE SHOOK
-SHOOS SHOOT SHOPS SHORN SHOTS SHOVE SHOWN SHOWS SHOWY SHRED SHREW SHRUG SHUCK SHUNS SHUNT SHUSH
-SHUTS SHYER SHYLY SIDED SIDES SIDLE SIEGE SIEVE SIFTS SIGHS SIGMA SIGNS SILKS SILKY SILLS SILOS
-SILTS SILTY SINCE SINES SINEW SINGE SINGS SINKS SINUS SIRED SIREN SIRES SISAL SISSY SITAR SITED
-SITES SIXES SIXTH SIXTY SIZED SIZES SKEIN SKEWS SKIDS SKIED SKIER SKIES SKIFF SKIMP SKIMS SKINK
-SKINS SKIPS SKITS SKUAS SKULK SKULL SKUNK SLABS SLACK SLAGS SLAIN SLAKE SLAMS SLANG SLANT SLAPS
-SLASH SLATS SLAVE SLAWS SLAYS SLEDS SLEEK SLEPT SLEWS SLICK SLIME SLIMS SLIMY SLING SLINK SLIPS
-SLITS SLOBS SLOES SLOGS SLOOP SLOPS SLOSH SLOTH SLOTS SLOWS SLUGS SLUMP SLUMS SLUNG SLUNK SLURP
-SLURS SLYER SLYLY SMACK SMASH SMEAR SMELT SMIRK SMITE SMITH SMOCK SMOGS SMOKY SMOTE SMUTS SNAFU
-SNAGS SNAKY SNAPS SNARE SNARL SNEER SNIDE SNIPE SNIPS SNITS SNOBS SNOOD SNOOP SNOOT SNORT SNOTS
-SNOWS SNUBS SNUCK SNUFF SOAKS SOAPS SOAPY SOARS SOBER SOCKS SODAS SOFAS SOFTY SOGGY SOILS SOLED
-SOLES SOLOS SONAR SONGS SONIC SONNY SOOTH SOOTS SOOTY SOPPY SORES SORRY SORTS SOUGH SOULS SOUPS
-SOUPY SOURS SOUSE SOWED SOWER SPACY SPANK SPANS SPARS SPASM SPATE SPATS SPAWN SPAYS SPEAR SPECK
-SPECS SPELT SPENT SPEWS SPICY SPIED SPIEL SPIES SPIKE SPIKY SPILT SPINS SPINY SPIRE SPITE SPITS
-SPLAT SPLAY SPLIT SPOIL SPOKE SPOOF SPOOK SPOOL SPOOR SPORE SPOTS SPOUT SPRAT SPREE SPRIG SPUDS
-SPUME SPUNK SPURN SPURS SPURT SQUAB SQUAD SQUAT SQUIB SQUID STABS STAFF STAGS STAGY STAID STAIN
-STAKE STALE STALK STALL STANK STARK STARS STASH STATE STATS STAVE STAYS STEAD STEAK STEAL STEED
-STEER STEIN STEMS STEPS STERN STEWS STIFF STILE STILT STINK STINT STIRS STOAT STOCK STOIC STOKE
-STOLE STOMP STONY STOOD STOOP STOPS STORK STOUT STOWS STREP STREW STRIP STROP STRUM STRUT STUBS
-STUCK STUDS STUDY STUFF STUMP STUNG STUNK STUNS STUNT STYES STYLE SUAVE SUDSY SUEDE SUING SUITE
-SUITS SULKS SULKY SULLY SUMAC SUMPS SURER SURFS SURGE SURLY SUSHI SWABS SWAGS SWAIN SWAMI SWANK
-SWANS SWAPS SWARD SWARM SWASH SWATH SWATS SWAYS SWEAR SWEDE SWELL SWEPT SWIGS SWILL SWIMS SWINE
-SWIPE SWISH SWOON SWOOP SWORD SWORE SWORN SWUNG SYLPH SYNCS SYNOD SYNTH SYRUP TABBY TABOO TACIT
-TACKS TACKY TACOS TAFFY TAILS TAINT TAKEN TAKER TAKES TALCS TALES TALKS TALLY TALON TAMED TAMER
-TAMES TAMPS TANGO TANGS TANGY TANKS TAPED TAPER TAPES TAPIR TARDY TARES TARNS TAROS TAROT TARPS
-TARRY TARTS TASKS TATER TATTY TAUNT TAUPE TAWNY TAXED TAXES TAXIS TEAKS TEALS TEAMS TEARS TEARY
-TEASE TEATS TECHS TEDDY TEEMS TEENS TEENY TELLS TEMPO TEMPT TENDS TENET TENON TENOR TENSE TENTH
-TENTS TEPEE TEPID TERMS TERNS TERRY TERSE TESTS TESTY TEXTS THAWS THEFT THEIR THEME THERE THESE
-THETA THIEF THIGH THINE THINS THIRD THONG THOSE THREW THROB THRUM THUDS THUGS THUMP THYME TIARA
-TIBIA TICKS TIDAL TIDED TIDES TIERS TIFFS TIGHT TIKES TILDE TILED TILER TILES TILLS TILTS TIMED
-TIMES TIMID TINES TINGE TINGS TINNY TINTS TIPSY TIRES TITAN TITHE TIZZY TOADS TOADY TODDY TOGAS
-TOILS TOKES TOLLS TOMBS TOMES TONAL TONED TONER TONES TONGS TONIC TONNE TOOLS TOONS TOOTS TOPAZ
-TOPIC TOQUE TORSO TORTE TORTS TORUS TOTED TOTEM TOTES TOUGH TOURS TOUTS TOWED TOWNS TOXIC TOXIN
-TOYED TRACT TRAIT TRAMS TRAPS TRASH TRAWL TRAYS TREAD TREED TREES TREKS TREND TRESS TRIAD TRIAL
-TRIBE TRICE TRIED TRIER TRIES TRIKE TRILL TRIMS TRIOS TRIPE TRIPS TRITE TROLL TROMP TROOP TROPE
-TROTH TROTS TROVE TRUCE TRUER TRULY TRUMP TRUSS TRYST TSARS TUBAS TUBBY TUBER TUBES TUCKS TUFTS
-TULLE TUMMY TUMOR TUNAS TUNED TUNER TUNES TUNIC TURBO TURFS TURNS TUSKS TUTOR TUTUS TWAIN TWANG
-TWEAK TWEED TWEEN TWEET TWERP TWIGS TWILL TWINS TWITS TYING TYKES TYPED TYPES TYPOS TYRES UDDER
-ULCER ULTRA UMAMI UMBER UMBRA UNBAR UNCAP UNCUT UNDID UNDUE UNFED UNFIT UNIFY UNION UNITE UNITS
-UNITY UNLIT UNMET UNPIN UNSET UNTIE UNWED UNZIP UPEND UPPED UPSET URBAN URGED URGES URINE USAGE
-USERS USHER USING USUAL USURP USURY UTTER UVULA VAGUE VALES VALET VALID VALOR VALVE VAMPS VANES
-VAPID VAPOR VASES VAULT VAUNT VEERS VEGAN VEILS VEINS VEINY VELDT VENAL VENDS VENOM VENTS VENUE
-VERBS VERGE VERSE VERSO VERVE VESTS VETCH VEXED VEXES VIALS VIBES VICAR VICES VIEWS VIGIL VIGOR
-VILER VILLA VINES VINYL VIOLA VIOLS VIPER VIRAL VIREO VIRUS VISAS VISES VISOR VISTA VITAL VIVID
-VIXEN VOCAL VODKA VOGUE VOIDS VOILA VOILE VOLES VOLTS VOMIT VOTED VOTER VOTES VOUCH VOWED VOWEL
-VYING WACKY WADED WADER WADES WADIS WAFER WAFTS WAGED WAGER WAGES WAIFS WAILS WAITS WAIVE WAKED
-WAKEN WAKES WALKS WALLS WALTZ WANDS WANED WANES WANLY WANTS WARDS WARES WARMS WARNS WARPS WARTS
-WARTY WASPS WASTE WATTS WAVED WAVER WAVES WAXED WAXEN WAXES WEALS WEANS WEARS WEARY WEDGE WEEDS
-WEEDY WEEKS WEENY WEEPS WEEPY WEFTS WEIGH WEIRD WEIRS WELDS WELLS WELLY WELSH WELTS WENCH WENDS
-WETLY WHACK WHAMS WHARF WHELK WHELP WHETS WHICH WHIFF WHIMS WHINE WHINY WHIPS WHIRS WHIST WHITS
-WHIZZ WHOOP WHOPS WHORL WHOSE WICKS WIDEN WIDER WIDOW WIDTH WIELD WIGHT WILES WILLS WILTS WIMPS
-WIMPY WINCE WINCH WINDS WINDY WINED WINES WINGS WINKS WINOS WIPED WIPER WIPES WIRED WIRES WISED
-WISER WISPS WISPY WITTY WIVES WOKEN WOLFS WOMBS WOMEN WONKS WONKY WOODS WOODY WOOED WOOER WOOFS
-WOOLS WOOLY WOOZY WORDS WORDY WORKS WORMS WORMY WORRY WORSE WORST WOULD WOUND WOVEN WOWED WRACK
-WRAPS WRATH WREAK WRECK WRENS WREST WRING WRITS WRONG WROTE WRUNG WRYLY XENON YAHOO YANKS YARDS
-YARNS YAWED YAWLS YAWNS YEARN YEARS YEAST YELLS YELPS YETIS YIELD YIKES YODEL YOGIS YOKED YOKEL
-YOKES YOLKS YOURS YOWLS YUANS YUCCA YUCKY YULES YUMMY YURTS ZEBUS ZEROS ZESTS ZESTY ZILCH ZINCS
-ZINGS ZINGY ZIPPY ZONAL ZONED ZONES ZOOMS
+GRIDS GRIEF GRIFT GRIME GRIMY GRIND GRINS GRIPE GRIPS GRIST GRITS GROAN GROAT GROIN GROPE GROSS
+GROUT GROWN GROWS GRUBS GRUEL GRUFF GRUMP GRUNT GUAVA GUILD GUILE GUILT GUISE GULCH GULFS GULLS
+GULLY GULPS GUMBO GUMMY GUPPY GURUS GUSHY GUSTO GUSTS GUSTY GUTSY GYROS HACKS HAIKU HAILS HAIRS
+HAIRY HAKES HALAL HALLS HALOS HALTS HALVE HAMMY HANDS HANGS HANKS HANKY HARDY HAREM HARES HARKS
+HARMS HARPS HARPY HARRY HARSH HARTS HASTE HASTY HATED HATER HATES HAULS HAUNT HAUTE HAVEN HAVES
+HAVOC HAWKS HAZED HAZEL HAZES HEADS HEADY HEALS HEAPS HEARD HEARS HEATH HEATS HEAVE HEEDS HEELS
+HEFTS HEFTY HEIRS HEIST HELIX HELLS HELMS HELPS HEMPS HENCE HENNA HERBS HERDS HERTZ HEWED HEWER
+HEXED HEXES HICKS HIDER HIDES HIGHS HIKED HIKER HIKES HILLS HILLY HILTS HINDS HINTS HIPPO HIPPY
+HIRED HIRES HITCH HIVED HIVES HOARD HOARY HOBOS HOCKS HOIST HOKEY HOKUM HOLDS HOLED HOLES HOLEY
+HOMED HOMER HOMES HOMEY HONED HONES HONKS HONOR HOOCH HOODS HOOEY HOOFS HOOKS HOOKY HOOPS HOOTS
+HOPED HOPES HORDE HORNS HOSED HOSES HOSTS HOTLY HOURS HOVEL HOVER HOWDY HOWLS HUBBY HUFFS HUFFY
+HUGER HULAS HULKS HULLS HUMID HUMOR HUMPH HUMPS HUMUS HUNCH HUNKS HUNKY HUNTS HURLS HURTS HUSKS
+HUSKY HUTCH HYDRA HYENA HYMNS HYPED HYPER HYPES IAMBS ICIER ICILY ICING ICONS IDEAL IDEAS IDIOM
+IDIOT IDLED IDLER IDLES IDOLS IDYLL IMAGE IMBUE IMPEL IMPLY INANE INAPT INBOX INCUR INDEX INDIE
+INEPT INERT INFER INGOT INKED INLAY INLET INNER INPUT INSET INTER INTRO INURE IOTAS IRATE IRKED
+IRONS IRONY ISLES ISLET ISSUE ITCHY ITEMS IVIED IVIES JACKS JADED JADES JAILS JAMBS JAPES JAUNT
+JAWED JAZZY JEANS JEEPS JEERS JERKS JERKY JESTS JETTY JIBED JIBES JIFFY JILTS JIVED JIVES JOCKS
+JOINS JOINT JOIST JOKED JOKER JOKES JOLTS JOULE JOUST JOWLS JOWLY JUICY JUKES JULEP JUMBO JUMPS
+JUMPY JUNCO JUNKS JUNKY JUNTA JUROR KABOB KALES KAPPA KAPUT KARAT KARMA KAZOO KEBAB KEELS KEENS
+KEEPS KERBS KETCH KEYED KHAKI KICKS KICKY KIDDO KIDDY KILLS KILNS KILOS KILTS KINDS KINGS KINKS
+KINKY KIOSK KITED KITES KIWIS KLUTZ KNACK KNAVE KNEAD KNEED KNEES KNELL KNELT KNITS KNOBS KNOLL
+KNOTS KNOWN KNOWS KOOKS KOOKY KRILL KUDOS KUDZU LABOR LACED LACES LACKS LADEN LADES LAGER LAIRD
+LAIRS LAITY LAKES LAMBS LAMED LAMER LAMES LAMPS LANAI LANCE LANDS LANES LANKY LAPEL LAPSE LARCH
+LARDS LARDY LARGO LARKS LARVA LASER LASSO LASTS LATCH LATEX LATHE LATTE LAUDS LAWNS LAXLY LAZED
+LAZES LEACH LEADS LEAFS LEAFY LEAKS LEAKY LEANS LEANT LEAPS LEAPT LEASE LEECH LEEKS LEERS LEERY
+LEFTS LEFTY LEGAL LEGGY LEGIT LEMUR LENDS LEPER LETUP LEVEE LEVER LIARS LIBEL LICKS LIDOS LIEGE
+LIENS LIFER LIFTS LIKED LIKEN LIKES LILTS LIMBO LIMBS LIMED LIMES LIMIT LIMOS LIMPS LINED LINER
+LINES LINGO LINKS LINTS LIONS LIPID LIRAS LISPS LISTS LITER LITHE LITRE LIVED LIVEN LIVER LIVES
+LIVID LOADS LOAMS LOAMY LOANS LOATH LOBBY LOBED LOBES LOCHS LOCKS LOCUS LODES LOFTS LOFTY LOGIC
+LOGIN LOGOS LOINS LOLLS LONER LONGS LOOKS LOOMS LOONS LOONY LOOPS LOOPY LOOTS LOPED LOPES LORDS
+LORES LORRY LOSER LOSES LOTTO LOTUS LOUSE LOUSY LOUTS LOVED LOVER LOVES LOWED LOWER LOWLY LUAUS
+LUBES LUCID LUCRE LUGES LULLS LUMEN LUMPS LUMPY LUNAR LUNGE LUNGS LUPIN LURCH LURED LURES LURID
+LURKS LUSTS LUSTY LUTES LYING LYMPH LYRES LYRIC MACAW MACES MACHO MACRO MADAM MADLY MAFIA MAGES
+MAGMA MAIDS MAILS MAIMS MAINS MAIZE MAJOR MAKER MAKES MALES MALLS MALTS MALTY MAMAS MAMBA MAMBO
+MANED MANES MANGA MANGE MANGY MANIA MANIC MANLY MANNA MANOR MANSE MARES MARKS MARRY MARTS MASKS
+MASON MASTS MATED MATES MATEY MATHS MATTE MATZO MAULS MAUVE MAVEN MAXED MAXIM MAZES MEADS MEALS
+MEALY MEANS MEANT MEATS MEATY MECCA MEDIA MEDIC MEETS MELDS MELEE MELTS MEMES MEMOS MENDS MENUS
+MEOWS MERCY MERGE MERIT MESAS MESSY METED METER METES METRE METRO MEWED MEWLS MICRO MIDGE MIDST
+MIFFS MIKES MILES MILKS MILKY MILLS MIMED MIMES MIMIC MINCE MINDS MINED MINER MINES MINIM MINIS
+MINKS MINOR MINTS MINUS MIRED MIRES MIRTH MISER MISSY MISTS MITER MITES MITRE MITTS MIXED MIXER
+MIXES MIXUP MOANS MOATS MOCHA MOCKS MODAL MODEM MODES MOGUL MOIST MOLAR MOLDS MOLDY MOLES MOLTS
+MOMMY MONKS MOOCH MOODS MOODY MOOED MOONS MOORS MOOTS MOPED MOPES MORAL MORAY MOREL MORNS MORON
+MORPH MOSEY MOSSY MOTEL MOTES MOTHS MOTIF MOTTO MOULD MOULT MOURN MOUSY MOVED MOVER MOVES MOWED
+MOWER MOXIE MUCKS MUCKY MUCUS MUFFS MUGGY MULCH MULES MULLS MUMMY MUNCH MUONS MURAL MURKY MUSED
+MUSES MUSHY MUSKS MUSKY MUSTS MUSTY MUTED MUTES MUTTS MYRRH MYTHS NABOB NACHO NADIR NAIAD NAILS
+NAIVE NAKED NAMED NAMES NANNY NAPES NAPPY NASAL NASTY NATAL NATTY NAVAL NAVEL NAVES NEARS NECKS
+NEEDS NEEDY NEIGH NEONS NERDS NERDY NERVE NERVY NESTS NEWEL NEWER NEWLY NEWSY NEWTS NEXUS NICER
+NICHE NICKS NIECE NIFTY NINES NINJA NINNY NINTH NIPPY NITTY NIXED NOBLY NOCKS NODAL NODES NOISY
+NOMAD NONCE NOOKS NOONS NOOSE NORMS NOSED NOSES NOSEY NOTCH NOTED NOTES NOUNS NOVAS NUBBY NUDES
+NUDGE NUKES NULLS NUMBS NUTTY NYLON NYMPH OAKEN OARED OASES OASIS OATEN OATHS OBESE OBEYS OBOES
+OCCUR OCHER OCHRE OCTAL OCTET ODDER ODDLY ODIUM ODORS ODOUR OFFAL OGLED OGLES OGRES OILED OILER
+OINKS OKAPI OKAYS OKRAS OLDEN OLDER OLDIE OMEGA OMENS OMITS ONSET OOMPH OOZED OOZES OPALS OPENS
+OPERA OPINE OPIUM OPTED OPTIC ORALS ORATE ORCAS ORGAN OSIER OUGHT OUSTS OUTDO OUTED OUTER OVALS
+OVARY OVATE OVENS OVERS OVERT OVINE OVOID OWING OWLET OWNED OXBOW OXIDE OZONE PACED PACER PACES
+PACKS PACTS PADDY PADRE PAEAN PAGAN PAGED PAGER PAGES PAILS PAINS PAIRS PALED PALER PALES PALLS
+PALMS PALSY PANES PANGS PANIC PANSY PANTS PAPAL PAPAS PARED PARES PARKA PARKS PARRY PARSE PARTS
+PASSE PASTS PASTY PATES PATHS PATIO PATSY PATTY PAVED PAVER PAVES PAWED PAWNS PAYEE PAYER PEAKS
+PEAKY PEALS PEARS PEATS PEATY PECAN PECKS PEEKS PEELS PEEPS PEERS PEEVE PELTS PENAL PENCE PENNE
+PEONS PEONY PEPPY PERIL PERKS PERKY PERMS PESKY PESOS PESTO PESTS PETER PETTY PEWEE PHASE PHIAL
+PHLOX PHONY PICAS PICKS PICKY PIERS PIETY PIGGY PIKES PILAF PILED PILES PILLS PINED PINES PINEY
+PINGS PINKS PINKY PINTO PINTS PIOUS PIPED PIPER PIPES PIPIT PIQUE PITAS PITHS PITHY PITON PIVOT
+PIXEL PIXIE PLAID PLAIT PLANS PLAYS PLAZA PLEAD PLEAS PLEAT PLEBS PLIED PLIER PLIES PLINK PLODS
+PLONK PLOPS PLOTS PLOWS PLOYS PLUGS PLUMB PLUME PLUMS PLUNK PLUSH POACH POCKS PODGY POEMS POESY
+POETS POISE POKED POKER POKES POKEY POLED POLES POLIO POLKA POLLS POLOS POLYP PONDS POOLS POOPS
+POPES POPPY PORED PORES PORKY PORTS POSED POSER POSES POSIT POSSE POSTS POTTY POURS POUTS POUTY
+PRAMS PRANK PRATE PRAWN PRAYS PREEN PREPS PREYS PRICK PRIED PRIES PRIGS PRIMA PRIME PRIMP PRIOR
+PRISE PRISM PRIVY PROBE PRODS PROFS PROMO PROMS PRONE PRONG PROOF PROPS PROSE PROVE PROWS PROXY
+PRUDE PRUNE PSALM PSYCH PUCKS PUDGY PUFFS PUFFY PUKES PULLS PULPY PULSE PUMAS PUMPS PUNCH PUNKS
+PUNTS PUPAE PUPAS PUPIL PUREE PURER PURGE PURRS PUSHY PUTTS PUTTY PYGMY PYLON PYRES QUACK QUADS
+QUAFF QUAIL QUAKE QUALM QUARK QUART QUASH QUASI QUAYS QUEER QUELL QUERY QUEUE QUIDS QUIFF QUILL
+QUIPS QUIRK QUITS QUOTA QUOTE QUOTH RABBI RABID RACED RACER RACES RACKS RADAR RADII RADON RAFTS
+RAGED RAGES RAIDS RAILS RAINS RAINY RAJAH RAKED RAKES RALLY RAMEN RAMPS RANDY RANGY RANKS RANTS
+RAPID RARER RASPS RASPY RATED RATES RATIO RATTY RAVED RAVEL RAVES RAWER RAYON RAZED RAZES RAZOR
+REACT READS REALM REAMS REAPS REARM REARS REBAR REBEL REBUS REBUT RECAP RECUR RECUT REDID REEDS
+REEDY REEFS REEKS REELS REFER REFIT REGAL REHAB REIGN REINS RELAY RELIC RELIT REMIT REMIX RENAL
+RENDS RENEW RENTS REPAY REPEL RERAN RERUN RESET RESIN RESTS RETCH RETIE RETRO RETRY REUSE REVEL
+REVUE RHEUM RHINO RICED RICER RICKS RIDES RIFFS RIFLE RIFTS RIGID RIGOR RILED RILES RILLS RIMES
+RINDS RINGS RINKS RIOTS RIPEN RIPER RISEN RISER RISES RISKS RISKY RITES RITZY RIVAL RIVEN RIVET
+ROACH ROADS ROAMS ROANS ROARS ROBED ROBES ROCKS RODEO ROGER ROGUE ROILS ROLES ROLLS ROMAN ROMPS
+RONDO ROOFS ROOKS ROOMS ROOMY ROOST ROOTS ROPED ROPES ROSES ROSIN ROTAS ROTOR ROUGE ROUGH ROUSE
+ROUST ROUTS ROVED ROVER ROVES ROWAN ROWDY ROWED ROWER RUBES RUBLE RUCKS RUDDY RUDER RUFFS RUGBY
+RUING RUINS RULED RULES RUMBA RUMMY RUMOR RUMPS RUNES RUNGS RUNIC RUNNY RUNTS RUPEE RURAL RUSES
+RUSKS RUSTS RUSTY SABER SABLE SABRE SACKS SADLY SAFER SAFES SAGAS SAGER SAGES SAGGY SAGOS SAILS
+SAINT SAKES SALES SALLY SALON SALSA SALTS SALTY SALVE SALVO SAMBA SANDS SANER SAPPY SARIS SASSY
+SATAY SATED SATES SATIN SATYR SAUCY SAUNA SAUTE SAVED SAVER SAVES SAVOR SAVVY SAWED SAXES SCABS
+SCALD SCALP SCALY SCAMP SCAMS SCANS SCANT SCARE SCARP SCARS SCARY SCATS SCION SCOFF SCOLD SCONE
+SCOOT SCOPE SCORN SCOUR SCOWL SCOWS SCRAM SCREE SCREW SCRIM SCRIP SCRUB SCRUM SCUBA SCUDS SCUFF
+SCULL SCUMS SEALS SEAMS SEARS SEATS SECTS SEDAN SEDGE SEEDS SEEDY SEEKS SEEMS SEEPS SEERS SEGUE
+SEIZE SELLS SEMIS SENDS SEPIA SERFS SERGE SERIF SERUM SERVO SETUP SEVER SEWED SEWER SEXES SHACK
+SHADY SHAFT SHAHS SHAKY SHALE SHALL SHALT SHAME SHAMS SHANK SHARD SHAVE SHEAF SHEAR SHEDS SHEEN
+SHEER SHEIK SHIED SHIER SHIES SHIFT SHILL SHIMS SHINS SHIPS SHIRE SHIRK SHIVS SHOAL SHOCK SHOES
+SHONE SHOOK SHOOS SHOOT SHOPS SHORN SHOTS SHOVE SHOWN SHOWS SHOWY SHRED SHREW SHRUG SHUCK SHUNS
+SHUNT SHUSH SHUTS SHYER SHYLY SIDED SIDES SIDLE SIEGE SIEVE SIFTS SIGHS SIGMA SIGNS SILKS SILKY
+SILLS SILOS SILTS SILTY SINCE SINES SINEW SINGE SINGS SINKS SINUS SIRED SIREN SIRES SISAL SISSY
+SITAR SITED SITES SIXES SIXTH SIXTY SIZED SIZES SKEIN SKEWS SKIDS SKIED SKIER SKIES SKIFF SKIMP
+SKIMS SKINK SKINS SKIPS SKITS SKUAS SKULK SKULL SKUNK SLABS SLACK SLAGS SLAIN SLAKE SLAMS SLANG
+SLANT SLAPS SLASH SLATS SLAVE SLAWS SLAYS SLEDS SLEEK SLEPT SLEWS SLICK SLIME SLIMS SLIMY SLING
+SLINK SLIPS SLITS SLOBS SLOES SLOGS SLOOP SLOPS SLOSH SLOTH SLOTS SLOWS SLUGS SLUMP SLUMS SLUNG
+SLUNK SLURP SLURS SLYER SLYLY SMACK SMASH SMEAR SMELT SMIRK SMITE SMITH SMOCK SMOGS SMOKY SMOTE
+SMUTS SNAFU SNAGS SNAKY SNAPS SNARE SNARF SNARL SNEER SNIDE SNIPE SNIPS SNITS SNOBS SNOOD SNOOP
+SNOOT SNORT SNOTS SNOWS SNUBS SNUCK SNUFF SOAKS SOAPS SOAPY SOARS SOBER SOCKS SODAS SOFAS SOFTY
+SOGGY SOILS SOLED SOLES SOLOS SONAR SONGS SONIC SONNY SOOTH SOOTS SOOTY SOPPY SORES SORRY SORTS
+SOUGH SOULS SOUPS SOUPY SOURS SOUSE SOWED SOWER SPACY SPANK SPANS SPARS SPASM SPATE SPATS SPAWN
+SPAYS SPEAR SPECK SPECS SPELT SPENT SPEWS SPICY SPIED SPIEL SPIES SPIKE SPIKY SPILT SPINS SPINY
+SPIRE SPITE SPITS SPLAT SPLAY SPLIT SPOIL SPOKE SPOOF SPOOK SPOOL SPOOR SPORE SPOTS SPOUT SPRAT
+SPREE SPRIG SPUDS SPUME SPUNK SPURN SPURS SPURT SQUAB SQUAD SQUAT SQUIB SQUID STABS STAFF STAGS
+STAGY STAID STAIN STAKE STALE STALK STALL STANK STARK STARS STASH STATE STATS STAVE STAYS STEAD
+STEAK STEAL STEED STEER STEIN STEMS STEPS STERN STEWS STIFF STILE STILT STINK STINT STIRS STOAT
+STOCK STOIC STOKE STOLE STOMP STONY STOOD STOOP STOPS STORK STOUT STOWS STREP STREW STRIP STROP
+STRUM STRUT STUBS STUCK STUDS STUDY STUFF STUMP STUNG STUNK STUNS STUNT STYES STYLE SUAVE SUDSY
+SUEDE SUING SUITE SUITS SULKS SULKY SULLY SUMAC SUMPS SURER SURFS SURGE SURLY SUSHI SWABS SWAGS
+SWAIN SWAMI SWANK SWANS SWAPS SWARD SWARM SWASH SWATH SWATS SWAYS SWEAR SWEDE SWELL SWEPT SWIGS
+SWILL SWIMS SWINE SWIPE SWISH SWOON SWOOP SWORD SWORE SWORN SWUNG SYLPH SYNCS SYNOD SYNTH SYRUP
+TABBY TABOO TACIT TACKS TACKY TACOS TAFFY TAILS TAINT TAKEN TAKER TAKES TALCS TALES TALKS TALLY
+TALON TAMED TAMER TAMES TAMPS TANGO TANGS TANGY TANKS TAPED TAPER TAPES TAPIR TARDY TARES TARNS
+TAROS TAROT TARPS TARRY TARTS TASKS TATER TATTY TAUNT TAUPE TAWNY TAXED TAXES TAXIS TEAKS TEALS
+TEAMS TEARS TEARY TEASE TEATS TECHS TEDDY TEEMS TEENS TEENY TELLS TEMPO TEMPT TENDS TENET TENON
+TENOR TENSE TENTH TENTS TEPEE TEPID TERMS TERNS TERRY TERSE TESTS TESTY TEXTS THAWS THEFT THEIR
+THEME THERE THESE THETA THIEF THIGH THINE THINS THIRD THONG THOSE THREW THROB THRUM THUDS THUGS
+THUMP THYME TIARA TIBIA TICKS TIDAL TIDED TIDES TIERS TIFFS TIGHT TIKES TILDE TILED TILER TILES
+TILLS TILTS TIMED TIMES TIMID TINES TINGE TINGS TINNY TINTS TIPSY TIRES TITAN TITHE TIZZY TOADS
+TOADY TODDY TOGAS TOILS TOKES TOLLS TOMBS TOMES TONAL TONED TONER TONES TONGS TONIC TONNE TOOLS
+TOONS TOOTS TOPAZ TOPIC TOQUE TORSO TORTE TORTS TORUS TOTED TOTEM TOTES TOUGH TOURS TOUTS TOWED
+TOWNS TOXIC TOXIN TOYED TRACT TRAIT TRAMS TRAPS TRASH TRAWL TRAYS TREAD TREED TREES TREKS TREND
+TRESS TRIAD TRIAL TRIBE TRICE TRIED TRIER TRIES TRIKE TRILL TRIMS TRIOS TRIPE TRIPS TRITE TROLL
+TROMP TROOP TROPE TROTH TROTS TROVE TRUCE TRUER TRULY TRUMP TRUSS TRYST TSARS TUBAS TUBBY TUBER
+TUBES TUCKS TUFTS TULLE TUMMY TUMOR TUNAS TUNED TUNER TUNES TUNIC TURBO TURFS TURNS TUSKS TUTOR
+TUTUS TWAIN TWANG TWEAK TWEED TWEEN TWEET TWERP TWIGS TWILL TWINS TWITS TYING TYKES TYPED TYPES
+TYPOS TYRES UDDER ULCER ULTRA UMAMI UMBER UMBRA UNBAR UNCAP UNCUT UNDID UNDUE UNFED UNFIT UNIFY
+UNION UNITE UNITS UNITY UNLIT UNMET UNPIN UNSET UNTIE UNWED UNZIP UPEND UPPED UPSET URBAN URGED
+URGES URINE USAGE USERS USHER USING USUAL USURP USURY UTTER UVULA VAGUE VALES VALET VALID VALOR
+VALVE VAMPS VANES VAPID VAPOR VASES VAULT VAUNT VEERS VEGAN VEILS VEINS VEINY VELDT VENAL VENDS
+VENOM VENTS VENUE VERBS VERGE VERSE VERSO VERVE VESTS VETCH VEXED VEXES VIALS VIBES VICAR VICES
+VIEWS VIGIL VIGOR VILER VILLA VINES VINYL VIOLA VIOLS VIPER VIRAL VIREO VIRUS VISAS VISES VISOR
+VISTA VITAL VIVID VIXEN VOCAL VODKA VOGUE VOIDS VOILA VOILE VOLES VOLTS VOMIT VOTED VOTER VOTES
+VOUCH VOWED VOWEL VYING WACKY WADED WADER WADES WADIS WAFER WAFTS WAGED WAGER WAGES WAIFS WAILS
+WAITS WAIVE WAKED WAKEN WAKES WALKS WALLS WALTZ WANDS WANED WANES WANLY WANTS WARDS WARES WARMS
+WARNS WARPS WARTS WARTY WASPS WASTE WATTS WAVED WAVER WAVES WAXED WAXEN WAXES WEALS WEANS WEARS
+WEARY WEDGE WEEDS WEEDY WEEKS WEENY WEEPS WEEPY WEFTS WEIGH WEIRD WEIRS WELDS WELLS WELLY WELSH
+WELTS WENCH WENDS WETLY WHACK WHAMS WHARF WHELK WHELP WHETS WHICH WHIFF WHIMS WHINE WHINY WHIPS
+WHIRS WHIST WHITS WHIZZ WHOOP WHOPS WHORL WHOSE WICKS WIDEN WIDER WIDOW WIDTH WIELD WIGHT WILES
+WILLS WILTS WIMPS WIMPY WINCE WINCH WINDS WINDY WINED WINES WINGS WINKS WINOS WIPED WIPER WIPES
+WIRED WIRES WISED WISER WISPS WISPY WITTY WIVES WOKEN WOLFS WOMBS WOMEN WONKS WONKY WOODS WOODY
+WOOED WOOER WOOFS WOOLS WOOLY WOOZY WORDS WORDY WORKS WORMS WORMY WORRY WORSE WORST WOULD WOUND
+WOVEN WOWED WRACK WRAPS WRATH WREAK WRECK WRENS WREST WRING WRITS WRONG WROTE WRUNG WRYLY XENON
+YAHOO YANKS YARDS YARNS YAWED YAWLS YAWNS YEARN YEARS YEAST YELLS YELPS YETIS YIELD YIKES YODEL
+YOGIS YOKED YOKEL YOKES YOLKS YOURS YOWLS YUANS YUCCA YUCKY YULES YUMMY YURTS ZEBUS ZEROS ZESTS
+ZESTY ZILCH ZINCS ZINGS ZINGY ZIPPY ZONAL ZONED ZONES ZOOMS
