@@ -1,0 +1,4 @@
+// The game that's being played.
+import ./rules/levels
+
+pub var walk = levels.puzzles[0].start()
