@@ -1,7 +1,8 @@
+import ./keys
 import ./stage { Stage }
 
 view Page() {
-  <div class="page">
+  <div class="page" on.keydown={keys.press(event)}>
     <header class="banner"><h1>"The Dachshund’s Sweater"</h1></header>
     <main><Stage/></main>
   </div>

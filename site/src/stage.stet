@@ -5,13 +5,14 @@ import ./game
 import ./picture/backdrop { draw_backdrop }
 import ./picture/brush { Brush }
 import ./picture/camera { Camera }
+import ./picture/motion { Motion }
 import ./picture/point { Point, point }
 import ./picture/scene { draw_scene }
 
 var screen = Point {}
 
-live ground = game.walk.yard.ground
-live camera = Camera(@ground, @screen)
+live yard = game.walk.yard
+live camera = Camera(@yard.ground, @screen)
 
 fn follow_size(stage: HTMLElement) {
   ResizeObserver(_ => {
@@ -21,23 +22,33 @@ fn follow_size(stage: HTMLElement) {
 }
 
 task paint_backdrop {
-  restart on @ground, @screen
+  restart on @yard, @screen
 
   await next_draw()
   canvas = document.element("canvas#backdrop")
-  if Brush.on(canvas, @camera) is some(brush) { draw_backdrop(brush, @camera, @ground) }
+  if Brush.on(canvas, @camera) is some(brush) { draw_backdrop(brush, @camera, @yard.ground) }
 }
 
-fn animate(canvas: HTMLCanvasElement) {
+task animate {
+  restart on @yard
+
+  await next_draw()
+  canvas = document.element("canvas#yard")
+  var motion = Motion(game.walk)
+  var last_frame = await Window.next_frame()
   loop {
-    _ = await Window.next_frame()
-    if Brush.on(canvas, @camera) is some(brush) { draw_scene(brush, game.walk) }
+    now = await Window.next_frame()
+
+    // A hidden tab gets no frames, so a long gap counts as a short one.
+    motion.advance(game.walk, min(now - last_frame, 100.0) / 1000.0)
+    last_frame = now
+    if Brush.on(canvas, @camera) is some(brush) { draw_scene(brush, game.walk, motion) }
   }
 }
 
 pub view Stage() {
   <div class="stage" on.mount={follow_size(element)}>
     <canvas id="backdrop" aria-hidden="true"></canvas>
-    <canvas id="yard" role="img" aria-label="The yard" on.mount={await animate(element)}></canvas>
+    <canvas id="yard" role="img" aria-label="The yard"></canvas>
   </div>
 }

@@ -3,12 +3,28 @@ import ../rules/walk { Walk }
 import ../rules/yard { Yard }
 import ./blocks { paint_at }
 import ./brush { Brush }
+import ./dog { draw_dog }
+import ./motion { Motion }
 import ./point { center_of }
 import ./scenery
+import ./spine { Spine }
 
-pub fn draw_scene(brush: Brush, walk: Walk) {
+// Snow fills in her tracks once they're this many squares behind her nose.
+const track_length = 40.0
+
+pub fn draw_scene(brush: Brush, walk: Walk, motion: Motion) {
+  spine = Spine { trail: walk.trail, nose: motion.nose }
+  draw_tracks(brush, spine)
   draw_trays(brush, walk.yard)
+  draw_dog(brush, walk.yard, spine, motion)
   draw_standing_things(brush, walk.yard)
+}
+
+// Her legs are so short that she plows a furrow.
+fn draw_tracks(brush: Brush, spine: Spine) {
+  furrow = spine.points(max(spine.nose - track_length, 0.0), spine.nose)
+  brush.line("rgb(120 150 210 / 0.16)", 60.0, furrow)
+  brush.line("rgb(255 255 255 / 0.35)", 40.0, furrow)
 }
 
 fn draw_trays(brush: Brush, yard: Yard) {

@@ -1,0 +1,43 @@
+import test_tabs { BrowserTab, TestColor, css, open_blank_tab, wait }
+import ./picture/camera { Camera }
+import ./picture/point { Point, point }
+import ./rules/ground { Ground }
+
+// Opens the page with few frames a second, which makes waiting quick.
+pub fn open_page(address: Str) -> BrowserTab {
+  tab = open_blank_tab()
+  tab.set_frame_rate(10)
+  tab.visit(address)
+  wait(300ms)
+  tab
+}
+
+// Presses an arrow key for each of U, D, L and R.
+pub fn steer(tab: BrowserTab, route: Str) {
+  for initial in route.chars {
+    tab.press(match initial {
+      'U' => "up"
+      'D' => "down"
+      'L' => "left"
+      else => "right"
+    })
+  }
+}
+
+// The yard as it lies on the screen. Places are in squares, so (0.5, 0.5) is the first one's
+// middle.
+pub data Board { tab: BrowserTab, camera: Camera }
+
+pub fn Board.new(tab: BrowserTab, width: Size, height: Size) -> Board {
+  box = tab.bounding_box(css("#yard"))
+  Board { tab, camera: Camera(Ground.of_snow(width, height), point(box.width, box.height)) }
+}
+
+pub fn Board.pixel(self, x: F64, y: F64) -> Point {
+  @camera.origin + point(x, y) * (100.0 * @camera.scale)
+}
+
+pub fn Board.color_at(self, x: F64, y: F64) -> TestColor {
+  pixel = @pixel(x, y)
+  @tab.color_at(css("#yard"), pixel.x, pixel.y)
+}
