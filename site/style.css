@@ -7,6 +7,7 @@
   --cream: #fff6e3;
   --cranberry: #b92b3a;
   --pine: #1f6f5c;
+  --gold: #ffd45e;
   --ink: #3a2a26;
   --radius: 12px;
   --font-sans: ui-rounded, "Trebuchet MS", system-ui, sans-serif;
@@ -16,7 +17,7 @@
 body { margin: 0; color: var(--ink); background: var(--cream) }
 
 .page { display: grid; grid-template: auto minmax(0, 1fr) / minmax(0, 1fr); height: 100dvh }
-.page > main { display: grid }
+.page > main { display: grid; grid-template: minmax(0, 1fr) / minmax(0, 1fr) 360px }
 
 .banner {
   display: flex;

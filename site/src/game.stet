@@ -2,12 +2,30 @@
 import ./rules/grid { Direction }
 import ./rules/levels
 import ./rules/spelling
+import ./rules/walk { Obstacle }
 
+pub var puzzle = levels.puzzles[0]
 pub var walk = levels.puzzles[0].start()
 
+// What stopped her last step, until she next moves.
+pub var obstacle: Obstacle? = none
+
+pub live verdicts = @walk.yard.lines.map(line => spelling.verdict(@walk, line))
 pub live is_won = spelling.is_won(@walk)
 
 // She settles down as soon as she has won, so that a held key can't carry her past the answer.
 pub fn step(direction: Direction) {
-  if not @is_won { _ = @walk.step(direction) }
+  if @is_won { return }
+  @obstacle = @walk.obstacle(direction)
+  _ = @walk.step(direction)
+}
+
+pub fn undo() {
+  @walk.undo()
+  @obstacle = none
+}
+
+pub fn start_over() {
+  @walk = @puzzle.start()
+  @obstacle = none
 }

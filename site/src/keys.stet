@@ -1,18 +1,35 @@
 // What the keyboard does.
+import widgets/shortcuts { Command }
 import ./game
 import ./rules/grid { Direction }
 
-table direction_of(key: Str) -> Direction? {
-  "arrowup" or "w"    => :up
-  "arrowdown" or "s"  => :down
-  "arrowleft" or "a"  => :left
-  "arrowright" or "d" => :right
-  else                => none
-}
+pub type Order = step(Direction) | undo | start_over
+
+pub const main_keys: List<Command<Order>> = [
+  Command { id: :step(:up), label: "Up", keys: "up" },
+  Command { id: :step(:down), label: "Down", keys: "down" },
+  Command { id: :step(:left), label: "Left", keys: "left" },
+  Command { id: :step(:right), label: "Right", keys: "right" },
+  Command { id: :undo, label: "Undo", keys: "z" },
+  Command { id: :start_over, label: "Start over", keys: "r" },
+]
+
+const other_keys: List<Command<Order>> = [
+  Command { id: :step(:up), label: "Up", keys: "w" },
+  Command { id: :step(:down), label: "Down", keys: "s" },
+  Command { id: :step(:left), label: "Left", keys: "a" },
+  Command { id: :step(:right), label: "Right", keys: "d" },
+  Command { id: :undo, label: "Undo", keys: "mod+z" },
+  Command { id: :undo, label: "Undo", keys: "backspace" },
+]
+
+var listener = shortcuts.Listener()
 
 pub fn press(event: KeyEvent) {
-  if event.ctrl or event.meta or event.alt { return }
-  direction = direction_of(event.key.lower_ascii()) else return
-  event.prevent_default()
-  game.step(direction)
+  order = @listener.press(event, main_keys + other_keys) else return
+  match order {
+    :step(direction) => game.step(direction)
+    :undo => game.undo()
+    :start_over => game.start_over()
+  }
 }

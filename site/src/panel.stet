@@ -1,0 +1,72 @@
+// The words, the count of steps and the buttons, beside the yard.
+import icons { Icon }
+import ./game
+import ./picture/blocks { paint_of_line }
+import ./remarks { remark_on }
+import ./rules/levels
+import ./rules/lines { Line }
+import ./rules/spelling { Verdict, letter_at, spelling }
+
+pub view Panel() {
+  <aside class="panel">
+    <header>
+      <hgroup><p>"Yard 1"</p><h2>{levels.levels[0].title}</h2></hgroup>
+      <dl class="count">
+        <div><dt>"Steps"</dt><dd id="steps">{game.walk.steps()}</dd></div>
+        <div><dt>"Par"</dt><dd id="par">{game.puzzle.par()}</dd></div>
+      </dl>
+    </header>
+    <Sweater/>
+    <ul class="words" aria-label="Words">
+      for i, line in game.walk.yard.lines key i { <Word number={i} line={line}/> }
+    </ul>
+    <p class="remark" role="status">
+      {remark_on(game.walk, game.obstacle) else levels.levels[0].tip}
+    </p>
+    <Controls/>
+  </aside>
+}
+
+// Her letters laid out straight, since they're hard to count once she's bent.
+view Sweater() {
+  <ol class="sweater" aria-label="Her letters, from nose to tail">
+    for i, letter in game.walk.yard.sweater key i {
+      <li class.in-gap={game.walk.yard.ground.at(game.walk.part(i + 1)) == :gap}>"{letter}"</li>
+    }
+  </ol>
+}
+
+view Word(number: Int, line: Line) {
+  verdict = game.verdicts.get(number) else return
+
+  <li
+    class="is-{verdict.name}"
+    style.color={paint_of_line(number).color}
+    aria-label="{spelling(game.walk, line)}, {line.heading.name}, {description_of(verdict)}"
+  >
+    for i, spot in line.spots() key i {
+      <b class.gap={game.walk.yard.ground.at(spot) == :gap}>
+        if letter_at(game.walk, spot) is some(letter) { "{letter}" }
+      </b>
+    }
+    if verdict == :word { <Icon name={icons.check}/> }
+    if verdict == :nonsense { <small>{description_of(verdict)}</small> }
+  </li>
+}
+
+table description_of(verdict: Verdict) -> Str {
+  :unfinished => "unfinished"
+  :nonsense   => "not in her book"
+  :word       => "complete"
+}
+
+view Controls() {
+  <div class="buttons">
+    <button disabled={game.walk.steps() == 0} on.click={game.undo()}>
+      <Icon name={icons.undo_2}/>"Undo"
+    </button>
+    <button disabled={game.walk.steps() == 0} on.click={game.start_over()}>
+      <Icon name={icons.rotate_ccw}/>"Start over"
+    </button>
+  </div>
+}
