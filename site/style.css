@@ -32,3 +32,5 @@ body { margin: 0; color: var(--ink); background: var(--cream) }
 
 .stage { position: relative; background: #47609a }
 .stage canvas { position: absolute; inset: 0; width: 100%; height: 100% }
+#yard { touch-action: none; user-select: none; -webkit-tap-highlight-color: transparent }
+#yard.can-go { cursor: pointer }

@@ -1,5 +1,6 @@
 // The game that's being played.
-import ./rules/grid { Direction }
+import ./rules/grid { Direction, Spot }
+import ./rules/leash
 import ./rules/levels
 import ./rules/spelling
 import ./rules/walk { Obstacle }
@@ -18,6 +19,10 @@ pub fn step(direction: Direction) {
   if @is_won { return }
   @obstacle = @walk.obstacle(direction)
   _ = @walk.step(direction)
+}
+
+pub fn lead_to(target: Spot) {
+  for direction in leash.steps_toward(@walk, target) { step(direction) }
 }
 
 pub fn undo() {

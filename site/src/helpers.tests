@@ -41,3 +41,17 @@ pub fn Board.color_at(self, x: F64, y: F64) -> TestColor {
   pixel = @pixel(x, y)
   @tab.color_at(css("#yard"), pixel.x, pixel.y)
 }
+
+// Moves the mouse to the middle of a square.
+pub fn Board.point_at(self, x: Int, y: Int) {
+  pixel = @pixel(F64(x) + 0.5, F64(y) + 0.5)
+  @tab.point_at(css("#yard"), pixel.x, pixel.y)
+}
+
+pub fn Board.click(self, x: Int, y: Int) {
+  @point_at(x, y)
+  @tab.pointer_down()
+  @tab.pointer_up()
+}
+
+pub fn steps(tab: BrowserTab) -> Text { tab.texts(css("#steps"))[0] }

@@ -65,5 +65,17 @@ li { margin: 0 }
 
 .remark { min-height: 4.5em; margin: 0; line-height: 1.45 }
 
-.buttons { display: flex; gap: 8px; margin-top: auto }
+.controls { display: grid; gap: 16px; margin-top: auto }
+.controls button { touch-action: manipulation }
+
+.arrows { display: grid; grid-template: ". up ." 48px "left down right" 48px / 56px 56px 56px; gap: 6px; justify-content: center }
+.arrows button { height: auto; padding: 0; border: 0; color: var(--cream); background: var(--pine); box-shadow: 0 3px 0 #124638 }
+.arrows button:active { translate: 0 2px; box-shadow: 0 1px 0 #124638 }
+.arrows :global(svg) { width: 24px; height: 24px; stroke-width: 2.6 }
+.to-up { grid-area: up }
+.to-down { grid-area: down }
+.to-left { grid-area: left }
+.to-right { grid-area: right }
+
+.buttons { display: flex; gap: 8px }
 .buttons button { flex: auto; min-height: 44px; padding-inline: 10px; font-weight: 700 }

@@ -3,6 +3,7 @@ import icons { Icon }
 import ./game
 import ./picture/blocks { paint_of_line }
 import ./remarks { remark_on }
+import ./rules/grid { Direction }
 import ./rules/levels
 import ./rules/lines { Line }
 import ./rules/spelling { Verdict, letter_at, spelling }
@@ -23,7 +24,7 @@ pub view Panel() {
     <p class="remark" role="status">
       {remark_on(game.walk, game.obstacle) else levels.levels[0].tip}
     </p>
-    <Controls/>
+    <div class="controls"><Arrows/><Buttons/></div>
   </aside>
 }
 
@@ -60,7 +61,28 @@ table description_of(verdict: Verdict) -> Str {
   :word       => "complete"
 }
 
-view Controls() {
+table arrow_for(direction: Direction) -> icons.Drawing {
+  :up    => icons.arrow_up
+  :down  => icons.arrow_down
+  :left  => icons.arrow_left
+  :right => icons.arrow_right
+}
+
+view Arrows() {
+  <div class="arrows" role="group" aria-label="Steer">
+    for direction in Direction.all {
+      <button
+        class="to-{direction.name}"
+        aria-label="Step {direction.name}"
+        on.click={game.step(direction)}
+      >
+        <Icon name={arrow_for(direction)}/>
+      </button>
+    }
+  </div>
+}
+
+view Buttons() {
   <div class="buttons">
     <button disabled={game.walk.steps() == 0} on.click={game.undo()}>
       <Icon name={icons.undo_2}/>"Undo"

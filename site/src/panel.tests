@@ -1,9 +1,8 @@
 import test_tabs { BrowserTab, css, role }
-import ./helpers { open_page, steer }
+import ./helpers { open_page, steer, steps }
 
 with test_tabs
 
-fn steps(tab: BrowserTab) -> List<Text> { tab.texts(css("#steps")) }
 fn remark(tab: BrowserTab) -> Text { tab.texts(css(".remark"))[0] }
 fn word(tab: BrowserTab) -> Text { tab.name_of(css(".words li")) }
 
@@ -17,19 +16,19 @@ test "the word changes as her letters slide through its gap" {
   expect tab.texts(css(".words b")) == ["D", "W", "G"]
   expect remark(tab) == "Every gap is full, but DWG isn’t a word that she knows."
   steer(tab, "U")
-  expect word(tab) == "DOG, across, complete" and steps(tab) == ["5"]
+  expect word(tab) == "DOG, across, complete" and steps(tab) == "5"
 }
 
 test "a blocked step isn't counted, and the page says what's in the way" {
   tab = open_page("/")
   steer(tab, "R")
-  expect remark(tab).starts_with("Dachshunds don’t do reverse") and steps(tab) == ["0"]
+  expect remark(tab).starts_with("Dachshunds don’t do reverse") and steps(tab) == "0"
   steer(tab, "D")
   expect remark(tab) == "That’s the fence."
   steer(tab, "UU")
   expect remark(tab) == "The blocks are frozen to the ground."
   steer(tab, "RD")
-  expect remark(tab) == "She can’t cross herself." and steps(tab) == ["2"]
+  expect remark(tab) == "She can’t cross herself." and steps(tab) == "2"
   steer(tab, "RRRU")
   expect remark(tab) == "The snowman won’t budge."
   tab.click("Undo")
@@ -42,12 +41,12 @@ test "Undo gets her out of a corner, and Start over goes all the way back" {
   steer(tab, "LU")
   tab.click("Start over")
   steer(tab, "URRDRURD")
-  expect remark(tab).starts_with("She’s boxed in") and steps(tab) == ["8"]
+  expect remark(tab).starts_with("She’s boxed in") and steps(tab) == "8"
   tab.press("z")
-  expect steps(tab) == ["7"] and not remark(tab).starts_with("She’s boxed in")
+  expect steps(tab) == "7" and not remark(tab).starts_with("She’s boxed in")
   tab.press("r")
   tab.press("z")
-  expect steps(tab) == ["0"]
+  expect steps(tab) == "0"
 }
 
 test "a held key keeps her walking, but doesn't carry her past a win" {
@@ -57,5 +56,5 @@ test "a held key keeps her walking, but doesn't carry her past a win" {
   for _ in 0..2 { tab.key_repeat("up") }
   tab.key_up("up")
   steer(tab, "RR")
-  expect steps(tab) == ["5"] and word(tab) == "DOG, across, complete"
+  expect steps(tab) == "5" and word(tab) == "DOG, across, complete"
 }

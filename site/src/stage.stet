@@ -8,11 +8,51 @@ import ./picture/camera { Camera }
 import ./picture/motion { Motion }
 import ./picture/point { Point, point }
 import ./picture/scene { draw_scene }
+import ./rules/grid { Direction, Spot }
+import ./rules/leash
 
 var screen = Point {}
 
+// The pointer that's dragging her, and the square that it or a resting mouse was last over.
+var dragging: Int? = none
+var pointed_at: Spot? = none
+
 live yard = game.walk.yard
 live camera = Camera(@yard.ground, @screen)
+
+// The way that a click would take her.
+live preview = match @pointed_at {
+  some(spot) if @dragging is none and not game.is_won => leash.steps_toward(game.walk, spot)
+  else => List<Direction>()
+}
+
+live description = {
+  nose = game.walk.nose()
+  "The yard. Her nose is in column {nose.x + 1}, row {nose.y + 1}."
+}
+
+fn press(event: PointerEvent) {
+  if event.button != 0 or @dragging is not none { return }
+  @dragging = event.id
+  @pointed_at = none
+  move(event)
+}
+
+fn move(event: PointerEvent) {
+  if @dragging is some(id) and id != event.id { return }
+  spot = @camera.spot_at(point(event.x, event.y))
+
+  // Only a new square leads her on, or a trembling finger would repeat a step that was just undone.
+  if spot == @pointed_at { return }
+  @pointed_at = spot
+  if @dragging is not none { game.lead_to(spot) }
+}
+
+fn release(event: PointerEvent) {
+  if @dragging is some(id) and id != event.id { return }
+  @dragging = none
+  @pointed_at = none
+}
 
 fn follow_size(stage: HTMLElement) {
   ResizeObserver(_ => {
@@ -42,13 +82,23 @@ task animate {
     // A hidden tab gets no frames, so a long gap counts as a short one.
     motion.advance(game.walk, min(now - last_frame, 100.0) / 1000.0)
     last_frame = now
-    if Brush.on(canvas, @camera) is some(brush) { draw_scene(brush, game.walk, motion) }
+    if Brush.on(canvas, @camera) is some(brush) { draw_scene(brush, game.walk, motion, @preview) }
   }
 }
 
 pub view Stage() {
   <div class="stage" on.mount={follow_size(element)}>
     <canvas id="backdrop" aria-hidden="true"></canvas>
-    <canvas id="yard" role="img" aria-label="The yard"></canvas>
+    <canvas
+      id="yard"
+      role="img"
+      aria-label={@description}
+      class.can-go={not @preview.is_empty()}
+      on.pointerdown={press(event)}
+      on.pointermove={move(event)}
+      on.pointerup={release(event)}
+      on.pointercancel={release(event)}
+      on.pointerleave={release(event)}
+    ></canvas>
   </div>
 }

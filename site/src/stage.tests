@@ -1,5 +1,5 @@
-import test_tabs { css, wait }
-import ./helpers { Board, open_page, steer }
+import test_tabs { BrowserTab, css, wait }
+import ./helpers { Board, open_page, steer, steps }
 
 with test_tabs
 
@@ -31,4 +31,59 @@ test "she's drawn where the arrow keys have taken her, stripe by stripe" {
   expect seen_at(board, 4.5, 2.5) == "fur"
   expect [3.5, 2.5].map(x => seen_at(board, x + 0.1, 3.72)) == ["green", "red"]
   expect [1.5, 2.5, 3.5, 4.5].all(x => seen_at(board, x, 4.72) == "snow")
+}
+
+fn nose(tab: BrowserTab) -> Text {
+  tab.name_of(css("#yard")).replace("The yard. Her nose is in ", "")
+}
+
+test "resting the mouse on a square shows her way there, and a click takes it" {
+  tab = open_page("/")
+  board = Board(tab, 6, 5)
+  expect board.color_at(3.5, 3.5).a == 0
+  board.point_at(4, 3)
+  wait(200ms)
+  expect board.color_at(3.5, 3.5).a > 0 and steps(tab) == "0"
+  board.click(4, 3)
+  expect nose(tab) == "column 5, row 4." and steps(tab) == "4"
+}
+
+test "she follows a drag, ignores it over blocks and her own back, and stops when it's let go" {
+  tab = open_page("/")
+  board = Board(tab, 6, 5)
+  board.point_at(1, 4)
+  tab.pointer_down()
+  for (x, y) in [(1, 3), (1, 2), (2, 3), (1, 3), (2, 3), (3, 3)] { board.point_at(x, y) }
+  expect nose(tab) == "column 4, row 4." and steps(tab) == "3"
+  tab.pointer_up()
+  board.point_at(4, 3)
+  expect steps(tab) == "3"
+}
+
+test "a click beyond the winning square stops her on it" {
+  tab = open_page("/")
+  steer(tab, "URUU")
+  Board(tab, 6, 5).click(5, 1)
+  expect nose(tab) == "column 4, row 2." and steps(tab) == "5"
+}
+
+test "a second finger doesn't steer her, and an interrupted touch doesn't block the next" {
+  tab = open_page("/")
+  board = Board(tab, 6, 5)
+  (above, beside, beyond) = (board.pixel(1.5, 3.5), board.pixel(0.5, 3.5), board.pixel(2.5, 3.5))
+  tab.finger_down(css("#yard"), above.x, above.y)
+  tab.finger_down(css("#yard"), beside.x, beside.y, finger: 2)
+  expect nose(tab) == "column 2, row 4."
+  tab.cancel_touch()
+  tab.finger_down(css("#yard"), beyond.x, beyond.y, finger: 3)
+  expect nose(tab) == "column 3, row 4."
+}
+
+test "the arrow buttons steer her too" {
+  tab = open_page("/")
+  for direction in ["left", "up", "right", "right", "right", "down"] {
+    tab.click("Step {direction}")
+  }
+
+  expect nose(tab) == "column 4, row 5." and steps(tab) == "6"
 }

@@ -1,4 +1,5 @@
 // Puts the moving part of the picture together, from the ground upward.
+import ../rules/grid { Direction, Spot }
 import ../rules/walk { Walk }
 import ../rules/yard { Yard }
 import ./blocks { paint_at }
@@ -12,10 +13,11 @@ import ./spine { Spine }
 // Snow fills in her tracks once they're this many squares behind her nose.
 const track_length = 40.0
 
-pub fn draw_scene(brush: Brush, walk: Walk, motion: Motion) {
+pub fn draw_scene(brush: Brush, walk: Walk, motion: Motion, preview: [Direction]) {
   spine = Spine { trail: walk.trail, nose: motion.nose }
   draw_tracks(brush, spine)
   draw_trays(brush, walk.yard)
+  draw_preview(brush, walk.nose(), preview)
   draw_dog(brush, walk.yard, spine, motion)
   draw_standing_things(brush, walk.yard)
 }
@@ -25,6 +27,20 @@ fn draw_tracks(brush: Brush, spine: Spine) {
   furrow = spine.points(max(spine.nose - track_length, 0.0), spine.nose)
   brush.line("rgb(120 150 210 / 0.16)", 60.0, furrow)
   brush.line("rgb(255 255 255 / 0.35)", 40.0, furrow)
+}
+
+fn draw_preview(brush: Brush, nose: Spot, route: [Direction]) {
+  var spot = nose
+  for i, direction in route {
+    spot = spot.toward(direction)
+    place = center_of(spot)
+    brush.dot(
+      "rgb(70 105 175 / 0.4)",
+      place.x,
+      place.y,
+      if i == route.size - 1 { 15.0 } else { 7.0 },
+    )
+  }
 }
 
 fn draw_trays(brush: Brush, yard: Yard) {
