@@ -1,3 +1,5 @@
+import widgets/toasts
+import ./address
 import ./keys
 import ./panel { Panel }
 import ./stage { Stage }
@@ -6,5 +8,6 @@ view Page() {
   <div class="page" on.keydown={keys.press(event)}>
     <header class="banner"><h1>"The Dachshund’s Sweater"</h1></header>
     <main><Stage/><Panel/></main>
+    <toasts.ToastList/>
   </div>
 }

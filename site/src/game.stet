@@ -1,10 +1,12 @@
 // The game that's being played.
+import ./rules/choice { Choice }
 import ./rules/grid { Direction, Spot }
 import ./rules/leash
 import ./rules/levels
 import ./rules/spelling
 import ./rules/walk { Obstacle }
 
+pub var choice = Choice.numbered(1)
 pub var puzzle = levels.puzzles[0]
 pub var walk = levels.puzzles[0].start()
 
@@ -13,6 +15,14 @@ pub var obstacle: Obstacle? = none
 
 pub live verdicts = @walk.yard.lines.map(line => spelling.verdict(@walk, line))
 pub live is_won = spelling.is_won(@walk)
+
+// Choosing the yard that's already open leaves her where she is.
+pub fn open(chosen: Choice) {
+  if chosen == @choice { return }
+  @choice = chosen
+  @puzzle = chosen.puzzle()
+  start_over()
+}
 
 // She settles down as soon as she has won, so that a held key can't carry her past the answer.
 pub fn step(direction: Direction) {

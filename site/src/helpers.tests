@@ -55,3 +55,5 @@ pub fn Board.click(self, x: Int, y: Int) {
 }
 
 pub fn steps(tab: BrowserTab) -> Text { tab.texts(css("#steps"))[0] }
+
+pub fn heading(tab: BrowserTab) -> Text { tab.texts(css(".panel hgroup"))[0] }

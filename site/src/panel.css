@@ -63,9 +63,9 @@ li { margin: 0 }
 .words b.gap { border-style: dashed; background: none }
 .words .is-word b { border-style: solid; background: #ffe9a3 }
 
-.remark { min-height: 4.5em; margin: 0; line-height: 1.45 }
+.remark { margin: 0 0 auto; line-height: 1.45 }
 
-.controls { display: grid; gap: 16px; margin-top: auto }
+.controls { display: grid; gap: 16px }
 .controls button { touch-action: manipulation }
 
 .arrows { display: grid; grid-template: ". up ." 48px "left down right" 48px / 56px 56px 56px; gap: 6px; justify-content: center }

@@ -4,14 +4,14 @@ import ./game
 import ./picture/blocks { paint_of_line }
 import ./remarks { remark_on }
 import ./rules/grid { Direction }
-import ./rules/levels
 import ./rules/lines { Line }
 import ./rules/spelling { Verdict, letter_at, spelling }
+import ./victory { Victory }
 
 pub view Panel() {
   <aside class="panel">
     <header>
-      <hgroup><p>"Yard 1"</p><h2>{levels.levels[0].title}</h2></hgroup>
+      <hgroup><p>{game.choice.caption()}</p><h2>{game.choice.title()}</h2></hgroup>
       <dl class="count">
         <div><dt>"Steps"</dt><dd id="steps">{game.walk.steps()}</dd></div>
         <div><dt>"Par"</dt><dd id="par">{game.puzzle.par()}</dd></div>
@@ -21,10 +21,17 @@ pub view Panel() {
     <ul class="words" aria-label="Words">
       for i, line in game.walk.yard.lines key i { <Word number={i} line={line}/> }
     </ul>
-    <p class="remark" role="status">
-      {remark_on(game.walk, game.obstacle) else levels.levels[0].tip}
-    </p>
-    <div class="controls"><Arrows/><Buttons/></div>
+    if game.is_won {
+      <Victory/>
+    } else {
+      <p class="remark" role="status">
+        {remark_on(game.walk, game.obstacle) else game.choice.tip()}
+      </p>
+    }
+    <div class="controls">
+      if not game.is_won { <Arrows/> }
+      <Buttons/>
+    </div>
   </aside>
 }
 

@@ -2,7 +2,7 @@
 import ./puzzle { Puzzle }
 import ./sketch { read_yard }
 
-pub data Level { title: Text, tip: Text = "", sweater: Text, sketch: Text }
+pub data Level { title: Text, tip: Text? = none, sweater: Text, sketch: Text }
 
 // These are solved when the page is built, so a yard that can't be won stops the build.
 pub const puzzles: List<Puzzle> = levels.map(solved)
