@@ -34,3 +34,17 @@ body { margin: 0; color: var(--ink); background: var(--cream) }
 .stage canvas { position: absolute; inset: 0; width: 100%; height: 100% }
 #yard { touch-action: none; user-select: none; -webkit-tap-highlight-color: transparent }
 #yard.can-go { cursor: pointer }
+
+.banner button { color: inherit; font-weight: 700 }
+.banner button:hover { background: rgb(0 0 0 / 0.2) }
+.banner button:focus-visible { outline-color: var(--cream) }
+.banner svg { width: 20px; height: 20px }
+
+dialog { border-radius: 20px; color: var(--ink); background: var(--cream) }
+dialog::backdrop { background: rgb(20 30 65 / 0.6) }
+dialog > header { display: flex; align-items: center; justify-content: space-between; gap: 12px }
+dialog h2 { margin: 0; color: var(--cranberry); font-size: 1.5rem }
+
+.bones { display: inline-flex; gap: 0.15em }
+.bones svg { width: 1em; height: 1em; color: #d3c2a2 }
+.bones .earned { color: #96600c; fill: var(--gold) }

@@ -2,6 +2,7 @@
 import router
 import widgets/toasts
 import ./game
+import ./progress
 import ./rules/builder { DogSize }
 import ./rules/choice { Choice, LevelNumber, Seed, seed_count }
 
@@ -11,7 +12,7 @@ pub task follow_address {
   id = router.query("yard")
   named = Choice.parse(id else "")
   if id is not none and named is none { toasts.show("There’s no such yard, so here’s another.") }
-  game.open(named else :numbered(1))
+  game.open(named else progress.first_unfinished())
 }
 
 pub fn go_to(choice: Choice) { router.push("?yard={choice.id()}") }

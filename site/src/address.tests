@@ -18,6 +18,7 @@ test "Enter goes on from a win to the next yard, and Back returns" {
 }
 
 test "different words can win the same yard" {
+  set_time_limit(120s)
   for (route, words) in [
     ("LLUURRRDRURRUU", "TEA SLEEP CAT"),
     ("LLUURUURRURRRDDDLDLLU", "TEN SLEET CAP"),

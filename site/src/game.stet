@@ -1,8 +1,10 @@
 // The game that's being played.
+import ./progress
 import ./rules/choice { Choice }
 import ./rules/grid { Direction, Spot }
 import ./rules/leash
 import ./rules/levels
+import ./rules/scores { Score }
 import ./rules/spelling
 import ./rules/walk { Obstacle }
 
@@ -15,6 +17,7 @@ pub var obstacle: Obstacle? = none
 
 pub live verdicts = @walk.yard.lines.map(line => spelling.verdict(@walk, line))
 pub live is_won = spelling.is_won(@walk)
+pub live score = Score { steps: @walk.steps(), par: @puzzle.par() }
 
 // Choosing the yard that's already open leaves her where she is.
 pub fn open(chosen: Choice) {
@@ -28,7 +31,7 @@ pub fn open(chosen: Choice) {
 pub fn step(direction: Direction) {
   if @is_won { return }
   @obstacle = @walk.obstacle(direction)
-  _ = @walk.step(direction)
+  if @walk.step(direction) and @is_won { progress.record(@choice, @score) }
 }
 
 pub fn lead_to(target: Spot) {

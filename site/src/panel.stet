@@ -2,6 +2,7 @@
 import icons { Icon }
 import ./game
 import ./picture/blocks { paint_of_line }
+import ./progress
 import ./remarks { remark_on }
 import ./rules/grid { Direction }
 import ./rules/lines { Line }
@@ -15,6 +16,9 @@ pub view Panel() {
       <dl class="count">
         <div><dt>"Steps"</dt><dd id="steps">{game.walk.steps()}</dd></div>
         <div><dt>"Par"</dt><dd id="par">{game.puzzle.par()}</dd></div>
+        if progress.best_in(game.choice) is some(best) {
+          <div><dt>"Best"</dt><dd id="best">{best.steps}</dd></div>
+        }
       </dl>
     </header>
     <Sweater/>

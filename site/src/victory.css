@@ -11,7 +11,8 @@
 }
 
 h3 { margin: 0; color: var(--cranberry); font-size: 1.6rem; line-height: 1.1 }
-p { margin: 0 }
+.award { display: flex; font-size: 2.1rem }
+p { margin: 0; font-size: 0.92rem }
 button.primary { width: 100%; min-height: 46px; font-size: 1.05rem; font-weight: 700 }
 
 @media (prefers-reduced-motion: no-preference) {

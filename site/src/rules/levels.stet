@@ -92,7 +92,7 @@ pub const levels: List<Level> = [
       """,
   },
   Level {
-    title: "Back from the Woods",
+    title: "Boots Off",
     sweater: "SAUSAGE",
     sketch: """
       B.C.....
@@ -224,7 +224,7 @@ pub const levels: List<Level> = [
       """,
   },
   Level {
-    title: "The Long Way Home",
+    title: "Nearly Home",
     sweater: "DACHSHUND",
     sketch: """
       C........

@@ -1,0 +1,95 @@
+import test_tabs { BrowserTab, css, open_blank_tab }
+import ./helpers { heading, open_page, steer, steps }
+
+with test_tabs
+
+// These win the first yard, whose par is 5.
+const in_five = "URUUU"
+const in_seven = "LURRUUU"
+
+fn award(tab: BrowserTab) -> (Text, List<Text>) {
+  (tab.name_of(css(".victory .bones")), tab.texts(css(".victory p")))
+}
+
+fn choose(tab: BrowserTab, title: Str) {
+  tab.click("Yards")
+  tab.click(css(".tile", showing: title))
+}
+
+test "shorter walks earn more bones, and a longer one doesn't replace the best" {
+  tab = open_page("/")
+  expect tab.count(css("#best")) == 0
+  steer(tab, "URRRUULLDDL")
+  expect award(tab) == ("1 of 3 bones", ["11 steps. Do it in 8 for a second bone."])
+  tab.click("Start over")
+  steer(tab, in_five)
+  expect award(tab) == ("3 of 3 bones", ["5 steps. There’s no shorter way."])
+  tab.click("Start over")
+  steer(tab, in_seven)
+  expect award(tab) == ("2 of 3 bones", ["7 steps. Do it in 5 for a third bone."])
+  expect tab.texts(css("#best")) == ["5"] and tab.count(css(".victory .earned")) == 2
+}
+
+test "a reload keeps the bones, and starts at the first unfinished yard" {
+  tab = open_page("/")
+  steer(tab, in_seven)
+  choose(tab, "Round the Corner")
+  steer(tab, "ULUUURUL")
+  tab.visit("/")
+  expect heading(tab) == "Yard 2 of 18 Two at Once"
+  tab.click("Yards")
+  expect tab.texts(css("#total")) == ["5 of 54 bones"]
+  expect tab.texts(css(".done .title")) == ["First Snow", "Round the Corner"]
+  expect tab.name_of(css(".tile:first-child.done .bones")) == "2 of 3 bones"
+}
+
+test "two tabs that are open together keep each other's wins" {
+  (first, second) = (open_page("/?yard=1"), open_page("/?yard=2"))
+  steer(first, "URU")
+  steer(second, "URRUUUUU")
+  steer(first, "UU")
+  second.click("Yards")
+  expect second.texts(css("#total")) == ["6 of 54 bones"]
+}
+
+test "opening the list, or choosing the yard that's open, leaves her where she is" {
+  tab = open_page("/")
+  steer(tab, "UR")
+  tab.click("Yards")
+  steer(tab, "U")
+  tab.press("escape")
+  choose(tab, "First Snow")
+  expect steps(tab) == "2" and tab.count(css("dialog")) == 0
+  steer(tab, "U")
+  expect steps(tab) == "3"
+}
+
+test "the day's yard goes by the player's own date" {
+  tab = open_blank_tab()
+
+  // The tests' clock says 9:00 on March 1 in UTC.
+  tab.set_time_zone("Pacific/Honolulu")
+  tab.visit("/")
+  choose(tab, "Yard of the Day")
+  expect tab.address() == "/?yard=2027-02-28" and tab.count(css(".words li")) == 3
+}
+
+test "fresh snow comes in the size that was asked for, and is new each time" {
+  tab = open_page("/")
+  tab.click("Yards")
+  tab.click("Long")
+  first = tab.address()
+  expect tab.count(css(".sweater li")) == 6 and tab.count(css(".words li")) == 2
+  tab.click("Yards")
+  tab.click("Long")
+  expect tab.address() != first
+}
+
+test "the game goes on if the saved scores are damaged, or can't be saved" {
+  tab = open_blank_tab()
+  tab.store(:local, "scores", "\{\"best\": 7")
+  tab.visit("/")
+  tab.set_storage_full(true)
+  steer(tab, in_five)
+  expect tab.is_visible("Good girl!")
+}
