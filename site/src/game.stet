@@ -2,6 +2,7 @@
 import ./progress
 import ./rules/choice { Choice }
 import ./rules/grid { Direction, Spot }
+import ./rules/hint { Hint }
 import ./rules/leash
 import ./rules/levels
 import ./rules/scores { Score }
@@ -15,6 +16,9 @@ pub var walk = levels.puzzles[0].start()
 // What stopped her last step, until she next moves.
 pub var obstacle: Obstacle? = none
 
+// A hint lasts until another yard is opened, so its letters are still there after starting over.
+pub var hint: Hint? = none
+
 pub live verdicts = @walk.yard.lines.map(line => spelling.verdict(@walk, line))
 pub live is_won = spelling.is_won(@walk)
 pub live score = Score { steps: @walk.steps(), par: @puzzle.par() }
@@ -24,6 +28,7 @@ pub fn open(chosen: Choice) {
   if chosen == @choice { return }
   @choice = chosen
   @puzzle = chosen.puzzle()
+  @hint = none
   start_over()
 }
 
@@ -40,6 +45,12 @@ pub fn lead_to(target: Spot) {
 
 pub fn undo() {
   @walk.undo()
+  @obstacle = none
+}
+
+pub fn ask_for_hint() {
+  if @is_won { return }
+  @hint = Hint.of(@walk, shows_way: @hint is not none)
   @obstacle = none
 }
 

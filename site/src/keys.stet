@@ -3,7 +3,7 @@ import widgets/shortcuts { Command }
 import ./game
 import ./rules/grid { Direction }
 
-pub type Order = step(Direction) | undo | start_over
+pub type Order = step(Direction) | undo | start_over | hint
 
 pub const main_keys: List<Command<Order>> = [
   Command { id: :step(:up), label: "Up", keys: "up" },
@@ -12,6 +12,7 @@ pub const main_keys: List<Command<Order>> = [
   Command { id: :step(:right), label: "Right", keys: "right" },
   Command { id: :undo, label: "Undo", keys: "z" },
   Command { id: :start_over, label: "Start over", keys: "r" },
+  Command { id: :hint, label: "Hint", keys: "h" },
 ]
 
 const other_keys: List<Command<Order>> = [
@@ -31,5 +32,6 @@ pub fn press(event: KeyEvent) {
     :step(direction) => game.step(direction)
     :undo => game.undo()
     :start_over => game.start_over()
+    :hint => game.ask_for_hint()
   }
 }

@@ -61,6 +61,7 @@ li { margin: 0 }
 }
 
 .words b.gap { border-style: dashed; background: none }
+.hinted { opacity: 0.45 }
 .words .is-word b { border-style: solid; background: #ffe9a3 }
 
 .remark { margin: 0 0 auto; line-height: 1.45 }

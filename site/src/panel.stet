@@ -29,7 +29,7 @@ pub view Panel() {
       <Victory/>
     } else {
       <p class="remark" role="status">
-        {remark_on(game.walk, game.obstacle) else game.choice.tip()}
+        {remark_on(game.walk, game.obstacle, game.hint) else game.choice.tip()}
       </p>
     }
     <div class="controls">
@@ -58,7 +58,11 @@ view Word(number: Int, line: Line) {
   >
     for i, spot in line.spots() key i {
       <b class.gap={game.walk.yard.ground.at(spot) == :gap}>
-        if letter_at(game.walk, spot) is some(letter) { "{letter}" }
+        if letter_at(game.walk, spot) is some(letter) {
+          "{letter}"
+        } else if game.hint is some(hint) and letter_at(hint.goal, spot) is some(hinted) {
+          <span class="hinted">"{hinted}"</span>
+        }
       </b>
     }
     if verdict == :word { <Icon name={icons.check}/> }
@@ -101,5 +105,8 @@ view Buttons() {
     <button disabled={game.walk.steps() == 0} on.click={game.start_over()}>
       <Icon name={icons.rotate_ccw}/>"Start over"
     </button>
+    if not game.is_won {
+      <button on.click={game.ask_for_hint()}><Icon name={icons.paw_print}/>"Hint"</button>
+    }
   </div>
 }

@@ -1,5 +1,5 @@
-import test_tabs { BrowserTab, css, role }
-import ./helpers { open_page, steer, steps }
+import test_tabs { BrowserTab, css, role, wait }
+import ./helpers { Board, open_page, steer, steps }
 
 with test_tabs
 
@@ -57,4 +57,34 @@ test "a held key keeps her walking, but doesn't carry her past a win" {
   tab.key_up("up")
   steer(tab, "RR")
   expect steps(tab) == "5" and word(tab) == "DOG, across, complete"
+}
+
+test "the first hint shows the letters, and the second shows the way" {
+  tab = open_page("/?yard=2")
+  board = Board(tab, 7, 7)
+  tab.click("Hint")
+  wait(200ms)
+  expect tab.texts(css(".hinted")) == ["O", "E"] and remark(tab).starts_with("The faint letters")
+  expect board.color_at(1.5, 5.7).a == 0
+  tab.press("h")
+  wait(200ms)
+  expect remark(tab) == "Follow the paw prints." and board.color_at(1.5, 5.7).a == 255
+  steer(tab, "URRU")
+  expect remark(tab).starts_with("The faint letters")
+  steer(tab, "UUUU")
+  tab.click("Next yard")
+  expect tab.count(css(".hinted")) == 0
+}
+
+test "a hint in a dead end says how far to undo" {
+  tab = open_page("/")
+  steer(tab, "URRDRURD")
+  tab.click("Hint")
+
+  // One step back, the snowman still leaves her nowhere to go but the corner.
+  expect remark(tab) == "She can’t win from here. Undo 2 steps."
+  tab.click("Undo")
+  expect remark(tab) == "She can’t win from here. Undo 1 step."
+  tab.click("Undo")
+  expect remark(tab).starts_with("The faint letters")
 }

@@ -7,7 +7,7 @@ import ./picture/brush { Brush }
 import ./picture/camera { Camera }
 import ./picture/motion { Motion }
 import ./picture/point { Point, point }
-import ./picture/scene { draw_scene }
+import ./picture/scene { Scene }
 import ./rules/grid { Direction, Spot }
 import ./rules/leash
 
@@ -25,6 +25,8 @@ live preview = match @pointed_at {
   some(spot) if @dragging is none and not game.is_won => leash.steps_toward(game.walk, spot)
   else => List<Direction>()
 }
+
+live scene = Scene { walk: game.walk, hint: game.hint, preview: @preview }
 
 live description = {
   nose = game.walk.nose()
@@ -82,7 +84,7 @@ task animate {
     // A hidden tab gets no frames, so a long gap counts as a short one.
     motion.advance(game.walk, min(now - last_frame, 100.0) / 1000.0)
     last_frame = now
-    if Brush.on(canvas, @camera) is some(brush) { draw_scene(brush, game.walk, motion, @preview) }
+    if Brush.on(canvas, @camera) is some(brush) { @scene.draw(brush, motion) }
   }
 }
 

@@ -28,11 +28,14 @@ pub fn draw_tray(brush: Brush, line: Line, color: Str) {
   brush.box(color, first.x - 49.0, first.y - 49.0, span.x + 98.0, span.y + 98.0, 18.0)
 }
 
-pub fn draw_gap(brush: Brush, paint: Paint) {
+pub fn draw_gap(brush: Brush, paint: Paint, hinted: Char?) {
   brush.box("rgb(255 255 255 / 0.75)", -41.0, -41.0, 82.0, 82.0, 13.0)
   brush.pen.set_line_dash([9.0, 10.3])
   brush.frame(paint.color, 83.0, 13.0, 4.5)
   brush.pen.set_line_dash(List<F64>())
+  if hinted is some(letter) {
+    brush.faded(0.45, () => brush.letter(paint.color, letter, 52.0))
+  }
 }
 
 pub fn draw_block(brush: Brush, spot: Spot, letter: Char, paint: Paint) {

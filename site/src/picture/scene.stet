@@ -1,54 +1,42 @@
 // Puts the moving part of the picture together, from the ground upward.
-import ../rules/grid { Direction, Spot }
+import ../rules/grid { Direction }
+import ../rules/hint { Hint }
+import ../rules/spelling { letter_at }
 import ../rules/walk { Walk }
 import ../rules/yard { Yard }
 import ./blocks { paint_at }
 import ./brush { Brush }
 import ./dog { draw_dog }
+import ./marks
 import ./motion { Motion }
 import ./point { center_of }
 import ./scenery
 import ./spine { Spine }
 
-// Snow fills in her tracks once they're this many squares behind her nose.
-const track_length = 40.0
+// All that the picture is told about the game.
+pub data Scene { walk: Walk, hint: Hint?, preview: List<Direction> }
 
-pub fn draw_scene(brush: Brush, walk: Walk, motion: Motion, preview: [Direction]) {
-  spine = Spine { trail: walk.trail, nose: motion.nose }
-  draw_tracks(brush, spine)
-  draw_trays(brush, walk.yard)
-  draw_preview(brush, walk.nose(), preview)
-  draw_dog(brush, walk.yard, spine, motion)
-  draw_standing_things(brush, walk.yard)
-}
+pub fn Scene.draw(self, brush: Brush, motion: Motion) {
+  spine = Spine { trail: @walk.trail, nose: motion.nose }
+  marks.draw_tracks(brush, spine)
+  @draw_trays(brush)
+  marks.draw_preview(brush, @walk.nose(), @preview)
+  draw_dog(brush, @walk.yard, spine, motion)
+  draw_standing_things(brush, @walk.yard)
 
-// Her legs are so short that she plows a furrow.
-fn draw_tracks(brush: Brush, spine: Spine) {
-  furrow = spine.points(max(spine.nose - track_length, 0.0), spine.nose)
-  brush.line("rgb(120 150 210 / 0.16)", 60.0, furrow)
-  brush.line("rgb(255 255 255 / 0.35)", 40.0, furrow)
-}
-
-fn draw_preview(brush: Brush, nose: Spot, route: [Direction]) {
-  var spot = nose
-  for i, direction in route {
-    spot = spot.toward(direction)
-    place = center_of(spot)
-    brush.dot(
-      "rgb(70 105 175 / 0.4)",
-      place.x,
-      place.y,
-      if i == route.size - 1 { 15.0 } else { 7.0 },
-    )
+  // These lie on top, since the way may lead through squares that she hasn't left yet.
+  if @hint is some(hint) {
+    marks.draw_prints(brush, @walk.nose(), hint.prints(@walk), motion.clock)
   }
 }
 
-fn draw_trays(brush: Brush, yard: Yard) {
+fn Scene.draw_trays(self, brush: Brush) {
+  yard = @walk.yard
   for i, line in yard.lines { blocks.draw_tray(brush, line, blocks.paint_of_line(i).tint) }
   for spot in yard.ground.spots() {
-    if yard.ground.at(spot) == :gap {
-      brush.at(center_of(spot), () => blocks.draw_gap(brush, paint_at(yard, spot)))
-    }
+    if yard.ground.at(spot) != :gap { continue }
+    hinted = if @hint is some(hint) { letter_at(hint.goal, spot) } else { none }
+    brush.at(center_of(spot), () => blocks.draw_gap(brush, paint_at(yard, spot), hinted))
   }
 }
 

@@ -1,0 +1,61 @@
+import ./grid { Direction }
+import ./helpers { walked }
+import ./levels
+
+// The lane on the right is a dead end, three squares deep.
+const lanes = """
+  ....#.
+  D_G.#.
+  ....#.
+  @<<<..
+  """
+
+fn hint_for(walk: Walk, shows_way: Bool = true) -> Hint {
+  Hint.of(walk, shows_way: shows_way) else panic("the yard can't be won")
+}
+
+fn prints(hint: Hint, route: [Direction]) -> List<(Int, Int)> {
+  hint.prints(walked("WOF", lanes, route)).map(spot => (spot.x, spot.y))
+}
+
+test "the prints are her next four squares, and go as she follows them or strays" {
+  hint = hint_for(walked("WOF", lanes, []))
+  expect prints(hint, []) == [(0, 2), (1, 2), (1, 1), (1, 0)]
+  expect prints(hint, [:up, :right]) == [(1, 1), (1, 0)]
+  expect prints(hint, [:up, :right, :up, :up]) == []
+  expect prints(hint, [:up, :right, :right]) == []
+  expect prints(hint_for(walked("WOF", lanes, []), shows_way: false), []) == []
+}
+
+test "starting over doesn't lead her back along her own wandering" {
+  expect prints(hint_for(walked("WOF", lanes, [:up, :right, :right])), []) == []
+}
+
+test "in a dead end, it counts down the steps to undo" {
+  var walk = walked("WOF", lanes, [:up, :right, :right, :right, :down, :right, :right, :up])
+  hint = hint_for(walk)
+  for expected in [3, 2, 1] {
+    expect hint.steps_to_undo(walk) == expected and hint.prints(walk) == []
+    walk.undo()
+  }
+
+  expect hint.steps_to_undo(walk) == 0 and hint.prints(walk)[0] == Spot { x: 2, y: 3 }
+}
+
+type EarlyLevel = Int where 0 <= it < 6
+
+test "doing as the hints say wins from anywhere" (level: EarlyLevel, wandering: List<Direction>) {
+  var walk = levels.puzzles[level].start()
+  for direction in wandering { _ = walk.step(direction) }
+  for _ in 0..20 {
+    hint = hint_for(walk)
+    for _ in 0..hint.steps_to_undo(walk) { walk.undo() }
+    for spot in hint.prints(walk) {
+      expect walk.step(walk.nose().direction_to(spot) else panic("the prints have a hole"))
+    }
+
+    if is_won(walk) { break }
+  }
+
+  expect is_won(walk)
+}
