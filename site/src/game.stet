@@ -19,6 +19,9 @@ pub var obstacle: Obstacle? = none
 // A hint lasts until another yard is opened, so its letters are still there after starting over.
 pub var hint: Hint? = none
 
+// The way that she's pushing against an obstacle, for a moment after a blocked step.
+pub var pushing: Direction? = none
+
 pub live verdicts = @walk.yard.lines.map(line => spelling.verdict(@walk, line))
 pub live is_won = spelling.is_won(@walk)
 pub live score = Score { steps: @walk.steps(), par: @puzzle.par() }
@@ -36,7 +39,19 @@ pub fn open(chosen: Choice) {
 pub fn step(direction: Direction) {
   if @is_won { return }
   @obstacle = @walk.obstacle(direction)
-  if @walk.step(direction) and @is_won { progress.record(@choice, @score) }
+  if not @walk.step(direction) {
+    push(direction)
+  } else if @is_won {
+    progress.record(@choice, @score)
+  }
+}
+
+action push(direction: Direction) {
+  restart if running
+
+  @pushing = direction
+  await sleep(130ms)
+  @pushing = none
 }
 
 pub fn lead_to(target: Spot) {

@@ -12,6 +12,7 @@ import ./rules/grid { Direction, Spot }
 import ./rules/leash
 
 var screen = Point {}
+var is_calm = Window.matches_media("(prefers-reduced-motion: reduce)")
 
 // The pointer that's dragging her, and the square that it or a resting mouse was last over.
 var dragging: Int? = none
@@ -26,7 +27,14 @@ live preview = match @pointed_at {
   else => List<Direction>()
 }
 
-live scene = Scene { walk: game.walk, hint: game.hint, preview: @preview }
+live scene = Scene {
+  walk: game.walk,
+  verdicts: game.verdicts,
+  hint: game.hint,
+  preview: @preview,
+  pushing: game.pushing,
+  is_calm: @is_calm,
+}
 
 live description = {
   nose = game.walk.nose()
@@ -82,7 +90,7 @@ task animate {
     now = await Window.next_frame()
 
     // A hidden tab gets no frames, so a long gap counts as a short one.
-    motion.advance(game.walk, min(now - last_frame, 100.0) / 1000.0)
+    @scene.advance(edit motion, min(now - last_frame, 100.0) / 1000.0)
     last_frame = now
     if Brush.on(canvas, @camera) is some(brush) { @scene.draw(brush, motion) }
   }

@@ -87,3 +87,20 @@ test "the arrow buttons steer her too" {
 
   expect nose(tab) == "column 4, row 5." and steps(tab) == "6"
 }
+
+// Whether the corner of a block's face is the warm yellow of a complete word.
+fn is_lit(board: Board, x: F64, y: F64) -> Bool { board.color_at(x + 0.24, y + 0.66).b < 190 }
+
+test "only a complete word's blocks are lit, and they go out when she moves on" {
+  tab = open_page("/?yard=2")
+  board = Board(tab, 7, 7)
+  steer(tab, "LUUURRRUU")
+  wait(1s)
+  expect not is_lit(board, 1.0, 2.0) and not is_lit(board, 1.0, 4.0)
+  steer(tab, "U")
+  wait(1s)
+  expect is_lit(board, 1.0, 2.0) and not is_lit(board, 1.0, 4.0)
+  steer(tab, "R")
+  wait(1s)
+  expect not is_lit(board, 1.0, 2.0)
+}

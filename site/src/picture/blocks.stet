@@ -6,6 +6,9 @@ import ../rules/yard { Yard }
 import ./brush { Brush, cream, shadow, snow_white }
 import ./point { center_of, scatter }
 
+pub const plain_face = cream
+pub const lit_face = "#ffe9a3"
+
 // Each word has its own paint, here and in the list beside the yard.
 pub table Paint | color: Literal | shade: Literal | tint: Literal {
   blue          | "#2a69bd"      | "#1d4b8a"      | "#c2d8f7"
@@ -38,13 +41,13 @@ pub fn draw_gap(brush: Brush, paint: Paint, hinted: Char?) {
   }
 }
 
-pub fn draw_block(brush: Brush, spot: Spot, letter: Char, paint: Paint) {
+pub fn draw_block(brush: Brush, spot: Spot, letter: Char, paint: Paint, face: Str) {
   brush.pen.rotate((scatter(spot.x, spot.y) - 0.5) * 0.07)
   brush.box(shadow, -39.0, -30.0, 84.0, 78.0, 13.0)
   brush.box(paint.shade, -41.0, -30.0, 82.0, 73.0, 12.0)
   brush.pen.translate(0, -6)
   brush.box(paint.color, -41.0, -39.0, 82.0, 78.0, 12.0)
-  brush.box(cream, -33.0, -31.0, 66.0, 62.0, 7.0)
+  brush.box(face, -33.0, -31.0, 66.0, 62.0, 7.0)
   brush.letter(paint.color, letter, 52.0)
   if scatter(spot.y, spot.x) < 0.5 { brush.pen.scale(-1, 1) }
   brush.shape(

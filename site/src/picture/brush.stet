@@ -6,6 +6,7 @@ import ./point { Point }
 
 pub const shadow = "rgb(50 75 140 / 0.2)"
 pub const snow_white = "#fdfeff"
+pub const gold = "#ffd45e"
 pub const cream = "#fff6e3"
 
 pub data Brush { pen: CanvasRenderingContext2D }

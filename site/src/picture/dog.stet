@@ -2,6 +2,7 @@
 import browser
 import math { tau }
 import ../rules/yard { Yard }
+import ./blocks { paint_at }
 import ./brush { Brush, cream, shadow }
 import ./head { Face, coat, dark_coat, draw_head, tan }
 import ./motion { Motion }
@@ -14,27 +15,26 @@ const girth = 68.0
 const stripes = ["#c42f3e", "#1f7a65"]
 
 // How far the sweater reaches beyond the middles of her first and last segments.
-const collar = 0.56
-const hem = 0.34
+const collar = 0.5
+const hem = 0.48
 
 pub fn draw_dog(brush: Brush, yard: Yard, spine: Spine, motion: Motion) {
   rump = spine.nose - F64(yard.sweater.size)
   stride = (spine.nose * tau).sin()
-  body = spine.points(rump - 0.32, spine.nose - 0.2)
+  is_happy = motion.won_for() > 0.0
+  wag = if is_happy { (motion.clock * 24.0).sin() * 0.65 } else { (motion.clock * 5.0).sin() * 0.3 }
+  body = spine.points(rump - 0.42, spine.nose - 0.2)
   brush.at(point(4.0, 9.0), () => brush.line(shadow, girth + 2.0, body))
   on_spine(brush, spine, spine.nose - 0.92, () => draw_legs(brush, stride))
-  on_spine(brush, spine, rump - 0.34, () => draw_legs(brush, -stride))
-  on_spine(brush, spine, rump - 0.58, () => draw_tail(brush, (motion.clock * 6.0).sin() * 0.35))
-  brush.line(coat, girth - 6.0, spine.points(rump - 0.36, spine.nose - 0.5))
+  on_spine(brush, spine, rump - 0.4, () => draw_legs(brush, -stride))
+  on_spine(brush, spine, rump - 0.68, () => draw_tail(brush, wag))
+  brush.line(coat, girth - 6.0, spine.points(rump - 0.46, spine.nose - 0.5))
   draw_sweater(brush, spine, yard.sweater.size)
-  for i, letter in yard.sweater {
-    brush.at(spine.at(spine.nose - F64(i + 1)), () => draw_letter(brush, letter))
-  }
-
+  for i in 0..yard.sweater.size { draw_letter(brush, yard, spine, i) }
   nose = spine.at(spine.nose)
-  face = Face { clock: motion.clock, stride }
+  face = Face { clock: motion.clock, stride, is_happy, is_wincing: motion.lean.length() > 3.0 }
   facing = (nose - spine.at(spine.nose - 0.6)).angle()
-  brush.at(nose, () => draw_head(brush, face), angle: facing, size: 1.12)
+  brush.at(nose + motion.lean, () => draw_head(brush, face), angle: facing, size: 1.12)
 }
 
 fn on_spine(brush: Brush, spine: Spine, place: F64, draw: fn()) {
@@ -52,7 +52,7 @@ fn draw_legs(brush: Brush, stride: F64) {
 fn draw_tail(brush: Brush, wag: F64) {
   brush.pen.rotate(wag)
   tip = wag * -22.0
-  brush.shape(dark_coat, "M4-9Q-24-9-44 {tip}Q-24 8 4 9Z")
+  brush.shape(dark_coat, "M4-9Q-22-9-42 {tip}Q-22 8 4 9Z")
 }
 
 fn draw_sweater(brush: Brush, spine: Spine, segments: Int) {
@@ -91,14 +91,25 @@ fn draw_knitting(brush: Brush, spine: Spine, middle: F64, has_seam: Bool = false
 }
 
 fn draw_ribbing(brush: Brush, width: F64) {
-  brush.box("#d9c59c", -width / 2.0 - 1.5, -37.5, width + 3.0, 75.0, 8.0)
+  brush.box("#c98d1b", -width / 2.0 - 1.5, -37.5, width + 3.0, 75.0, 8.0)
   for rib in 0..7 {
-    brush.box(cream, -width / 2.0, F64(rib) * 10.4 - 35.6, width, 8.8, 4.0)
+    brush.box("#f2bd45", -width / 2.0, F64(rib) * 10.4 - 35.6, width, 8.8, 4.0)
   }
 }
 
-// Her letters stay upright, however she bends.
-fn draw_letter(brush: Brush, letter: Char) {
-  brush.at(point(0.0, 2.5), () => brush.letter("rgb(0 0 0 / 0.25)", letter, 50.0))
-  brush.letter(cream, letter, 50.0)
+// Her letters stay upright, however she bends. One that slides into a gap comes to look like a
+// block.
+fn draw_letter(brush: Brush, yard: Yard, spine: Spine, index: Int) {
+  letter = yard.sweater[index]
+  place = spine.nose - F64(index + 1)
+  spot = spine.trail[place.round().to_int_clamped(0, spine.trail.size - 1)]
+  brush.at(spine.at(place), () => {
+    brush.at(point(0.0, 2.5), () => brush.letter("rgb(0 0 0 / 0.25)", letter, 48.0))
+    brush.letter(cream, letter, 48.0)
+    if yard.ground.at(spot) != :gap { return }
+    brush.faded(1.5 - (place - place.round()).abs() * 3.0, () => {
+      brush.box(cream, -29.0, -29.0, 58.0, 58.0, 19.0)
+      brush.letter(paint_at(yard, spot).color, letter, 48.0)
+    })
+  })
 }

@@ -10,9 +10,10 @@ pub const tan = "#dda066"
 const black = "#271a17"
 
 // `stride` swings from -1 to 1 as she walks.
-pub data Face { clock: F64, stride: F64 }
+pub data Face { clock: F64, stride: F64, is_happy: Bool, is_wincing: Bool }
 
 pub fn draw_head(brush: Brush, face: Face) {
+  if face.is_happy { draw_tongue(brush, face.clock) }
   brush.shape(coat, "M-44 0C-44-34-6-35 10-20Q22-13 38-11Q47 0 38 11Q22 13 10 20C-6 35-44 34-44 0Z")
   brush.shape(tan, "M8-17Q22-13 38-11Q47 0 38 11Q22 13 8 17Q17 9 30 5V-5Q17-9 8-17Z")
   brush.oval("rgb(255 210 160 / 0.16)", -18.0, 0.0, 20.0, 9.0)
@@ -28,17 +29,24 @@ pub fn draw_head(brush: Brush, face: Face) {
   }
 }
 
+fn draw_tongue(brush: Brush, clock: F64) {
+  brush.at(point(27.0, 8.0), () => {
+    brush.box("#f27c93", -7.0, 0.0, 14.0, 21.0 + (clock * 14.0).sin() * 2.0, 7.0)
+    brush.stroke("#d4506d", 1.5, "M0 4V13")
+  }, angle: -0.35)
+}
+
 fn draw_eye(brush: Brush, face: Face) {
   brush.oval(tan, -16.0, 11.0, 3.0, 4.5)
   is_blinking = face.clock.floor_mod(4.3) > 4.15
-  if is_blinking {
-    brush.stroke(black, 3.0, "M-5 8Q1 13-5 19")
+  if is_blinking or face.is_happy or face.is_wincing {
+    brush.stroke(black, 3.0, "M-2 7Q-11 13-2 19")
     return
   }
 
-  brush.oval("#fffaf0", -4.0, 13.0, 7.5, 7.0)
-  brush.dot(black, -2.0, 12.5, 5.6)
-  brush.dot("#ffffff", -3.5, 10.5, 1.9)
+  brush.dot("#fffaf0", -4.0, 13.0, 7.6)
+  brush.dot(black, -3.0, 12.6, 6.5)
+  brush.dot("#ffffff", -5.0, 11.0, 2.2)
 }
 
 fn draw_ear(brush: Brush, flap: F64) {

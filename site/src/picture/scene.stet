@@ -1,28 +1,44 @@
 // Puts the moving part of the picture together, from the ground upward.
-import ../rules/grid { Direction }
+import math { pi }
+import ../rules/grid { Direction, Spot }
 import ../rules/hint { Hint }
-import ../rules/spelling { letter_at }
+import ../rules/spelling { Verdict, letter_at }
 import ../rules/walk { Walk }
-import ../rules/yard { Yard }
 import ./blocks { paint_at }
-import ./brush { Brush }
+import ./brush { Brush, gold }
 import ./dog { draw_dog }
 import ./marks
 import ./motion { Motion }
-import ./point { center_of }
+import ./point { center_of, point }
 import ./scenery
 import ./spine { Spine }
 
 // All that the picture is told about the game.
-pub data Scene { walk: Walk, hint: Hint?, preview: List<Direction> }
+pub data Scene {
+  walk: Walk,
+  verdicts: List<Verdict>,
+  hint: Hint?,
+  preview: List<Direction>,
+  pushing: Direction?,
+  // Whether the player has asked their device for less motion.
+  is_calm: Bool,
+}
+
+pub fn Scene.advance(self, edit motion: Motion, seconds: F64) {
+  if not @is_calm { motion.clock += seconds }
+  motion.follow(@walk, seconds)
+  motion.light_words(@walk, @verdicts, seconds)
+  motion.push(@pushing, seconds)
+}
 
 pub fn Scene.draw(self, brush: Brush, motion: Motion) {
   spine = Spine { trail: @walk.trail, nose: motion.nose }
   marks.draw_tracks(brush, spine)
-  @draw_trays(brush)
+  @draw_trays(brush, motion)
+  @draw_gaps(brush)
   marks.draw_preview(brush, @walk.nose(), @preview)
   draw_dog(brush, @walk.yard, spine, motion)
-  draw_standing_things(brush, @walk.yard)
+  for spot in @walk.yard.ground.spots() { @draw_standing_thing(brush, spot, motion) }
 
   // These lie on top, since the way may lead through squares that she hasn't left yet.
   if @hint is some(hint) {
@@ -30,24 +46,48 @@ pub fn Scene.draw(self, brush: Brush, motion: Motion) {
   }
 }
 
-fn Scene.draw_trays(self, brush: Brush) {
-  yard = @walk.yard
-  for i, line in yard.lines { blocks.draw_tray(brush, line, blocks.paint_of_line(i).tint) }
-  for spot in yard.ground.spots() {
-    if yard.ground.at(spot) != :gap { continue }
-    hinted = if @hint is some(hint) { letter_at(hint.goal, spot) } else { none }
-    brush.at(center_of(spot), () => blocks.draw_gap(brush, paint_at(yard, spot), hinted))
+fn Scene.draw_trays(self, brush: Brush, motion: Motion) {
+  lines = @walk.yard.lines
+  for i, line in lines { blocks.draw_tray(brush, line, blocks.paint_of_line(i).tint) }
+  for i, line in lines {
+    brush.faded(motion.complete_for[i] * 6.0, () => {
+      for spot in line.spots() { brush.glow("255 205 70", 0.6, center_of(spot), 95.0) }
+      blocks.draw_tray(brush, line, gold)
+    })
   }
 }
 
-fn draw_standing_things(brush: Brush, yard: Yard) {
-  for spot in yard.ground.spots() {
-    if yard.ground.is_open(spot) { continue }
-    brush.at(center_of(spot), () => match yard.ground.at(spot) {
-      :block(letter) => blocks.draw_block(brush, spot, letter, paint_at(yard, spot))
-      :tree => scenery.draw_tree(brush, scenery.lit)
-      :snowman => scenery.draw_snowman(brush)
-      :snow | :gap | :fence => {}
-    })
+fn Scene.draw_gaps(self, brush: Brush) {
+  for spot in @walk.yard.ground.spots() {
+    if @walk.yard.ground.at(spot) != :gap { continue }
+    is_empty = not @walk.pose().has(spot)
+    hinted = if is_empty and @hint is some(hint) { letter_at(hint.goal, spot) } else { none }
+    brush.at(center_of(spot), () => blocks.draw_gap(brush, paint_at(@walk.yard, spot), hinted))
   }
+}
+
+fn Scene.draw_standing_thing(self, brush: Brush, spot: Spot, motion: Motion) {
+  place = center_of(spot)
+  match @walk.yard.ground.at(spot) {
+    :tree => brush.at(place, () => scenery.draw_tree(brush, scenery.lit))
+    :snowman => brush.at(place, () => scenery.draw_snowman(brush))
+    :block(letter) => {
+      (paint, lit_for) = (paint_at(@walk.yard, spot), @lit_for(spot, motion))
+      face = if lit_for > 0.0 { blocks.lit_face } else { blocks.plain_face }
+      hop = if @is_calm { 0.0 } else { ((lit_for * 3.2).clamp(0.0, 1.0) * pi).sin() * 18.0 }
+      brush.at(place - point(0.0, hop), () => blocks.draw_block(brush, spot, letter, paint, face))
+    }
+    :snow | :gap | :fence => {}
+  }
+}
+
+// The light runs along a word from its first letter, so each block's time starts a little later.
+fn Scene.lit_for(self, spot: Spot, motion: Motion) -> F64 {
+  var longest = 0.0
+  for i, line in @walk.yard.lines {
+    index = line.spots().find(spot) else continue
+    longest = max(longest, motion.complete_for[i] - F64(index) * 0.06)
+  }
+
+  longest
 }
