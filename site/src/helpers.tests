@@ -3,9 +3,11 @@ import ./picture/camera { Camera }
 import ./picture/point { Point, point }
 import ./rules/ground { Ground }
 
-// Opens the page with few frames a second, which makes waiting quick.
-pub fn open_page(address: Str) -> BrowserTab {
+// Opens the page with few frames a second, which makes waiting quick. It's calm unless a test asks,
+// so that no snowflake lands on a pixel that's being read.
+pub fn open_page(address: Str, is_calm: Bool = true) -> BrowserTab {
   tab = open_blank_tab()
+  tab.set_reduced_motion(is_calm)
   tab.set_frame_rate(10)
   tab.visit(address)
   wait(300ms)

@@ -92,7 +92,7 @@ task animate {
     // A hidden tab gets no frames, so a long gap counts as a short one.
     @scene.advance(edit motion, min(now - last_frame, 100.0) / 1000.0)
     last_frame = now
-    if Brush.on(canvas, @camera) is some(brush) { @scene.draw(brush, motion) }
+    if Brush.on(canvas, @camera) is some(brush) { @scene.draw(brush, @camera, motion) }
   }
 }
 

@@ -26,7 +26,10 @@ test "she's drawn where the arrow keys have taken her, stripe by stripe" {
   expect [1.5, 2.5, 3.5, 4.5].map(x => seen_at(board, x + 0.1, 4.72))
     == ["fur", "red", "green", "red"]
 
-  steer(tab, "URRRU")
+  steer(tab, "URRR")
+  wait(1s)
+  steer(tab, "U")
+  expect seen_at(board, 4.5, 2.3) == "snow"  // She glides, so she isn't there yet.
   wait(1s)
   expect seen_at(board, 4.5, 2.5) == "fur"
   expect [3.5, 2.5].map(x => seen_at(board, x + 0.1, 3.72)) == ["green", "red"]
@@ -103,4 +106,19 @@ test "only a complete word's blocks are lit, and they go out when she moves on" 
   steer(tab, "R")
   wait(1s)
   expect not is_lit(board, 1.0, 2.0)
+}
+
+// Samples the first yard's top row, where nothing is drawn but what falls on it.
+fn is_anything_falling(board: Board) -> Bool {
+  any i in 0..60 {
+    board.color_at(3.5 + F64(i % 20) * 0.12, 0.2 + F64(i / 20) * 0.3).a > 0
+  }
+}
+
+test "a win throws confetti, unless the player has asked for less motion" {
+  wants_calm = each(false, true)
+  tab = open_page("/", is_calm: wants_calm)
+  steer(tab, "URUUU")
+  wait(1500ms)
+  expect is_anything_falling(Board(tab, 6, 5)) == not wants_calm
 }

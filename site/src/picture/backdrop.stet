@@ -39,8 +39,8 @@ fn draw_woods(brush: Brush, camera: Camera, extent: Point) {
     for column in first.x.to_int_clamped(-40, 0)..last.x.to_int_clamped(0, 40) {
       stray = point(scatter(column, row), scatter(row, column)) * 0.5
       place = (point(F64(column), F64(row)) + stray) * spacing
-      is_clear = -95.0 < place.x < extent.x + 95.0 and -75.0 < place.y < extent.y + 165.0
-      if is_clear or scatter(column + 50, row) < 0.3 { continue }
+      is_clear = -80.0 < place.x < extent.x + 80.0 and -75.0 < place.y < extent.y + 165.0
+      if is_clear or scatter(column + 50, row) < 0.15 { continue }
       size = 1.1 + scatter(column, row + 50) * 0.6
       brush.at(place, () => scenery.draw_tree(brush, scenery.moonlit), size: size)
     }

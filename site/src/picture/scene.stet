@@ -6,12 +6,14 @@ import ../rules/spelling { Verdict, letter_at }
 import ../rules/walk { Walk }
 import ./blocks { paint_at }
 import ./brush { Brush, gold }
+import ./camera { Camera, extent_of }
 import ./dog { draw_dog }
 import ./marks
 import ./motion { Motion }
 import ./point { center_of, point }
 import ./scenery
 import ./spine { Spine }
+import ./trimmings
 
 // All that the picture is told about the game.
 pub data Scene {
@@ -31,7 +33,9 @@ pub fn Scene.advance(self, edit motion: Motion, seconds: F64) {
   motion.push(@pushing, seconds)
 }
 
-pub fn Scene.draw(self, brush: Brush, motion: Motion) {
+pub fn Scene.draw(self, brush: Brush, camera: Camera, motion: Motion) {
+  extent = extent_of(@walk.yard.ground)
+  trimmings.draw_lights(brush, extent.x, motion.clock, motion.won_for() > 0.0)
   spine = Spine { trail: @walk.trail, nose: motion.nose }
   marks.draw_tracks(brush, spine)
   @draw_trays(brush, motion)
@@ -44,6 +48,11 @@ pub fn Scene.draw(self, brush: Brush, motion: Motion) {
   if @hint is some(hint) {
     marks.draw_prints(brush, @walk.nose(), hint.prints(@walk), motion.clock)
   }
+
+  if @is_calm { return }
+  trimmings.draw_hearts(brush, spine.at(spine.nose), motion.won_for())
+  trimmings.draw_confetti(brush, extent / 2.0, motion.won_for())
+  trimmings.draw_snowfall(brush, camera, motion.clock)
 }
 
 fn Scene.draw_trays(self, brush: Brush, motion: Motion) {
