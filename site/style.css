@@ -35,7 +35,7 @@ body { margin: 0; color: var(--ink); background: var(--cream) }
 #yard { touch-action: none; user-select: none; -webkit-tap-highlight-color: transparent }
 #yard.can-go { cursor: pointer }
 
-.banner button { color: inherit; font-weight: 700 }
+.banner button { color: inherit; background: none; font-weight: 700 }
 .banner button:hover { background: rgb(0 0 0 / 0.2) }
 .banner button:focus-visible { outline-color: var(--cream) }
 .banner svg { width: 20px; height: 20px }

@@ -1,22 +1,45 @@
 import icons { Icon }
 import widgets/toasts
+import widgets/tooltips
+import ./help { Help }
 import ./keys
 import ./panel { Panel }
+import ./sound
 import ./stage { Stage }
 import ./yard_list { YardList }
 
-view Page() {
-  var shows_yards = false
+type Popup = yards | help
 
+var popup: Popup? = none
+
+view Page() {
   <div class="page" on.keydown={keys.press(event)}>
-    <header class="banner">
-      <h1>"The Dachshund’s Sweater"</h1>
-      <button class="ghost" aria-label="Yards" on.click={@shows_yards = true}>
-        <Icon name={icons.layout_grid}/><span class="wide-only">"Yards"</span>
-      </button>
-    </header>
+    <Banner/>
     <main><Stage/><Panel/></main>
-    if @shows_yards { <YardList on.close={@shows_yards = false}/> }
+    if @popup == :yards { <YardList on.close={@popup = none}/> }
+    if @popup == :help { <Help on.close={@popup = none}/> }
     <toasts.ToastList/>
+    <tooltips.Tooltips/>
   </div>
+}
+
+view Banner() {
+  <header class="banner">
+    <h1>"The Dachshund’s Sweater"</h1>
+    <button class="ghost" aria-label="Yards" on.click={@popup = :yards}>
+      <Icon name={icons.layout_grid}/><span class="wide-only">"Yards"</span>
+    </button>
+    <button class="ghost" aria-label="How to play" on.click={@popup = :help}>
+      <Icon name={icons.circle_question_mark}/><span class="wide-only">"How to play"</span>
+    </button>
+    <button
+      class="ghost"
+      aria-label="Sound"
+      aria-pressed={sound.is_on}
+      data-tip="Sound"
+      on.click={sound.toggle()}
+    >
+      <Icon name={if sound.is_on { icons.volume_2 } else { icons.volume_x }}/>
+    </button>
+  </header>
 }

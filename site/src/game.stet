@@ -8,6 +8,7 @@ import ./rules/levels
 import ./rules/scores { Score }
 import ./rules/spelling
 import ./rules/walk { Obstacle }
+import ./sound
 
 pub var choice = Choice.numbered(1)
 pub var puzzle = levels.puzzles[0]
@@ -23,6 +24,7 @@ pub var hint: Hint? = none
 pub var pushing: Direction? = none
 
 pub live verdicts = @walk.yard.lines.map(line => spelling.verdict(@walk, line))
+live complete_words = @verdicts.count(verdict => verdict == :word)
 pub live is_won = spelling.is_won(@walk)
 pub live score = Score { steps: @walk.steps(), par: @puzzle.par() }
 
@@ -35,30 +37,54 @@ pub fn open(chosen: Choice) {
   start_over()
 }
 
-// She settles down as soon as she has won, so that a held key can't carry her past the answer.
 pub fn step(direction: Direction) {
-  if @is_won { return }
+  complete_before = @complete_words
+  if move(direction) { sound_step(complete_before) }
+}
+
+pub fn lead_to(target: Spot) {
+  complete_before = @complete_words
+  var has_moved = false
+  for direction in leash.steps_toward(@walk, target) {
+    if move(direction) { has_moved = true }
+  }
+
+  if has_moved { sound_step(complete_before) }
+}
+
+// She settles down as soon as she has won, so that a held key can't carry her past the answer.
+fn move(direction: Direction) -> Bool {
+  if @is_won { return false }
   @obstacle = @walk.obstacle(direction)
   if not @walk.step(direction) {
     push(direction)
-  } else if @is_won {
-    progress.record(@choice, @score)
+    return false
+  }
+
+  if @is_won { progress.record(@choice, @score) }
+  true
+}
+
+fn sound_step(complete_before: Int) {
+  sound.step(@walk.steps())
+  if @is_won {
+    sound.win()
+  } else if @complete_words > complete_before {
+    sound.word(@complete_words)
   }
 }
 
 action push(direction: Direction) {
-  restart if running
+  skip if running
 
+  sound.bump()
   @pushing = direction
   await sleep(130ms)
   @pushing = none
 }
 
-pub fn lead_to(target: Spot) {
-  for direction in leash.steps_toward(@walk, target) { step(direction) }
-}
-
 pub fn undo() {
+  if @walk.steps() > 0 { sound.undo() }
   @walk.undo()
   @obstacle = none
 }

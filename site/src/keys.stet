@@ -5,17 +5,18 @@ import ./rules/grid { Direction }
 
 pub type Order = step(Direction) | undo | start_over | hint
 
-pub const main_keys: List<Command<Order>> = [
-  Command { id: :step(:up), label: "Up", keys: "up" },
-  Command { id: :step(:down), label: "Down", keys: "down" },
-  Command { id: :step(:left), label: "Left", keys: "left" },
-  Command { id: :step(:right), label: "Right", keys: "right" },
+// The help lists these, and explains steering in words.
+pub const listed_keys: List<Command<Order>> = [
   Command { id: :undo, label: "Undo", keys: "z" },
   Command { id: :start_over, label: "Start over", keys: "r" },
   Command { id: :hint, label: "Hint", keys: "h" },
 ]
 
 const other_keys: List<Command<Order>> = [
+  Command { id: :step(:up), label: "Up", keys: "up" },
+  Command { id: :step(:down), label: "Down", keys: "down" },
+  Command { id: :step(:left), label: "Left", keys: "left" },
+  Command { id: :step(:right), label: "Right", keys: "right" },
   Command { id: :step(:up), label: "Up", keys: "w" },
   Command { id: :step(:down), label: "Down", keys: "s" },
   Command { id: :step(:left), label: "Left", keys: "a" },
@@ -27,7 +28,7 @@ const other_keys: List<Command<Order>> = [
 var listener = shortcuts.Listener()
 
 pub fn press(event: KeyEvent) {
-  order = @listener.press(event, main_keys + other_keys) else return
+  order = @listener.press(event, listed_keys + other_keys) else return
   match order {
     :step(direction) => game.step(direction)
     :undo => game.undo()
