@@ -7,6 +7,7 @@
   --cream: #fff6e3;
   --cranberry: #b92b3a;
   --pine: #1f6f5c;
+  --secondary: #f1dfbb;
   --gold: #ffd45e;
   --ink: #3a2a26;
   --radius: 12px;
@@ -29,6 +30,16 @@ body { margin: 0; color: var(--ink); background: var(--cream) }
 }
 
 .banner h1 { margin: 0 auto 0 0; font-size: 1.55rem; line-height: 1.5; text-shadow: 0 2px 0 #7d1825 }
+
+@media (orientation: portrait) {
+  .page > main { grid-template: minmax(240px, 1fr) auto / minmax(0, 1fr) }
+}
+
+@media (max-width: 620px), (max-height: 620px) {
+  .banner { gap: 0; padding: 2px 6px 14px 14px }
+  .banner h1 { font-size: clamp(0.9rem, 4.2vw, 1.2rem); white-space: nowrap }
+  .banner button { padding-inline: 9px }
+}
 
 .stage { position: relative; background: #47609a }
 .stage canvas { position: absolute; inset: 0; width: 100%; height: 100% }

@@ -1,17 +1,16 @@
 import test_tabs { css, wait }
-import ./helpers { heading, open_page, steer, steps }
+import ./helpers { heading, open_page, steps, win }
 
 with test_tabs
 
 test "Enter goes on from a win to the next yard, and Back returns" {
   tab = open_page("/")
-  steer(tab, "URUUU")
-  expect tab.is_visible("Good girl!")
+  win(tab, "URUUU")
   tab.press("enter")
   expect tab.address() == "/?yard=2" and heading(tab) == "Yard 2 of 18 Two at Once"
   expect not tab.is_visible("Good girl!") and steps(tab) == "0"
-  steer(tab, "URRUUUUU")
-  expect tab.texts(css(".words li")) == ["S N O W", "S L E D"] and tab.is_visible("Good girl!")
+  win(tab, "URRUUUUU")
+  expect tab.texts(css(".words li")) == ["S N O W", "S L E D"]
   tab.click("Next yard")
   tab.back()
   expect heading(tab) == "Yard 2 of 18 Two at Once" and steps(tab) == "0"
@@ -24,15 +23,15 @@ test "different words can win the same yard" {
     ("LLUURUURRURRRDDDLDLLU", "TEN SLEET CAP"),
   ] {
     tab = open_page("/?yard=6")
-    steer(tab, route)
+    win(tab, route)
     made = tab.texts(css(".words li")).map(word => word.replace(" ", ""))
-    expect made.join(" ") == words and tab.is_visible("Good girl!")
+    expect made.join(" ") == words
   }
 }
 
 test "fresh snow follows the last yard, and its link opens the same yard for a friend" {
   tab = open_page("/?yard=18")
-  steer(tab, "UULUURUURRRDRRDDDLLLDLDRRRRRULUUUULUULLDL")
+  win(tab, "UULUURUURRRDRRDDDLLLDLDRRRRRULUUUULUULLDL")
   tab.click("Next yard")
   expect tab.address().starts_with("/?yard=longest-") and tab.count(css(".words li")) == 4
   friend = open_page(tab.address())

@@ -22,3 +22,19 @@ test "the keys that the help lists do what it says, once it's closed" {
   for key in ["z", "ctrl+z", "backspace"] { tab.press(key) }
   expect steps(tab) == "3"
 }
+
+test "on a phone, either way up, the yard and the controls are all on the screen" {
+  (width, height) = each((360, 640), (390, 844), (844, 390))
+  tab = open_page("/?yard=18")
+  tab.resize(width, height)
+  yard = tab.bounding_box(css("#yard"))
+  expect not tab.overflows_horizontally(css("html")) and yard.height >= 280.0
+  for control in ["Sound", "Step down", "Undo", "Hint"] {
+    box = tab.bounding_box(control)
+    expect box.x + box.width <= F64(width) and box.y + box.height <= F64(height)
+  }
+
+  // A longer remark mustn't resize the yard in the middle of a drag.
+  steer(tab, "R")
+  expect tab.bounding_box(css("#yard")) == yard
+}

@@ -26,6 +26,13 @@ pub fn steer(tab: BrowserTab, route: Str) {
   }
 }
 
+// Takes a winning route, and waits for the victory card.
+pub fn win(tab: BrowserTab, route: Str) {
+  steer(tab, route)
+  wait(700ms)
+  expect tab.is_visible("Good girl!")
+}
+
 // The yard as it lies on the screen. Places are in squares, so (0.5, 0.5) is the first one's
 // middle.
 pub data Board { tab: BrowserTab, camera: Camera }

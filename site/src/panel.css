@@ -51,12 +51,12 @@ li { margin: 0 }
   display: grid;
   flex: none;
   place-content: center;
-  width: 34px;
-  height: 34px;
+  width: 36px;
+  height: 36px;
   border: 2.5px solid;
   border-radius: 7px;
   background: #fff;
-  font-size: 1.15rem;
+  font-size: 1.25rem;
   transition: background-color 0.2s;
 }
 
@@ -64,7 +64,14 @@ li { margin: 0 }
 .hinted { opacity: 0.45 }
 .words .is-word b { border-style: solid; background: #ffe9a3 }
 
-.remark { margin: 0 0 auto; line-height: 1.45 }
+.remark {
+  margin: 0 0 auto;
+  padding: 12px 14px;
+  border-radius: 12px;
+  background: #f8ead0;
+  font-size: 1rem;
+  line-height: 1.4;
+}
 
 .controls { display: grid; gap: 16px }
 .controls button { touch-action: manipulation }
@@ -80,3 +87,31 @@ li { margin: 0 }
 
 .buttons { display: flex; gap: 8px }
 .buttons button { flex: auto; min-height: 44px; padding-inline: 10px; font-weight: 700 }
+
+@media (max-height: 720px) {
+  .panel { gap: 10px; padding-block: 14px }
+  .controls { gap: 12px }
+  .words { gap: 4px }
+  .words b { width: 28px; height: 28px; font-size: 1rem }
+  .remark { padding-block: 8px; font-size: 0.9rem }
+}
+
+/* With little room, the yard itself shows the words, and the list is left to screen readers. */
+@media (orientation: portrait), (max-height: 620px) {
+  .panel { position: relative; gap: 8px; padding: 10px 14px 14px }
+  .words { position: absolute; width: 1px; height: 1px; overflow: hidden; clip-path: inset(50%) }
+  h2, .count dd { font-size: 1.1rem }
+  .sweater li { font-size: 1rem; line-height: 28px }
+  .remark { padding: 0; background: none; font-size: 0.88rem; line-height: 1.3 }
+
+  .controls { grid-auto-flow: column; grid-auto-columns: auto 1fr; align-items: end; gap: 10px }
+  .arrows { grid-template: ". up ." 46px "left down right" 46px / 50px 50px 50px; gap: 5px }
+  .buttons { flex-wrap: wrap; gap: 6px }
+  .buttons button { min-height: 45px; padding-inline: 6px }
+  .arrows + .buttons .start-over { flex-basis: 100% }
+}
+
+/* The height is fixed, or the yard would change size under a finger whenever the remark did. */
+@media (orientation: portrait) {
+  .panel { box-sizing: border-box; height: 270px; padding-inline: max(14px, 50% - 260px) }
+}

@@ -9,6 +9,19 @@ import ./rules/lines { Line }
 import ./rules/spelling { Verdict, letter_at, spelling }
 import ./victory { Victory }
 
+// The victory card takes the arrows' place. It waits a moment, so that she can be seen to arrive,
+// and so that one tap too many doesn't land on its button.
+var has_waited = false
+live shows_victory = game.is_won and @has_waited
+
+task wait_after_win {
+  restart on game.is_won
+
+  @has_waited = false
+  await sleep(600ms)
+  @has_waited = game.is_won
+}
+
 pub view Panel() {
   <aside class="panel">
     <header>
@@ -25,7 +38,7 @@ pub view Panel() {
     <ul class="words" aria-label="Words">
       for i, line in game.walk.yard.lines key i { <Word number={i} line={line}/> }
     </ul>
-    if game.is_won {
+    if @shows_victory {
       <Victory/>
     } else {
       <p class="remark" role="status">
@@ -33,7 +46,7 @@ pub view Panel() {
       </p>
     }
     <div class="controls">
-      if not game.is_won { <Arrows/> }
+      if not @shows_victory { <Arrows/> }
       <Buttons/>
     </div>
   </aside>
@@ -102,11 +115,11 @@ view Buttons() {
     <button disabled={game.walk.steps() == 0} on.click={game.undo()}>
       <Icon name={icons.undo_2}/>"Undo"
     </button>
-    <button disabled={game.walk.steps() == 0} on.click={game.start_over()}>
-      <Icon name={icons.rotate_ccw}/>"Start over"
-    </button>
-    if not game.is_won {
+    if not @shows_victory {
       <button on.click={game.ask_for_hint()}><Icon name={icons.paw_print}/>"Hint"</button>
     }
+    <button class="start-over" disabled={game.walk.steps() == 0} on.click={game.start_over()}>
+      <Icon name={icons.rotate_ccw}/>"Start over"
+    </button>
   </div>
 }

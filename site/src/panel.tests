@@ -1,5 +1,5 @@
 import test_tabs { BrowserTab, css, role, wait }
-import ./helpers { Board, open_page, steer, steps }
+import ./helpers { Board, open_page, steer, steps, win }
 
 with test_tabs
 
@@ -29,7 +29,7 @@ test "a blocked step isn't counted, and the page says what's in the way" {
   expect remark(tab) == "The blocks are frozen to the ground."
   steer(tab, "RD")
   expect remark(tab) == "She can’t cross herself." and steps(tab) == "2"
-  steer(tab, "RRRU")
+  steer(tab, "RRRRU")
   expect remark(tab) == "The snowman won’t budge."
   tab.click("Undo")
   expect remark(tab).starts_with("Lead her nose")
@@ -40,10 +40,10 @@ test "Undo gets her out of a corner, and Start over goes all the way back" {
   expect tab.is_disabled("Undo") and tab.is_disabled("Start over")
   steer(tab, "LU")
   tab.click("Start over")
-  steer(tab, "URRDRURD")
-  expect remark(tab).starts_with("She’s boxed in") and steps(tab) == "8"
+  steer(tab, "URRRDRURD")
+  expect remark(tab).starts_with("She’s boxed in") and steps(tab) == "9"
   tab.press("z")
-  expect steps(tab) == "7" and not remark(tab).starts_with("She’s boxed in")
+  expect steps(tab) == "8" and not remark(tab).starts_with("She’s boxed in")
   tab.press("r")
   tab.press("z")
   expect steps(tab) == "0"
@@ -71,14 +71,14 @@ test "the first hint shows the letters, and the second shows the way" {
   expect remark(tab) == "Follow the paw prints." and board.color_at(1.5, 5.7).a == 255
   steer(tab, "URRU")
   expect remark(tab).starts_with("The faint letters")
-  steer(tab, "UUUU")
+  win(tab, "UUUU")
   tab.click("Next yard")
   expect tab.count(css(".hinted")) == 0
 }
 
 test "a hint in a dead end says how far to undo" {
   tab = open_page("/")
-  steer(tab, "URRDRURD")
+  steer(tab, "URRRDRURD")
   tab.click("Hint")
 
   // One step back, the snowman still leaves her nowhere to go but the corner.
@@ -87,4 +87,15 @@ test "a hint in a dead end says how far to undo" {
   expect remark(tab) == "She can’t win from here. Undo 1 step."
   tab.click("Undo")
   expect remark(tab).starts_with("The faint letters")
+}
+
+test "one tap too many does nothing, and undoing a win at once brings no victory card" {
+  tab = open_page("/")
+  steer(tab, "URUUU")
+  tab.click("Step up")
+  expect steps(tab) == "5"
+  tab.click("Undo")
+  wait(1s)
+  expect not tab.is_visible("Good girl!")
+  win(tab, "U")
 }

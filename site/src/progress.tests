@@ -1,5 +1,5 @@
 import test_tabs { BrowserTab, css, open_blank_tab }
-import ./helpers { heading, open_page, steer, steps }
+import ./helpers { heading, open_page, steer, steps, win }
 
 with test_tabs
 
@@ -19,13 +19,13 @@ fn choose(tab: BrowserTab, title: Str) {
 test "shorter walks earn more bones, and a longer one doesn't replace the best" {
   tab = open_page("/")
   expect tab.count(css("#best")) == 0
-  steer(tab, "URRRUULLDDL")
+  win(tab, "URRRUULLDDL")
   expect award(tab) == ("1 of 3 bones", ["11 steps. Do it in 8 for a second bone."])
   tab.click("Start over")
-  steer(tab, in_five)
+  win(tab, in_five)
   expect award(tab) == ("3 of 3 bones", ["5 steps. There’s no shorter way."])
   tab.click("Start over")
-  steer(tab, in_seven)
+  win(tab, in_seven)
   expect award(tab) == ("2 of 3 bones", ["7 steps. Do it in 5 for a third bone."])
   expect tab.texts(css("#best")) == ["5"] and tab.count(css(".victory .earned")) == 2
 }
@@ -90,6 +90,5 @@ test "the game goes on if the saved scores are damaged, or can't be saved" {
   tab.store(:local, "scores", "\{\"best\": 7")
   tab.visit("/")
   tab.set_storage_full(true)
-  steer(tab, in_five)
-  expect tab.is_visible("Good girl!")
+  win(tab, in_five)
 }

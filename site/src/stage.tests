@@ -22,7 +22,7 @@ fn seen_at(board: Board, x: F64, y: F64) -> Text {
 
 test "she's drawn where the arrow keys have taken her, stripe by stripe" {
   tab = open_page("/")
-  board = Board(tab, 6, 5)
+  board = Board(tab, 7, 5)
   expect [1.5, 2.5, 3.5, 4.5].map(x => seen_at(board, x + 0.1, 4.72))
     == ["fur", "red", "green", "red"]
 
@@ -42,7 +42,7 @@ fn nose(tab: BrowserTab) -> Text {
 
 test "resting the mouse on a square shows her way there, and a click takes it" {
   tab = open_page("/")
-  board = Board(tab, 6, 5)
+  board = Board(tab, 7, 5)
   expect board.color_at(3.5, 3.5).a == 0
   board.point_at(4, 3)
   wait(200ms)
@@ -53,7 +53,7 @@ test "resting the mouse on a square shows her way there, and a click takes it" {
 
 test "she follows a drag, ignores it over blocks and her own back, and stops when it's let go" {
   tab = open_page("/")
-  board = Board(tab, 6, 5)
+  board = Board(tab, 7, 5)
   board.point_at(1, 4)
   tab.pointer_down()
   for (x, y) in [(1, 3), (1, 2), (2, 3), (1, 3), (2, 3), (3, 3)] { board.point_at(x, y) }
@@ -66,13 +66,13 @@ test "she follows a drag, ignores it over blocks and her own back, and stops whe
 test "a click beyond the winning square stops her on it" {
   tab = open_page("/")
   steer(tab, "URUU")
-  Board(tab, 6, 5).click(5, 1)
+  Board(tab, 7, 5).click(5, 1)
   expect nose(tab) == "column 4, row 2." and steps(tab) == "5"
 }
 
 test "a second finger doesn't steer her, and an interrupted touch doesn't block the next" {
   tab = open_page("/")
-  board = Board(tab, 6, 5)
+  board = Board(tab, 7, 5)
   (above, beside, beyond) = (board.pixel(1.5, 3.5), board.pixel(0.5, 3.5), board.pixel(2.5, 3.5))
   tab.finger_down(css("#yard"), above.x, above.y)
   tab.finger_down(css("#yard"), beside.x, beside.y, finger: 2)
@@ -120,5 +120,5 @@ test "a win throws confetti, unless the player has asked for less motion" {
   tab = open_page("/", is_calm: wants_calm)
   steer(tab, "URUUU")
   wait(1500ms)
-  expect is_anything_falling(Board(tab, 6, 5)) == not wants_calm
+  expect is_anything_falling(Board(tab, 7, 5)) == not wants_calm
 }

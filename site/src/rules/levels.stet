@@ -15,14 +15,14 @@ fn solved(level: Level) -> Puzzle {
 pub const levels: List<Level> = [
   Level {
     title: "First Snow",
-    tip: "Lead her nose through the gap, and stop when the right letter is lying in it.",
+    tip: "Lead her nose through the gap, until the right letter is lying in it. Drag her, or use the arrows.",
     sweater: "WOOF",
     sketch: """
-      #.....
-      ......
-      .D_G.8
-      ......
-      .@<<<<
+      #......
+      .......
+      .D_G..8
+      .......
+      .@<<<<.
       """,
   },
   Level {
