@@ -7,7 +7,7 @@
   --cream: #fff6e3;
   --cranberry: #b92b3a;
   --pine: #1f6f5c;
-  --secondary: #f1dfbb;
+  --biscuit: #f1dfbb;
   --gold: #ffd45e;
   --ink: #3a2a26;
   --radius: 12px;

@@ -4,15 +4,14 @@ import ./rules/choice { Choice }
 import ./rules/grid { Direction, Spot }
 import ./rules/hint { Hint }
 import ./rules/leash
-import ./rules/levels
 import ./rules/scores { Score }
 import ./rules/spelling
 import ./rules/walk { Obstacle }
 import ./sound
 
 pub var choice = Choice.numbered(1)
-pub var puzzle = levels.puzzles[0]
-pub var walk = levels.puzzles[0].start()
+pub var puzzle = @choice.puzzle()
+pub var walk = @puzzle.start()
 
 // What stopped her last step, until she next moves.
 pub var obstacle: Obstacle? = none

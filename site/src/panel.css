@@ -86,7 +86,8 @@ li { margin: 0 }
 .to-right { grid-area: right }
 
 .buttons { display: flex; gap: 8px }
-.buttons button { flex: auto; min-height: 44px; padding-inline: 10px; font-weight: 700 }
+.buttons button { flex: auto; min-height: 44px; padding-inline: 10px; background: var(--biscuit); font-weight: 700 }
+.buttons button:enabled:hover { background: var(--gold) }
 
 @media (max-height: 720px) {
   .panel { gap: 10px; padding-block: 14px }

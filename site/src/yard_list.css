@@ -38,7 +38,8 @@
 section { display: grid; grid-template-rows: auto 1fr; gap: 6px; margin: 0; padding: 0; border: 0 }
 h3 { margin: 0; font-size: 1rem }
 .sizes { display: flex; gap: 8px }
-.sizes button { flex: 1; height: auto; min-height: 48px; font-weight: 700 }
+.sizes button { flex: 1; height: auto; min-height: 48px; background: var(--biscuit); font-weight: 700 }
+.sizes button:hover { background: var(--gold) }
 
 @media (max-width: 480px) {
   .numbered { grid-template-columns: 1fr 1fr; gap: 6px }

@@ -1,7 +1,7 @@
 // Names a yard, so that it can go in the page's address and among the saved scores.
 import time { Date }
 import ./builder { DogSize }
-import ./levels { levels, puzzles }
+import ./levels { levels }
 import ./puzzle { Puzzle }
 
 pub const seed_count = 1_000_000
@@ -29,7 +29,7 @@ pub fn Choice.parse(id: Str) -> Choice? {
 
 pub fn Choice.puzzle(self) -> Puzzle {
   match self {
-    :numbered(number) => puzzles[number - 1]
+    :numbered(number) => levels[number - 1].puzzle()
     // The days' seeds lie above the others, so that no fresh yard gives away a day's.
     :daily(date) => builder.build(:longer, seed_count * 10 + date.day_number())
     :fresh(size, seed) => builder.build(size, seed)

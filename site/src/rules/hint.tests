@@ -45,7 +45,7 @@ test "in a dead end, it counts down the steps to undo" {
 type EarlyLevel = Int where 0 <= it < 6
 
 test "doing as the hints say wins from anywhere" (level: EarlyLevel, wandering: List<Direction>) {
-  var walk = levels.puzzles[level].start()
+  var walk = levels.levels[level].puzzle().start()
   for direction in wandering { _ = walk.step(direction) }
   for _ in 0..20 {
     hint = hint_for(walk)

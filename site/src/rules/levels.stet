@@ -4,12 +4,10 @@ import ./sketch { read_yard }
 
 pub data Level { title: Text, tip: Text? = none, sweater: Text, sketch: Text }
 
-// These are solved when the page is built, so a yard that can't be won stops the build.
-pub const puzzles: List<Puzzle> = levels.map(solved)
-
-fn solved(level: Level) -> Puzzle {
-  yard = read_yard(level.sweater, level.sketch) catch _ { panic("{level.title} is misdrawn") }
-  Puzzle.of(yard) else panic("{level.title} can't be won")
+// The tests open every level, so a mistake in one is caught before anybody plays it.
+pub fn Level.puzzle(self) -> Puzzle {
+  yard = read_yard(@sweater, @sketch) catch _ { panic("{@title} is misdrawn") }
+  Puzzle.of(yard) else panic("{@title} can't be won")
 }
 
 pub const levels: List<Level> = [

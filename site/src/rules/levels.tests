@@ -2,12 +2,13 @@ import ./spelling { is_won, spelling }
 import ./words
 
 test "each yard's par is what a separate search found" {
-  expect puzzles.map(puzzle => puzzle.par())
+  expect levels.map(level => level.puzzle().par())
     == [5, 8, 19, 8, 14, 14, 19, 15, 17, 25, 25, 28, 30, 35, 29, 27, 41, 41]
 }
 
 test "no yard starts out won, and matching its par takes only everyday words" {
-  for puzzle in puzzles {
+  for level in levels {
+    puzzle = level.puzzle()
     expect not is_won(puzzle.start())
     for line in puzzle.solution.yard.lines {
       expect words.everyday.has(spelling(puzzle.solution, line))
