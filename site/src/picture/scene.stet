@@ -36,7 +36,7 @@ pub fn Scene.advance(self, edit motion: Motion, seconds: F64) {
 pub fn Scene.draw(self, brush: Brush, camera: Camera, motion: Motion) {
   extent = extent_of(@walk.yard.ground)
   trimmings.draw_lights(brush, extent.x, motion.clock, motion.won_for() > 0.0)
-  spine = Spine { trail: @walk.trail, nose: motion.nose }
+  spine = Spine(@walk, motion.nose)
   marks.draw_tracks(brush, spine)
   @draw_trays(brush, motion)
   @draw_gaps(brush)
