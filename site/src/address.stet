@@ -15,7 +15,13 @@ pub task follow_address {
   game.open(named else progress.first_unfinished())
 }
 
-pub fn go_to(choice: Choice) { router.push("?yard={choice.id()}") }
+pub fn go_to(choice: Choice) {
+  if choice == game.choice { return }
+
+  // The bare address means the first unfinished yard, which may be another by the time of a Back.
+  router.replace("?yard={game.choice.id()}")
+  router.push("?yard={choice.id()}")
+}
 
 pub fn go_to_fresh(size: DogSize) { go_to(:fresh(size, Seed(Random.below(seed_count)))) }
 

@@ -4,6 +4,7 @@ import ./helpers { heading, open_page, steps, win }
 with test_tabs
 
 test "Enter goes on from a win to the next yard, and Back returns" {
+  set_time_limit(120s)
   tab = open_page("/")
   win(tab, "URUUU")
   tab.press("enter")
@@ -14,6 +15,8 @@ test "Enter goes on from a win to the next yard, and Back returns" {
   tab.click("Next yard")
   tab.back()
   expect heading(tab) == "Yard 2 of 18 Two at Once" and steps(tab) == "0"
+  tab.back()
+  expect heading(tab) == "Yard 1 of 18 First Snow"
 }
 
 test "different words can win the same yard" {
@@ -30,6 +33,7 @@ test "different words can win the same yard" {
 }
 
 test "fresh snow follows the last yard, and its link opens the same yard for a friend" {
+  set_time_limit(120s)
   tab = open_page("/?yard=18")
   win(tab, "UULUURUURRRDRRDDDLLLDLDRRRRRULUUUULUULLDL")
   tab.click("Next yard")

@@ -38,3 +38,9 @@ test "on a phone, either way up, the yard and the controls are all on the screen
   steer(tab, "R")
   expect tab.bounding_box(css("#yard")) == yard
 }
+
+test "nothing that's clicked or pressed at random breaks the page" {
+  set_time_limit(120s)
+  tab = open_page("/?yard=5", is_calm: false)
+  tab.run_random_steps(80)
+}

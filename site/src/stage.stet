@@ -64,6 +64,14 @@ fn release(event: PointerEvent) {
   @pointed_at = none
 }
 
+// A button that's let go in another window may never be reported.
+task release_on_blur {
+  loop {
+    await Window.wait_for(["blur"])
+    @dragging = none
+  }
+}
+
 fn follow_size(stage: HTMLElement) {
   ResizeObserver(_ => {
     box = stage.get_bounding_client_rect()
