@@ -5,6 +5,7 @@ import ./grid { Direction, Spot }
 import ./ground { Ground, Square }
 import ./lines { Heading, Line, find_lines }
 import ./puzzle { Puzzle }
+import ./spelling { spelling }
 import ./words
 import ./yard { Yard }
 
@@ -34,10 +35,16 @@ pub fn build(size: DogSize, seed: Int) -> Puzzle {
   loop {
     yard = propose(size, edit rng) else continue
     puzzle = Puzzle.of(yard) else continue
-
-    // A yard is dull if she can win it before she has gone her own length and a little more.
-    if puzzle.par() >= yard.dog_length() + 3 { return puzzle }
+    if is_worth_playing(puzzle) { return puzzle }
   }
+}
+
+// A yard is dull if she can win it before she has gone her own length and a little more, and unfair
+// if matching its par takes a rare word.
+fn is_worth_playing(puzzle: Puzzle) -> Bool {
+  yard = puzzle.solution.yard
+  puzzle.par() >= yard.dog_length() + 3
+    and yard.lines.all(line => words.everyday.has(spelling(puzzle.solution, line)))
 }
 
 fn propose(size: DogSize, edit rng: Rng) -> Yard? {

@@ -13,11 +13,13 @@ test "a built yard has the promised size, and takes some work" {
   }
 }
 
-test "every word has two blocks or more, and one or two gaps" (seed: u32) {
-  yard = build(:long, seed).start().yard
+test "every word has two blocks or more, one or two gaps, and an everyday answer" (seed: u32) {
+  puzzle = build(:long, seed)
+  yard = puzzle.start().yard
   for line in yard.lines {
     gaps = line.spots().count(spot => yard.ground.at(spot) == :gap)
     expect 1 <= gaps <= 2 and line.size - gaps >= 2
+    expect words.everyday.has(spelling(puzzle.solution, line))
   }
 }
 
