@@ -31,15 +31,6 @@ pub fn Walk.nose(self) -> Spot { @part(0) }
 // The squares that she covers, from her nose to her tail.
 pub fn Walk.pose(self) -> List<Spot> { List.filled_by(@yard.dog_length(), number => @part(number)) }
 
-// The steps that she has taken since the start.
-pub fn Walk.route(self) -> List<Direction> {
-  visited = @trail[@yard.dog_length() - 1..]
-  List.filled_by(
-    @steps(),
-    i => visited[i].direction_to(visited[i + 1]) else panic("a broken trail"),
-  )
-}
-
 // Says what would stop her from taking this step. Her last segment counts, like any other.
 pub fn Walk.obstacle(self, direction: Direction) -> Obstacle? {
   target = @nose().toward(direction)

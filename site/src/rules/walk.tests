@@ -38,8 +38,6 @@ test "a dead end leaves her stuck until the step is undone" {
   expect not walk.is_stuck() and places(walk) == places(after([:up]))
 }
 
-expect after([:up, :right, :right, :down]).route() == [:up, :right, :right, :down]
-
 type Move = step(Direction) | undo
 
 test "she moves like a row of beads, and Undo brings back each earlier pose" (moves: List<Move>) {
