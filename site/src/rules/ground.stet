@@ -30,10 +30,6 @@ pub fn Ground.spots(self) -> List<Spot> {
 
   var spots = List<Spot>()
   for y, row in @rows {
-    invariant every spot: Spot {
-      if spot.y < y { spots.has(spot) or @at(spot) == :fence }
-    }
-
     for x in 0..row.size {
       invariant every spot: Spot {
         if (spot.y, spot.x) < (y, x) { spots.has(spot) or @at(spot) == :fence }

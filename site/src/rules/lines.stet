@@ -57,12 +57,7 @@ fn line_from(ground: Ground, start: Spot, heading: Heading) -> Line? {
 
   var run = Line { start, heading, size: 0 }
   if ground.is_tile(run.spot(-1)) { return none }
-  while ground.is_tile(run.spot(run.size)) {
-    invariant run.start == start and run.heading == heading and run.size >= 0
-    invariant every index in 0..run.size { has_tile(ground, run, index) }
-
-    run.size += 1
-  }
+  while ground.is_tile(run.spot(run.size)) { run.size += 1 }
 
   // A longer line would take in the square that ended the run, and a shorter one would stop early.
   prove every line: Line {
