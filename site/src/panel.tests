@@ -74,6 +74,7 @@ test "the first hint shows the letters, and the second shows the way" {
   win(tab, "UUUU")
   tab.click("Next yard")
   expect tab.count(css(".hinted")) == 0
+    and remark(tab).starts_with("Her letters never change order")
 }
 
 test "a hint in a dead end says how far to undo" {
@@ -98,4 +99,11 @@ test "one tap too many does nothing, and undoing a win at once brings no victory
   wait(1s)
   expect not tab.is_visible("Good girl!")
   win(tab, "U")
+}
+
+test "a shared gap's letter shows in both its row and its column" {
+  tab = open_page("/?yard=4")
+  steer(tab, "ULUUURU")
+  expect tab.name_of(css(".words li:first-child")) == "SAP, across, complete"
+  expect tab.name_of(css(".words li:last-child")) == "SUT, down, not in her book"
 }

@@ -17,7 +17,7 @@ pub fn remark_on(walk: Walk, obstacle: Obstacle?, hint: Hint?) -> Text? {
   hint.map(_ => "The faint letters would do. Take another hint to see the way.")
 }
 
-// While she's still on her way, letters that slide through the gaps aren't worth a remark.
+// Until every gap is full she's still on her way, and the letters sliding by aren't worth a remark.
 fn nonsense_remark(walk: Walk) -> Text? {
   lines = walk.yard.lines
   if lines.any(line => verdict(walk, line) == :unfinished) { return none }
@@ -26,7 +26,7 @@ fn nonsense_remark(walk: Walk) -> Text? {
 }
 
 table complaint_about(obstacle: Obstacle) -> Str {
-  :neck             => "Dachshunds don’t do reverse. Undo takes a step back."
+  :neck             => "Dachshunds don’t do reverse. Undo takes back a step."
   :body             => "She can’t cross herself."
   :thing(:tree)     => "There’s a tree in the way."
   :thing(:snowman)  => "The snowman won’t budge."

@@ -122,3 +122,26 @@ test "a win throws confetti, unless the player has asked for less motion" {
   wait(1500ms)
   expect is_anything_falling(Board(tab, 7, 5)) == not wants_calm
 }
+
+test "the letters are drawn in their places, as the holes in O and C show" {
+  sweater = Board(open_page("/?yard=2"), 7, 7)
+
+  // The last letter lies in a bend, since her tail curls away from the fence.
+  middles = [(2.5, 6.49), (3.5, 6.49), (4.5, 6.49), (5.5, 6.49), (6.375, 6.365)]
+  is_inked = middles.map(((x, y)) => sweater.color_at(x, y).g > 200)
+  expect is_inked == [true, false, true, true, true]  // She wears BONES.
+
+  blocks = Board(open_page("/?yard=3"), 7, 6)
+  expect [0.5, 1.5, 2.5].map(x => blocks.color_at(x, 3.43).g < 150) == [true, false, false]  // SOC
+}
+
+test "a hint's letter is drawn in its gap" {
+  tab = open_page("/?yard=2")
+  board = Board(tab, 7, 7)
+  expect board.color_at(3.5, 4.49).r > 240 and board.color_at(3.5, 4.49).b > 230
+  tab.click("Hint")
+  wait(200ms)
+
+  // The lower gap gets the middle bar of an E, and the upper one the hole in an O.
+  expect board.color_at(3.5, 4.49).b < 180 and board.color_at(3.5, 2.49).r > 230
+}

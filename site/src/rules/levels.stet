@@ -13,7 +13,7 @@ pub fn Level.puzzle(self) -> Puzzle {
 pub const levels: List<Level> = [
   Level {
     title: "First Snow",
-    tip: "Lead her nose through the gap, until the right letter is lying in it. Drag her, or use the arrows.",
+    tip: "Lead her nose through the gap, until the right letter is lying in it. Drag, click or use the arrows.",
     sweater: "WOOF",
     sketch: """
       #......
