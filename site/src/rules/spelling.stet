@@ -2,7 +2,7 @@
 import ./grid { Spot }
 import ./lines { Line, is_whole_run }
 import ./walk { Walk }
-import ./words { is_word }
+import ./words { is_built_in, is_word }
 
 pub type Verdict = unfinished | nonsense | word
 
@@ -27,10 +27,17 @@ pub fn letter_at(walk: Walk, spot: Spot) -> Char? {
 
 // Reads left to right or top to bottom, with a '_' for each empty gap.
 pub fn spelling(walk: Walk, line: Line) -> Text {
-  line.spots().map(spot => "{letter_at(walk, spot) else '_'}").join("")
+  claim result == reading(walk, line)
+
+  spots = line.spots()
+  prove every i, spot in spots { letter_at(walk, spot) == letter_in(walk, line, i) }
+  spots.map(spot => "{letter_at(walk, spot) else '_'}").join("")
 }
 
 pub fn verdict(walk: Walk, line: Line) -> Verdict {
+  claim (result == :unfinished) == not is_filled(walk, line)
+  claim (result == :word) == is_complete(walk, line)
+
   if line.spots().any(spot => letter_at(walk, spot) is none) { return :unfinished }
   if is_word(spelling(walk, line)) { :word } else { :nonsense }
 }
@@ -39,7 +46,7 @@ pub fn verdict(walk: Walk, line: Line) -> Verdict {
 pub fn is_won(walk: Walk) -> Bool {
   spec ground = walk.yard.ground
   claim result == (every line: Line {
-    if is_whole_run(ground, line) { verdict(walk, line) == :word }
+    if is_whole_run(ground, line) { is_complete(walk, line) }
   })
 
   // Nobody wins while a gap is empty, or has only her head in it.
@@ -50,4 +57,31 @@ pub fn is_won(walk: Walk) -> Bool {
   }
 
   walk.yard.lines.all(line => verdict(walk, line) == :word)
+}
+
+// The rule as the brief gives it. It's written from the yard's rows and her trail alone, so that it
+// shares no slip with the code above.
+spec fn is_complete(walk: Walk, line: Line) -> Bool {
+  is_filled(walk, line) and is_built_in(reading(walk, line))
+}
+
+spec fn is_filled(walk: Walk, line: Line) -> Bool {
+  every index in 0..line.size { letter_in(walk, line, index) is not none }
+}
+
+spec fn reading(walk: Walk, line: Line) -> [u8] {
+  range_list(0, line.size).map(index => "{letter_in(walk, line, index) else '_'}").join("")
+}
+
+spec fn letter_in(walk: Walk, line: Line, index: Int) -> Char? {
+  x = if line.heading == :across { line.start.x + index } else { line.start.x }
+  y = if line.heading == :down { line.start.y + index } else { line.start.y }
+  (rows, sweater, trail) = (walk.yard.ground.rows, walk.yard.sweater, walk.trail)
+  if not (0 <= y < rows.size and 0 <= x < rows[y].size) { return none }
+  if rows[y][x] is :block(letter) { return letter }
+  if rows[y][x] != :gap { return none }
+
+  // Her first letter is one square behind her nose.
+  segments = range_list(0, sweater.size)
+  sweater[try segments.find_where(i => trail[trail.size - 2 - i] == Spot { x, y })]
 }

@@ -1,5 +1,6 @@
 import ./grid { Direction }
-import ./helpers { walked }
+import ./helpers { route_of, walked }
+import ./levels { levels }
 
 // She can go up through both gaps, with one segment between them.
 const ladder = """
@@ -42,6 +43,19 @@ test "any built-in words win" {
   expect readings(climbed("OUIU", 4)) == [("COT", :word), ("DIG", :word)]
   expect readings(climbed("OUIU", 5)) == [("CUT", :word), ("DUG", :word)]
   expect is_won(climbed("OUIU", 4)) and is_won(climbed("OUIU", 5))
+}
+
+test "rare words win too, though no yard is built from them" {
+  lost_property = levels[8]
+  walk = walked(lost_property.sweater, lost_property.sketch, route_of("UURRRRRRDDLLLLLULLURURU"))
+  expect readings(walk) == [("MITE", :word), ("MOCK", :word), ("SOUSE", :word)]
+  expect is_won(walk)
+}
+
+test "a word doesn't count backward, or as part of a longer run" {
+  expect readings(walked("A", "..... .C_T. ..@<.", [:up, :up])) == [("CAT", :word)]
+  expect readings(walked("A", "..... .T_C. ..@<.", [:up, :up])) == [("TAC", :nonsense)]
+  expect readings(walked("A", "..... .C_TX ..@<.", [:up, :up])) == [("CATX", :nonsense)]
 }
 
 test "a shared gap has to suit both its row and its column, which is read downward" {

@@ -10,4 +10,12 @@ const all_words: Set<Text> = Set.of(everyday + words_in(others_text))
 
 fn words_in(text: Str) -> List<Text> { text.words().list().map(word => Text(word)) }
 
-pub fn is_word(letters: Str) -> Bool { all_words.has(letters) }
+pub spec fn is_built_in(letters: [u8]) -> Bool {
+  any word in all_words { word.bytes == letters }
+}
+
+pub fn is_word(letters: Str) -> Bool {
+  claim result == is_built_in(letters)
+
+  all_words.has(letters)
+}

@@ -8,6 +8,13 @@ test "no word is listed twice" {
   expect all_words.size == everyday.size + words_in(others_text).size
 }
 
+test "the built-in words are just those in the two lists" {
+  listed =
+    "{everyday_text} {others_text}".replace("\n", " ").split(' ').list().filter(it => it != "")
+  expect listed.all(is_word) and listed.size == all_words.size
+  expect (everyday.size, all_words.size) == (1770, 7445)
+}
+
 test "rarer words and plurals count, though no yard is built from them" {
   for word in ["GNU", "DOGS", "TARN", "BONES", "QUIRK"] {
     expect is_word(word) and not everyday.has(word)
