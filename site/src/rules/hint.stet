@@ -18,6 +18,8 @@ pub type Hint {
 
 // Returns none only for a yard that can't be won even from its start.
 pub fn Hint.of(walk: Walk, shows_way: Bool) -> Hint? {
+  claim if result is some(hint) { hint.keeps_steps_of(walk, shows_way) }
+
   kept = steps_worth_keeping(walk)
   fork = cut_short(walk, kept)
   Hint {
@@ -25,6 +27,17 @@ pub fn Hint.of(walk: Walk, shows_way: Bool) -> Hint? {
     first_print: if shows_way { fork.trail.size } else { none },
     dead_end: if kept < walk.steps() { cut_short(walk, kept + 1).trail } else { none },
   }
+}
+
+// The hint's route is in the player's yard. It goes on from all of her steps, or else from those
+// before the dead end, which is a part of her own trail. Any prints begin just there.
+spec fn Hint.keeps_steps_of(self, walk: Walk, shows_way: Bool) -> Bool {
+  kept = if @dead_end is some(dead_end) { dead_end.size - 1 } else { walk.trail.size }
+  identical(@goal.yard, walk.yard)
+    and (if @dead_end is some(dead_end) { walk.trail.starts_with(dead_end) })
+    and walk.yard.start.size <= kept <= walk.trail.size
+    and @goal.trail.starts_with(walk.trail[..kept])
+    and (if shows_way { @first_print == kept } else { @first_print is none })
 }
 
 // If she can win after some step then she could before it, so this can search by halves.
@@ -35,6 +48,9 @@ fn steps_worth_keeping(walk: Walk) -> Int {
 }
 
 fn cut_short(walk: Walk, steps: Int) -> Walk {
+  require 0 <= steps <= walk.steps()
+  claim walk.goes_on_from(result) and result.steps() == steps
+
   var shorter = copy walk
   for _ in steps..walk.steps() { shorter.undo() }
   shorter
@@ -42,6 +58,12 @@ fn cut_short(walk: Walk, steps: Int) -> Walk {
 
 // The squares to go to next. There are none once she has left the way, or has passed them all.
 pub fn Hint.prints(self, walk: Walk) -> List<Spot> {
+  // The prints carry her own trail on along the winning route.
+  claim result.is_empty() or @goal.trail.starts_with(walk.trail + result)
+  claim if @first_print == walk.trail.size and @goal.trail.starts_with(walk.trail) {
+    result.size == min(@goal.trail.size - walk.trail.size, 4)
+  }
+
   first = @first_print else return []
   way = @goal.trail.first_items(first + prints_shown)
   if walk.trail.size >= first and way.starts_with(walk.trail) { way[walk.trail.size..] } else { [] }
@@ -49,6 +71,12 @@ pub fn Hint.prints(self, walk: Walk) -> List<Spot> {
 
 // How many steps have to be undone before she can win. It's 0 if no dead end is known.
 pub fn Hint.steps_to_undo(self, walk: Walk) -> Int {
+  claim if @dead_end is some(dead_end) and walk.trail.starts_with(dead_end) {
+    walk.trail.size - result == dead_end.size - 1
+  } else {
+    result == 0
+  }
+
   dead_end = @dead_end else return 0
   if walk.trail.starts_with(dead_end) { walk.trail.size - dead_end.size + 1 } else { 0 }
 }

@@ -23,7 +23,7 @@ type Search {
 
 // Returns the walk carried on to a win, or none if she can't win from here.
 pub fn solve(from: Walk) -> Walk? {
-  claim if result is some(finished) { is_won(finished) }
+  claim if result is some(finished) { is_won(finished) and finished.goes_on_from(from) }
 
   var search = Search(from)
   var next = search.footprints.size - 1

@@ -19,6 +19,11 @@ pub fn Walk.new(take yard: Yard) -> Walk {
 
 pub fn Walk.steps(self) -> Int { @trail.size - @yard.dog_length() }
 
+// Whether this is the earlier walk, in the same yard, with or without more steps after it.
+pub spec fn Walk.goes_on_from(self, earlier: Walk) -> Bool {
+  identical(@yard, earlier.yard) and @trail.starts_with(earlier.trail)
+}
+
 // Part 0 is her head, and part 1 is the segment with her first letter.
 pub fn Walk.part(self, number: Int) -> Spot {
   require 0 <= number < @yard.dog_length()
