@@ -1,6 +1,9 @@
+import random
+import ./choice { Choice }
 import ./grid { Direction }
-import ./helpers { walked }
+import ./helpers { route_of, walked }
 import ./levels
+import ./puzzle { Puzzle }
 
 // The lane on the right is a dead end, three squares deep.
 const lanes = """
@@ -42,11 +45,8 @@ test "in a dead end, it counts down the steps to undo" {
   expect hint.steps_to_undo(walk) == 0 and hint.prints(walk)[0] == Spot { x: 2, y: 3 }
 }
 
-type EarlyLevel = Int where 0 <= it < 6
-
-test "doing as the hints say wins from anywhere" (level: EarlyLevel, wandering: List<Direction>) {
-  var walk = levels.levels[level].puzzle().start()
-  for direction in wandering { _ = walk.step(direction) }
+// Undoes what each hint says to and follows its prints, until she has won.
+fn follow_hints(edit walk: Walk) {
   for _ in 0..20 {
     hint = hint_for(walk)
     for _ in 0..hint.steps_to_undo(walk) { walk.undo() }
@@ -58,4 +58,44 @@ test "doing as the hints say wins from anywhere" (level: EarlyLevel, wandering: 
   }
 
   expect is_won(walk)
+}
+
+type EarlyLevel = Int where 0 <= it < 6
+
+test "doing as the hints say wins from anywhere" (level: EarlyLevel, wandering: List<Direction>) {
+  var walk = levels.levels[level].puzzle().start()
+  for direction in wandering { _ = walk.step(direction) }
+  follow_hints(edit walk)
+}
+
+fn hinted_yard() -> Puzzle {
+  numbered = List.filled_by(levels.levels.size, i => "{i + 1}")
+  id = each(numbered + ["2027-01-09", "long-1", "longer-1", "longest-1"])
+  (Choice.parse(id) else panic("there's no such yard")).puzzle()
+}
+
+test "in every numbered yard, and each kind of built one, the hints win at par from the start" {
+  set_time_limit(120s)
+  puzzle = hinted_yard()
+  var walk = puzzle.start()
+  follow_hints(edit walk)
+  expect walk.steps() == puzzle.par()
+}
+
+test "in the same yards, they win after she has blundered about until she's stuck" {
+  set_time_limit(120s)
+  var walk = hinted_yard().start(), rng = random.new(1)
+  while not walk.is_stuck() and not is_won(walk) { _ = walk.step(Direction.all[rng.below(4)]) }
+  follow_hints(edit walk)
+}
+
+test "however long she has walked, a hint keeps every step that it can" {
+  laps = each(0, 20, 200)
+  wandering = "URR" + "RDLLUR".repeat(laps)
+  walk = walked("WOF", lanes, route_of(wandering))
+  hint = hint_for(walk)
+  expect hint.steps_to_undo(walk) == 0 and not hint.prints(walk).is_empty()
+
+  cornered = walked("WOF", lanes, route_of(wandering + "RDRRU"))
+  expect hint_for(cornered).steps_to_undo(cornered) == 3
 }

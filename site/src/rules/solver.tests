@@ -34,6 +34,11 @@ test "a winning pose is no use if she can't get into it" {
   expect steps_to_win("AXX", "#... #.#. C_T. #.#. >>>@") == 9
 }
 
+test "it finds a route however long that is" {
+  (wall, lane) = ("#".repeat(300), ".".repeat(300))
+  expect steps_to_win("A", "##{wall}C# >@{lane}_. ##{wall}T#") == 302
+}
+
 type Column = Int where 0 <= it < 6
 type Row = Int where 0 <= it < 4
 
