@@ -42,6 +42,18 @@ test "fresh snow follows the last yard, and its link opens the same yard for a f
   expect friend.screen() == tab.screen()
 }
 
+test "in a browser too, a date and a link open the yards that they always have" {
+  set_time_limit(120s)
+  for (id, sweater, par, route) in [
+    ("2027-01-09", "DOGHOUSE", "16", "UUUURRRDRRULUURD"),
+    ("longest-7", "GINGERSNAP", "24", "UURRRDRRURUUULLLDDDDRDLL"),
+  ] {
+    tab = open_page("/?yard={id}")
+    expect tab.texts(css(".sweater li")).join("") == sweater and tab.texts(css("#par")) == [par]
+    win(tab, route)
+  }
+}
+
 test "a link to no yard says so, and opens a real one" {
   tab = open_page("/?yard=99")
   expect tab.is_visible("There’s no such yard, so here’s another.")

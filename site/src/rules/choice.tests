@@ -1,3 +1,8 @@
+import codec
+import sha256
+import ./grid { Spot }
+import ./yard { Yard }
+
 test "a yard's id names that same yard" (choice: Choice) {
   expect Choice.parse(choice.id()) == choice
 }
@@ -15,4 +20,82 @@ fn day(text: Str) -> Puzzle { (Choice.parse(text) else panic("not a date")).puzz
 test "each day has its own yard" {
   expect day("2027-01-09") == day("2027-01-09") and day("2027-01-09") != day("2027-01-10")
   expect day("0001-01-01").par() > 0 and day("9999-12-31").par() > 0
+}
+
+// Links get shared, and best scores are saved under a yard's id, so an id has to go on opening the
+// same yard. If a test below fails, the change would leave old scores on new yards. Give the new
+// yards new ids, and don't just paste in the new answers.
+
+test "ids are spelled as they were when scores were first saved" {
+  date = Date.parse("2027-01-09") else panic("not a date")
+  choices: List<Choice> = [:numbered(7), :daily(date), :fresh(:longer, 4821)]
+  expect choices.map(choice => choice.id()) == ["7", "2027-01-09", "longer-4821"]
+}
+
+// Gives the sweater, the par, and the yard in the marks of sketch.stet.
+fn portrait(id: Str) -> Text {
+  puzzle = (Choice.parse(id) else panic("there's no such yard")).puzzle()
+  yard = puzzle.start().yard
+  rows = List.filled_by(yard.ground.height(), y => {
+    List.filled_by(yard.ground.width(), x => mark_at(yard, Spot { x, y })).join("")
+  })
+
+  "{yard.sweater.map(letter => "{letter}").join("")} in {puzzle.par()}\n{rows.join("\n")}"
+}
+
+fn mark_at(yard: Yard, spot: Spot) -> Text {
+  if yard.start.find(spot) is some(i) {
+    ahead = yard.start.get(i + 1) else return "@"
+    return "{Char("^v<>"[Int(spot.direction_to(ahead) else panic("she's in pieces"))])}"
+  }
+
+  match yard.ground.at(spot) {
+    :snow => "."
+    :gap => "_"
+    :block(letter) => "{letter}"
+    :tree => "#"
+    :snowman => "8"
+    :fence => "|"
+  }
+}
+
+test "a date and a link open the yards that they always have" {
+  expect portrait("2027-01-09") == """
+    DOGHOUSE in 16
+    ..#B__Y.
+    ...#....
+    ........
+    .GO__..8
+    ...W....
+    ...E..8v
+    @<<<<<<<
+    """
+
+  expect portrait("long-999999") == """
+    NOODLE in 22
+    .......
+    ..E....
+    ..C..#.
+    #.H....
+    .._AR8v
+    .@<<<<<
+    """
+}
+
+fn fingerprint(ids: [Text]) -> Text {
+  codec.hex(sha256.sha256(ids.map(id => portrait(id)).join("\n"))[..6])
+}
+
+test "so do the numbered yards, and a spread of dates and seeds" {
+  set_time_limit(120s)
+  expect fingerprint(List.filled_by(18, i => "{i + 1}")) == "26d3bd14044f"
+
+  new_year = Date.parse("2027-01-01") else panic("not a date")
+  dates = List.filled_by(24, i => "{new_year.plus_days(i * 47) else panic("out of range")}")
+  expect fingerprint(dates + ["0001-01-01", "1969-12-31", "2028-02-29", "9999-12-31"])
+    == "7a0b2cd7a8d6"
+
+  seeds = [0, 1, 2, 3, 255, 4821, 65_536, 123_456, 500_000, 999_999]
+  expect DogSize.all.map(size => fingerprint(seeds.map(seed => "{size.name}-{seed}")))
+    == ["9679e6731f10", "4275761fabf3", "68bb4b5692a8"]
 }
