@@ -1,5 +1,5 @@
 import test_tabs { BrowserTab, css, open_blank_tab }
-import ./helpers { heading, open_page, steer, steps, win }
+import ./helpers { Board, heading, open_page, steer, steps, win }
 
 with test_tabs
 
@@ -41,6 +41,59 @@ test "a reload keeps the bones, and starts at the first unfinished yard" {
   expect tab.texts(css("#total")) == ["5 of 54 bones"]
   expect tab.texts(css(".done .title")) == ["First Snow", "Round the Corner"]
   expect tab.name_of(css(".tile:first-child.done .bones")) == "2 of 3 bones"
+}
+
+test "a win in a daily or fresh yard is saved, for that yard and no other" {
+  set_time_limit(120s)
+  (id, route, neighbors) = each(
+    ("2027-01-09", "UUUURRRDRRULUURD", ["2027-01-10", "2028-01-09"]),
+    ("longer-4821", "LURRRRDRRUUULLDDLLUUU", ["longer-4822", "long-4821"]),
+  )
+
+  tab = open_page("/?yard={id}")
+  steer(tab, route)
+  tab.reload()
+  expect steps(tab) == "0" and tab.texts(css("#best")) == ["{route.size}"]
+  for other in neighbors {
+    tab.visit("/?yard={other}")
+    expect steps(tab) == "0" and tab.count(css("#best")) == 0
+  }
+
+  // The total counts only the numbered yards.
+  tab.click("Yards")
+  expect tab.texts(css("#total")) == ["0 of 54 bones"]
+}
+
+test "the day's bones show on its tile" {
+  tab = open_page("/")
+  choose(tab, "Yard of the Day")
+  expect tab.address() == "/?yard=2027-03-01"
+  steer(tab, "UUUURRURDRDDLDD")
+  tab.reload()
+  tab.click("Yards")
+  expect tab.name_of(css(".endless .tile .bones")) == "3 of 3 bones"
+}
+
+test "nothing is saved short of a win, and a win by a click is saved like any other" {
+  tab = open_page("/")
+  steer(tab, "URUU")
+  expect tab.stored(:local, "scores") is none
+  Board(tab, 7, 5).click(5, 1)
+  expect tab.stored(:local, "scores") == `{"best":{"1":{"steps":5,"par":5}}}`
+}
+
+test "scores that the first release saved are still read" {
+  tab = open_blank_tab()
+  tab.store(
+    :local,
+    "scores",
+    `{"best":{"1":{"steps":7,"par":5},"2027-03-01":{"steps":40,"par":15},"long-3":{"steps":33,"par":12}}}`,
+  )
+
+  for (id, best) in [("1", "7"), ("2027-03-01", "40"), ("long-3", "33")] {
+    tab.visit("/?yard={id}")
+    expect tab.texts(css("#best")) == [best]
+  }
 }
 
 test "two tabs that are open together keep each other's wins" {

@@ -27,6 +27,11 @@ pub fn Choice.parse(id: Str) -> Choice? {
   :fresh(try DogSize.from_name(size), try Seed.of(try seed.to_int()))
 }
 
+// So no two yards share a link or a best score.
+pub proof fn id_names_its_yard(choice: Choice) {
+  claim Choice.parse(choice.id()) == choice
+}
+
 pub fn Choice.puzzle(self) -> Puzzle {
   match self {
     :numbered(number) => levels[number - 1].puzzle()

@@ -14,6 +14,7 @@ pub fn near_par(par: Int) -> Int { par + par.ceil_div(2) }
 pub fn Score.bones(self) -> Int {
   claim 1 <= result <= 3
   claim (result == 3) == (@steps <= @par)
+  claim if @steps > @par { (result == 2) == (2 * @steps <= 3 * @par + 1) }
 
   if @steps <= @par { 3 } else if @steps <= near_par(@par) { 2 } else { 1 }
 }
@@ -28,6 +29,8 @@ pub fn Scores.record(edit self, id: Str, score: Score) {
   claim every each, before in old @best {
     @best.has(each) and @best[each].steps <= before.steps and (each == id or @best[each] == before)
   }
+
+  claim every each, _ in @best { each == id or (old @best).has(each) }
 
   if @best.get(id) is some(before) and before.steps <= score.steps { return }
   @best[id] = score
