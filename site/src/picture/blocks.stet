@@ -32,6 +32,8 @@ pub fn draw_tray(brush: Brush, line: Line, color: Str) {
 }
 
 pub fn draw_gap(brush: Brush, paint: Paint, hinted: Char?) {
+  claim before Brush.letter(_, _, drawn, _) { hinted == drawn }
+
   brush.box("rgb(255 255 255 / 0.75)", -41.0, -41.0, 82.0, 82.0, 13.0)
   brush.pen.set_line_dash([9.0, 10.3])
   brush.frame(paint.color, 83.0, 13.0, 4.5)
@@ -42,6 +44,8 @@ pub fn draw_gap(brush: Brush, paint: Paint, hinted: Char?) {
 }
 
 pub fn draw_block(brush: Brush, spot: Spot, letter: Char, paint: Paint, face: Str) {
+  claim before Brush.letter(_, _, drawn, _) { drawn == letter }
+
   brush.pen.rotate((scatter(spot.x, spot.y) - 0.5) * 0.07)
   brush.box(shadow, -39.0, -30.0, 84.0, 78.0, 13.0)
   brush.box(paint.shade, -41.0, -30.0, 82.0, 73.0, 12.0)

@@ -19,6 +19,11 @@ const collar = 0.5
 const hem = 0.48
 
 pub fn draw_dog(brush: Brush, yard: Yard, spine: Spine, motion: Motion) {
+  claim draw_letter.calls.size == yard.sweater.size
+  claim before draw_letter(_, whose, _, index) {
+    identical(whose, yard) and index == draw_letter.calls.size
+  }
+
   rump = spine.nose - F64(yard.sweater.size)
   stride = (spine.nose * tau).sin()
   is_happy = motion.won_for() > 0.0
@@ -100,6 +105,8 @@ fn draw_ribbing(brush: Brush, width: F64) {
 // Her letters stay upright, however she bends. One that slides into a gap comes to look like a
 // block.
 fn draw_letter(brush: Brush, yard: Yard, spine: Spine, index: Int) {
+  claim before Brush.letter(_, _, drawn, _) { drawn == yard.sweater[index] }
+
   letter = yard.sweater[index]
   place = spine.nose - F64(index + 1)
   spot = spine.trail[place.round().to_int_clamped(0, spine.trail.size - 1)]

@@ -76,6 +76,8 @@ fn Scene.draw_gaps(self, brush: Brush) {
 }
 
 fn Scene.draw_standing_thing(self, brush: Brush, spot: Spot, motion: Motion) {
+  claim before Brush.letter(_, _, drawn, _) { @walk.yard.ground.at(spot) == :block(drawn) }
+
   place = center_of(spot)
   match @walk.yard.ground.at(spot) {
     :tree => brush.at(place, () => scenery.draw_tree(brush, scenery.lit))
