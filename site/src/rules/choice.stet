@@ -28,9 +28,7 @@ pub fn Choice.parse(id: Str) -> Choice? {
 }
 
 // So no two yards share a link or a best score.
-pub proof fn id_names_its_yard(choice: Choice) {
-  claim Choice.parse(choice.id()) == choice
-}
+pub proof fn id_names_its_yard(choice: Choice) { claim Choice.parse(choice.id()) == choice }
 
 pub fn Choice.puzzle(self) -> Puzzle {
   match self {

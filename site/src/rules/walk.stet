@@ -24,6 +24,9 @@ pub spec fn Walk.goes_on_from(self, earlier: Walk) -> Bool {
   identical(@yard, earlier.yard) and @trail.starts_with(earlier.trail)
 }
 
+// The squares that she covers, from her tail to her nose.
+pub spec fn Walk.body(self) -> [Spot] { @trail[@trail.size - @yard.start.size..] }
+
 // Part 0 is her head, and part 1 is the segment with her first letter.
 pub fn Walk.part(self, number: Int) -> Spot {
   require 0 <= number < @yard.dog_length()

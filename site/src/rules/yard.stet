@@ -3,7 +3,7 @@ import ./grid { Spot }
 import ./ground { Ground }
 import ./lines { Line, find_lines, is_whole_run }
 
-pub type Flaw = no_words | stray_gap | wrong_length | impossible_pose
+pub type Flaw = ragged | no_words | stray_gap | wrong_length | impossible_pose
 
 pub type Yard {
   pub readonly ground: Ground,
@@ -17,17 +17,19 @@ pub type Yard {
   claim every spot: Spot {
     if @ground.at(spot) == :gap { is_in_a_line(@lines, spot) }
   }
-  claim @start.size == @sweater.size + 1
+  claim every row in @ground.rows { row.size == @ground.width() }
+  claim @sweater.size >= 1 and @start.size == @sweater.size + 1
   claim is_trail(@ground, @start.size, @start)
 
 pub fn Yard.new(take ground: Ground, take sweater: List<Char>, take start: List<Spot>) -> Yard {
+  if ground.rows.any(row => row.size != ground.width()) { fail Flaw.ragged }
   lines = find_lines(ground)
   if lines.is_empty() { fail Flaw.no_words }
   if ground.spots().any(spot => ground.at(spot) == :gap and not is_in_a_line(lines, spot)) {
     fail Flaw.stray_gap
   }
 
-  if start.size != sweater.size + 1 { fail Flaw.wrong_length }
+  if sweater.is_empty() or start.size != sweater.size + 1 { fail Flaw.wrong_length }
   if not is_trail(ground, start.size, start) { fail Flaw.impossible_pose }
   Yard { ground, lines, sweater, start }
 }

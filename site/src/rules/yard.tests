@@ -13,3 +13,11 @@ test "she can't start in pieces, folded on herself, on a block or outside the fe
   expect yard_with_dog_on([(0, 0), (0, 1), (0, 2)]) fails Flaw.impossible_pose
   expect yard_with_dog_on([(-1, 1), (0, 1), (1, 1)]) fails Flaw.impossible_pose
 }
+
+test "a yard is a rectangle, and she has a letter at least, as the search takes for granted" {
+  yard = read_yard("AT", "C_T @<<")
+  var ragged = copy yard.ground
+  ragged.rows[1].push(:snow)
+  expect Yard(ragged, yard.sweater, yard.start) fails Flaw.ragged
+  expect Yard(yard.ground, [], yard.start[..1]) fails Flaw.wrong_length
+}
