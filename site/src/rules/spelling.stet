@@ -61,6 +61,11 @@ pub fn is_won(walk: Walk) -> Bool {
   walk.yard.lines.all(line => verdict(walk, line) == :word)
 }
 
+// Whether the walk is one way to go on from the earlier one and win.
+pub spec fn wins_from(walk: Walk, earlier: Walk) -> Bool {
+  walk.goes_on_from(earlier) and is_winning_pose(walk.yard, walk.body())
+}
+
 // The rule as the brief gives it. It's written from the yard's rows and the squares of her body, so
 // it shares no slip with the code above, and can't depend on how she got there.
 pub spec fn is_winning_pose(yard: Yard, body: [Spot]) -> Bool {
