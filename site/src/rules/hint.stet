@@ -1,7 +1,7 @@
 // Help for a player who's stuck. A hint first shows which letters go in the gaps, and then the way.
 import ./grid { Spot }
 import ./solver { solve }
-import ./spelling { is_won }
+import ./spelling { can_win, is_won }
 import ./walk { Walk }
 
 const prints_shown = 4
@@ -15,9 +15,17 @@ pub type Hint {
   dead_end: List<Spot>?,
 }
   claim is_won(@goal)
+  // She's never told that she can't win when she can, nor to undo a step more than she must.
+  claim if @dead_end is some(dead_end) {
+    not can_win(@goal.yard, dead_end)
+      and dead_end.size > @goal.yard.start.size
+      and @goal.trail.starts_with(dead_end[..dead_end.size - 1])
+  }
 
 // Returns none only for a yard that can't be won even from its start.
 pub fn Hint.of(walk: Walk, shows_way: Bool) -> Hint? {
+  claim (result is not none) == can_win(walk.yard, walk.yard.start)
+  claim if result is some(hint) { (hint.dead_end is none) == can_win(walk.yard, walk.trail) }
   claim if result is some(hint) { hint.keeps_steps_of(walk, shows_way) }
 
   kept = steps_worth_keeping(walk)
@@ -42,9 +50,23 @@ spec fn Hint.keeps_steps_of(self, walk: Walk, shows_way: Bool) -> Bool {
 
 // If she can win after some step then she could before it, so this can search by halves.
 fn steps_worth_keeping(walk: Walk) -> Int {
+  spec start = walk.yard.start.size
+  claim 0 <= result <= walk.steps()
+  claim result == 0 or can_win(walk.yard, walk.trail[..start + result])
+  claim result == walk.steps() or not can_win(walk.yard, walk.trail[..start + result + 1])
+
   if solve(walk) is not none { return walk.steps() }
-  counts = List.filled_by(walk.steps(), i => i + 1)
-  counts.partition_point(count => solve(cut_short(walk, count)) is not none)
+  var kept = 0, too_many = walk.steps()
+  while too_many - kept > 1 {
+    invariant 0 <= kept <= too_many <= walk.steps() and (kept < too_many or walk.steps() == 0)
+    invariant kept == 0 or can_win(walk.yard, walk.trail[..start + kept])
+    invariant not can_win(walk.yard, walk.trail[..start + too_many])
+
+    middle = (kept + too_many) / 2
+    if solve(cut_short(walk, middle)) is none { too_many = middle } else { kept = middle }
+  }
+
+  kept
 }
 
 fn cut_short(walk: Walk, steps: Int) -> Walk {
@@ -71,6 +93,7 @@ pub fn Hint.prints(self, walk: Walk) -> List<Spot> {
 
 // How many steps have to be undone before she can win. It's 0 if no dead end is known.
 pub fn Hint.steps_to_undo(self, walk: Walk) -> Int {
+  claim if result > 0 { not can_win(@goal.yard, walk.trail) }
   claim if @dead_end is some(dead_end) and walk.trail.starts_with(dead_end) {
     walk.trail.size - result == dead_end.size - 1
   } else {

@@ -1,6 +1,6 @@
 // Finds a shortest winning route, by trying every pose that she can reach, nearest first.
 import ./grid { Direction, Spot }
-import ./spelling { a_win_fills_the_gap, is_winning_pose, is_won, wins_from }
+import ./spelling { a_win_fills_the_gap, is_winning_pose, is_won, wins_by }
 import ./walk { Walk }
 
 part proofs/solver
@@ -31,7 +31,7 @@ pub fn solve(from: Walk) -> Walk? {
 
   // If there's any way to win from here, then it finds one that's no longer.
   claim every other: Walk {
-    if wins_from(other, from) {
+    if wins_by(other, from.yard, from.trail) {
       result is some(finished) and finished.trail.size <= other.trail.size
     }
   }

@@ -61,9 +61,16 @@ pub fn is_won(walk: Walk) -> Bool {
   walk.yard.lines.all(line => verdict(walk, line) == :word)
 }
 
-// Whether the walk is one way to go on from the earlier one and win.
-pub spec fn wins_from(walk: Walk, earlier: Walk) -> Bool {
-  walk.goes_on_from(earlier) and is_winning_pose(walk.yard, walk.body())
+// Whether the walk wins this yard, by way of this trail.
+pub spec fn wins_by(walk: Walk, yard: Yard, trail: [Spot]) -> Bool {
+  identical(walk.yard, yard)
+    and walk.trail.starts_with(trail)
+    and is_winning_pose(yard, walk.body())
+}
+
+// Whether any legal steps at all, taken after this trail, would win.
+pub spec fn can_win(yard: Yard, trail: [Spot]) -> Bool {
+  any walk: Walk { wins_by(walk, yard, trail) }
 }
 
 // The rule as the brief gives it. It's written from the yard's rows and the squares of her body, so

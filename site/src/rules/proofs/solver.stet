@@ -143,7 +143,7 @@ proof fn a_win_fills_every_gap(search: Search, i: Int) {
 proof fn no_win_is_nearer(search: Search, next: Int) {
   require search.is_in_order() and search.has_finished(next)
   claim every other: Walk {
-    if wins_from(other, search.from) {
+    if wins_by(other, search.from.yard, search.from.trail) {
       next < search.footprints.size and search.footprints[next].trail.size <= other.trail.size
     }
   } by {
