@@ -58,7 +58,7 @@ fn steps_worth_keeping(walk: Walk) -> Int {
   if solve(walk) is not none { return walk.steps() }
   var kept = 0, too_many = walk.steps()
   while too_many - kept > 1 {
-    invariant 0 <= kept <= too_many <= walk.steps() and (kept < too_many or walk.steps() == 0)
+    // The step that spoiled her chances lies between these two.
     invariant kept == 0 or can_win(walk.yard, walk.trail[..start + kept])
     invariant not can_win(walk.yard, walk.trail[..start + too_many])
 

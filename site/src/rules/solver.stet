@@ -39,7 +39,8 @@ pub fn solve(from: Walk) -> Walk? {
   var search = Search(from)
   var next = search.footprints.size - 1
   while next < search.footprints.size {
-    invariant identical(search.from, from) and search.is_in_order() and search.has_finished(next)
+    // proofs/solver.stet says why this is enough.
+    invariant search.is_in_order() and search.has_finished(next)
 
     if search.fills_every_gap(next) {
       finished = search.walk_to(next)
@@ -49,7 +50,6 @@ pub fn solve(from: Walk) -> Walk? {
       }
     }
 
-    prove not is_winning_pose(from.yard, search.body(next))
     search.try_each_step(next)
     next += 1
   }
@@ -134,6 +134,7 @@ fn Search.try_step(edit self, nose: Int, direction: Direction) {
     @footprints.push(next)
     prove @stands_for(@footprints.size - 1, next.trail)
   } else {
+    // The footprint that already has this number has the same pose.
     prove every j in @first()..@footprints.size {
       if @number_of(@footprints[j]) == pose_number { @stands_for(j, next.trail) }
     } by {
@@ -149,7 +150,6 @@ fn Search.has_segment_on(self, nose: Int, spot: Spot) -> Bool {
 
   var at = nose
   for done, _ in @from.yard.sweater {
-    invariant @first() - done <= at < @footprints.size
     invariant @footprints[at].trail == trail[..trail.size - done]
     invariant every back in 1..=done { trail[trail.size - 1 - back] != spot }
 

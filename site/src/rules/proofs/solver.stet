@@ -54,6 +54,7 @@ spec fn Search.number_of(self, print: Footprint) -> Int {
   (print.spot.y * @from.yard.ground.width() + print.spot.x) * @shapes + print.bends
 }
 
+// The footprints are sound and sorted by their steps, and each number that's been seen is one's.
 spec fn Search.is_in_order(self) -> Bool {
   @shapes == 4.power(@first())
     and (every gap in @gaps { @from.yard.ground.at(gap) == :gap })
@@ -140,6 +141,7 @@ proof fn a_win_fills_every_gap(search: Search, i: Int) {
   }
 }
 
+// Every win takes at least the steps of the next footprint. With none left, there's no win.
 proof fn no_win_is_nearer(search: Search, next: Int) {
   require search.is_in_order() and search.has_finished(next)
   claim every other: Walk {
@@ -171,6 +173,7 @@ proof fn stays_among_footprints(search: Search, next: Int, walk: Walk, size: Int
   }
 }
 
+// Any step that the rules allow from a footprint's pose is one that the search has tried.
 proof fn follows_a_step(search: Search, i: Int, walk: Walk, size: Int) {
   require walk.goes_on_from(search.from) and search.from.trail.size < size <= walk.trail.size
   require search.stands_for(i, walk.trail[..size - 1]) and search.is_linked(i)
@@ -181,8 +184,6 @@ proof fn follows_a_step(search: Search, i: Int, walk: Walk, size: Int) {
   nose = search.footprints[i].spot
   longer = search.footprints[i].trail + [spot]
   prove search.body(i)[search.first()] == nose
-  prove nose == walk.trail[size - 2]
-  prove spot.touches(nose)
   direction: Direction = if spot.x < nose.x {
     :left
   } else if spot.x > nose.x {
@@ -194,15 +195,8 @@ proof fn follows_a_step(search: Search, i: Int, walk: Walk, size: Int) {
   }
 
   prove is_step(nose, direction, spot)
-  prove search.has_tried(i, direction)
   prove not search.body(i).has(spot)
-  prove search.from.yard.ground.is_open(spot)
   prove search.has_reached(longer)
-  prove last_of(longer, search.first() + 1) == search.body(i)[1..] + [spot]
-  prove last_of(walk.trail[..size], search.first() + 1) == search.body(i)[1..] + [spot]
-  prove every j in search.first()..search.footprints.size {
-    if search.stands_for(j, longer) { search.stands_for(j, walk.trail[..size]) }
-  }
 }
 
 proof fn bends_carry_on(
@@ -221,12 +215,10 @@ proof fn bends_carry_on(
     min(count + 1, digits),
   )
 
-  prove (trail + [spot])[..trail.size] == trail
-  prove has_bends(trail + [spot], bends * 4 + Int(direction), count + 1)
-
   older_bends_can_go(trail + [spot], bends * 4 + Int(direction), count + 1, digits)
 }
 
+// Dropping the oldest digits of `bends` leaves the newer ones as they were.
 proof fn older_bends_can_go(trail: [Spot], bends: Int, count: Int, digits: Int) {
   require bends >= 0 and digits >= 0 and has_bends(trail, bends, count)
   decreases digits
@@ -234,13 +226,7 @@ proof fn older_bends_can_go(trail: [Spot], bends: Int, count: Int, digits: Int) 
 
   if count > 0 and digits > 0 {
     older_bends_can_go(trail[..trail.size - 1], bends / 4, count - 1, digits - 1)
-    remainder_by_digits(bends, 4.power(digits - 1))
   }
-}
-
-proof fn remainder_by_digits(number: Int, rest: Int) {
-  require number >= 0 and rest > 0
-  claim number % (4 * rest) == number / 4 % rest * 4 + number % 4
 }
 
 proof fn bends_give_the_pose(one: [Spot], other: [Spot], bends: Int, count: Int) {
@@ -255,12 +241,7 @@ proof fn bends_give_the_pose(one: [Spot], other: [Spot], bends: Int, count: Int)
   }
 }
 
-proof fn places_are_unique(high: Int, low: Int, other_high: Int, other_low: Int, base: Int) {
-  require 0 <= low < base and 0 <= other_low < base
-  require high * base + low == other_high * base + other_low
-  claim high == other_high and low == other_low
-}
-
+// So a pose is never skipped because another one has been seen.
 proof fn numbers_tell_poses_apart(search: Search, one: Footprint, other: Footprint) {
   spec ground = search.from.yard.ground
 
@@ -273,14 +254,5 @@ proof fn numbers_tell_poses_apart(search: Search, one: Footprint, other: Footpri
 
   claim last_of(one.trail, search.first() + 1) == last_of(other.trail, search.first() + 1)
 
-  width = ground.width()
-  places_are_unique(
-    one.spot.y * width + one.spot.x,
-    one.bends,
-    other.spot.y * width + other.spot.x,
-    other.bends,
-    search.shapes,
-  )
-  places_are_unique(one.spot.y, one.spot.x, other.spot.y, other.spot.x, width)
   bends_give_the_pose(one.trail, other.trail, one.bends, search.first())
 }
