@@ -31,6 +31,11 @@ type Draft {
 
 // The same size and seed always give the same yard, so that a link can share it.
 pub fn build(size: DogSize, seed: Int) -> Puzzle {
+  claim result.par() >= result.solution.yard.sweater.size + 4
+  claim every line in result.solution.yard.lines {
+    words.everyday.has(spelling(result.solution, line))
+  }
+
   var rng = random.new(seed)
   loop {
     yard = propose(size, edit rng) else continue

@@ -17,3 +17,33 @@ test "she stays put for her own nose, her back, a block, the woods or a square b
     expect steps_to(x, y) == []
   }
 }
+
+// Heads for the target along the row and then the column, or the other way about.
+fn plain_route(from: Walk, target: Spot, goes_across_first: Bool) -> List<Direction>? {
+  var walk = copy from, route = List<Direction>()
+  while walk.nose() != target {
+    nose = walk.nose()
+    goes_across = nose.x != target.x and (goes_across_first or nose.y == target.y)
+    across: Direction = if target.x < nose.x { :left } else { :right }
+    down: Direction = if target.y < nose.y { :up } else { :down }
+    direction = if goes_across { across } else { down }
+    if not walk.step(direction) { return none }
+    route.push(direction)
+  }
+
+  route
+}
+
+test "a click gets her to any square that's one turn away, and to no other" (
+  wandering: List<Direction>,
+) {
+  var walk = walked("WAG", "...... .C_T.. ...... .#..8. ...... .@<<<.", [])
+  for direction in wandering { _ = walk.step(direction) }
+  for y in -1..=6 {
+    for x in -1..=6 {
+      target = Spot { x, y }
+      expected = plain_route(walk, target, true) else plain_route(walk, target, false) else []
+      expect steps_toward(walk, target) == expected
+    }
+  }
+}
