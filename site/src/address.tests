@@ -32,6 +32,13 @@ test "different words can win the same yard" {
   }
 }
 
+test "words from outside the everyday list win too" {
+  set_time_limit(120s)
+  tab = open_page("/?yard=9")
+  win(tab, "UURRRRRRDDLLLLLULLURURU")
+  expect tab.texts(css(".words li")) == ["M I T E", "M O C K", "S O U S E"]
+}
+
 test "fresh snow follows the last yard, and its link opens the same yard for a friend" {
   set_time_limit(120s)
   tab = open_page("/?yard=18")
@@ -51,6 +58,18 @@ test "in a browser too, a date and a link open the yards that they always have" 
     tab = open_page("/?yard={id}")
     expect tab.texts(css(".sweater li")).join("") == sweater and tab.texts(css("#par")) == [par]
     win(tab, route)
+  }
+}
+
+test "after a daily or a fresh yard comes another of the same size" {
+  set_time_limit(120s)
+  for (id, route) in [
+    ("2027-01-09", "UUUURRRDRRULUURD"), ("longer-4821", "LURRRRDRRUUULLDDLLUUU"),
+  ] {
+    tab = open_page("/?yard={id}")
+    win(tab, route)
+    tab.click("Next yard")
+    expect tab.address().starts_with("/?yard=longer-") and steps(tab) == "0"
   }
 }
 

@@ -77,6 +77,34 @@ test "the first hint shows the letters, and the second shows the way" {
     and remark(tab).starts_with("Her letters never change order")
 }
 
+test "each gap shows its own hinted letter, even after starting over" {
+  set_time_limit(120s)
+  tab = open_page("/?yard=18")
+  steer(tab, "U")
+  tab.click("Hint")
+  tab.click("Start over")
+
+  // ROB-IN, IG-LOO, E-LF, POLA-R and BE-D
+  expect tab.texts(css(".hinted")).join("") == "INIGERD"
+}
+
+test "once she has won, the hint key gives nothing away" {
+  tab = open_page("/")
+  steer(tab, "URUUU")
+  tab.press("h")
+  tab.click("Start over")
+  expect tab.count(css(".hinted")) == 0
+}
+
+test "Undo takes back one step at a time, however long the walk" {
+  tab = open_page("/")
+  steer(tab, "U" + "RRRDLLLU".repeat(6))
+  for expected in reverse 0..49 {
+    tab.press("z")
+    expect steps(tab) == "{expected}"
+  }
+}
+
 test "a hint in a dead end says how far to undo" {
   tab = open_page("/")
   steer(tab, "URRRDRURD")
@@ -106,4 +134,5 @@ test "a shared gap's letter shows in both its row and its column" {
   steer(tab, "ULUUURU")
   expect tab.name_of(css(".words li:first-child")) == "SAP, across, complete"
   expect tab.name_of(css(".words li:last-child")) == "SUT, down, not in her book"
+  expect remark(tab) == "Every gap is full, but SUT isn’t a word that she knows."
 }

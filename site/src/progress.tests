@@ -30,6 +30,17 @@ test "shorter walks earn more bones, and a longer one doesn't replace the best" 
   expect tab.texts(css("#best")) == ["5"] and tab.count(css(".victory .earned")) == 2
 }
 
+test "hints, bumps and undone steps cost nothing" {
+  tab = open_page("/")
+  for _ in 0..2 { tab.click("Hint") }
+  steer(tab, "RDLU")
+  for _ in 0..2 { tab.click("Undo") }
+  win(tab, in_five)
+  expect award(tab) == ("3 of 3 bones", ["5 steps. There’s no shorter way."])
+  tab.visit("/?yard=1")
+  expect tab.texts(css("#best")) == ["5"]
+}
+
 test "a reload keeps the bones, and starts at the first unfinished yard" {
   tab = open_page("/")
   steer(tab, in_seven)

@@ -36,6 +36,31 @@ test "she's drawn where the arrow keys have taken her, stripe by stripe" {
   expect [1.5, 2.5, 3.5, 4.5].all(x => seen_at(board, x, 4.72) == "snow")
 }
 
+test "everything that's in her way is drawn on its square, and open snow is left clear" {
+  board = Board(open_page("/"), 7, 5)
+  rows = List.filled_by(4, y => {
+    List.filled_by(7, x => if board.color_at(F64(x) + 0.5, F64(y) + 0.6).a > 200 {
+      "X"
+    } else {
+      "."
+    })
+  })
+
+  // These are a tree, the word with its gap, and a snowman.
+  expect rows.map(row => row.join("")) == ["X......", ".......", ".XXX..X", "......."]
+}
+
+test "a hint's paw prints mark her next four steps, and no more" {
+  tab = open_page("/?yard=2")
+  board = Board(tab, 7, 7)
+  for _ in 0..2 { tab.press("h") }
+  wait(200ms)
+
+  // Her way is up, right twice and then up, and each print lies just past the edge of a square.
+  places = [(1.5, 5.7), (2.05, 5.5), (3.05, 5.5), (3.5, 4.95), (3.5, 3.95)]
+  expect places.map(((x, y)) => seen_at(board, x, y) == "fur") == [true, true, true, true, false]
+}
+
 fn nose(tab: BrowserTab) -> Text {
   tab.name_of(css("#yard")).replace("The yard. Her nose is in ", "")
 }
@@ -76,6 +101,7 @@ test "a second finger doesn't steer her, and an interrupted touch doesn't block 
   (above, beside, beyond) = (board.pixel(1.5, 3.5), board.pixel(0.5, 3.5), board.pixel(2.5, 3.5))
   tab.finger_down(css("#yard"), above.x, above.y)
   tab.finger_down(css("#yard"), beside.x, beside.y, finger: 2)
+  tab.finger_move(css("#yard"), beyond.x, beyond.y, finger: 2)
   expect nose(tab) == "column 2, row 4."
   tab.cancel_touch()
   tab.finger_down(css("#yard"), beyond.x, beyond.y, finger: 3)
