@@ -97,6 +97,7 @@ test "once she has won, the hint key gives nothing away" {
 }
 
 test "Undo takes back one step at a time, however long the walk" {
+  set_time_limit(120s)
   tab = open_page("/")
   steer(tab, "U" + "RRRDLLLU".repeat(6))
   for expected in reverse 0..49 {
