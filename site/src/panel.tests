@@ -137,3 +137,14 @@ test "a shared gap's letter shows in both its row and its column" {
   expect tab.name_of(css(".words li:last-child")) == "SUT, down, not in her book"
   expect remark(tab) == "Every gap is full, but SUT isn’t a word that she knows."
 }
+
+test "a winning step brings no advice, even if it boxes her in or follows a hint" {
+  cornered = open_page("/?yard=4")
+  steer(cornered, "ULUUURUL")
+  expect remark(cornered) == "Every word is complete!"
+
+  hinted = open_page("/?yard=1")
+  hinted.click("Hint")
+  steer(hinted, "URUUU")
+  expect remark(hinted) == "Every word is complete!"
+}
