@@ -3,9 +3,10 @@ import icons { Icon }
 import ./game
 import ./picture/blocks { paint_of_line }
 import ./progress
-import ./remarks { remark_on }
+import ./remarks { wording_of }
 import ./rules/grid { Direction }
 import ./rules/lines { Line }
+import ./rules/remark { remark_on }
 import ./rules/spelling { Verdict, letter_at, spelling }
 import ./victory { Victory }
 
@@ -42,7 +43,7 @@ pub view Panel() {
       <Victory/>
     } else {
       <p class="remark" role="status">
-        {remark_on(game.walk, game.obstacle, game.hint) else game.choice.tip()}
+        {remark_on(game.walk, game.obstacle, game.hint).map(wording_of) else game.choice.tip()}
       </p>
     }
     <div class="controls">

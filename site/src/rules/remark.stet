@@ -1,0 +1,38 @@
+// Chooses what to tell the player about how things stand. ../remarks.stet has the wording.
+import ./hint { Hint }
+import ./spelling { can_win, is_won, spelling, verdict }
+import ./walk { Obstacle, Walk }
+
+pub type Remark =
+  | won
+  | dead_end(steps_to_undo: Int)
+  | boxed_in
+  | blocked(Obstacle)
+  | follow_prints
+  | unknown_word(Text)
+  | faint_letters
+
+// Returns none if there's nothing to remark on.
+pub fn remark_on(walk: Walk, obstacle: Obstacle?, hint: Hint?) -> Remark? {
+  // Someone who has won is told so, and is given no advice.
+  claim (result is :won) == is_won(walk)
+
+  // Nobody is told to undo a walk that could still win, given a hint that's for this yard.
+  claim if result is :boxed_in { not can_win(walk.yard, walk.trail) }
+  claim if result is :dead_end(_) { hint is some(given) and not can_win(given.goal.yard, walk.trail) }
+
+  steps_to_undo = hint?.steps_to_undo(walk) else 0
+  if steps_to_undo > 0 { return :dead_end(steps_to_undo) }
+  if walk.is_stuck() { return :boxed_in }
+  if obstacle is some(thing) { return :blocked(thing) }
+  if hint is some(given) and not given.prints(walk).is_empty() { return :follow_prints }
+  if unknown_word(walk) is some(letters) { return :unknown_word(letters) }
+  if hint is none { none } else { :faint_letters }
+}
+
+// Until every gap is full she's still on her way, and the letters sliding by aren't worth a remark.
+fn unknown_word(walk: Walk) -> Text? {
+  lines = walk.yard.lines
+  if lines.any(line => verdict(walk, line) == :unfinished) { return none }
+  spelling(walk, try lines.first_where(line => verdict(walk, line) == :nonsense))
+}
