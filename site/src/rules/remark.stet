@@ -1,7 +1,7 @@
 // Chooses what to tell the player about how things stand. ../remarks.stet has the wording.
 import ./hint { Hint }
 import ./spelling { can_win, is_won, spelling, verdict }
-import ./walk { Obstacle, Walk }
+import ./walk { Obstacle, Walk, stuck_is_the_end }
 
 pub type Remark =
   | won
@@ -19,11 +19,23 @@ pub fn remark_on(walk: Walk, obstacle: Obstacle?, hint: Hint?) -> Remark? {
 
   // Nobody is told to undo a walk that could still win, given a hint that's for this yard.
   claim if result is :boxed_in { not can_win(walk.yard, walk.trail) }
-  claim if result is :dead_end(_) { hint is some(given) and not can_win(given.goal.yard, walk.trail) }
+  claim if result is :dead_end(_) {
+    hint is some(given) and not can_win(given.goal.yard, walk.trail)
+  }
 
+  if is_won(walk) { return :won }
   steps_to_undo = hint?.steps_to_undo(walk) else 0
   if steps_to_undo > 0 { return :dead_end(steps_to_undo) }
-  if walk.is_stuck() { return :boxed_in }
+  if walk.is_stuck() {
+    prove every other: Walk {
+      if other.goes_on_from(walk) { other.trail == walk.trail }
+    } by {
+      stuck_is_the_end(walk, other)
+    }
+
+    return :boxed_in
+  }
+
   if obstacle is some(thing) { return :blocked(thing) }
   if hint is some(given) and not given.prints(walk).is_empty() { return :follow_prints }
   if unknown_word(walk) is some(letters) { return :unknown_word(letters) }

@@ -48,6 +48,10 @@ pub fn Walk.obstacle(self, direction: Direction) -> Obstacle? {
 }
 
 pub fn Walk.is_stuck(self) -> Bool {
+  claim result == every direction: Direction {
+    not @yard.ground.is_open(@nose().toward(direction)) or @pose().has(@nose().toward(direction))
+  }
+
   Direction.all.all(direction => @obstacle(direction) is not none)
 }
 
@@ -85,5 +89,18 @@ pub proof fn stays_whole(walk: Walk) {
   claim every i in 1..pose.size { pose[i].touches(pose[i - 1]) }
   claim every i in 0..pose.size {
     every j in 0..i { pose[i] != pose[j] }
+  }
+}
+
+// No walk takes a stuck dog any further.
+pub proof fn stuck_is_the_end(walk: Walk, other: Walk) {
+  require walk.is_stuck() and other.goes_on_from(walk)
+  claim other.trail == walk.trail
+
+  if other.trail.size > walk.trail.size {
+    next = other.trail[walk.trail.size]
+    prove next.touches(walk.nose()) and walk.yard.ground.is_open(next)
+    prove not walk.pose().has(next)
+    prove any direction: Direction { walk.nose().toward(direction) == next }
   }
 }
