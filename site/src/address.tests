@@ -1,5 +1,5 @@
 import test_tabs { css, wait }
-import ./helpers { heading, open_page, steps, win }
+import ./helpers { heading, open_page, steer, steps, win }
 
 with test_tabs
 
@@ -77,4 +77,12 @@ test "a link to no yard says so, and opens a real one" {
   tab = open_page("/?yard=99")
   expect tab.is_visible("There’s no such yard, so here’s another.")
   expect heading(tab) == "Yard 1 of 18 First Snow"
+}
+
+test "a player who came back by the bare address can share the yard that it opened" {
+  tab = open_page("/?yard=1")
+  steer(tab, "URUUU")
+  tab.visit("/")
+  expect heading(tab) == "Yard 2 of 18 Two at Once"
+  expect heading(open_page(tab.address(), browser: "friend")) == "Yard 2 of 18 Two at Once"
 }

@@ -5,8 +5,8 @@ import ./rules/ground { Ground }
 
 // Opens the page with few frames a second, which makes waiting quick. It's calm unless a test asks,
 // so that no snowflake lands on a pixel that's being read.
-pub fn open_page(address: Str, is_calm: Bool = true) -> BrowserTab {
-  tab = open_blank_tab()
+pub fn open_page(address: Str, is_calm: Bool = true, browser: Str = "tab") -> BrowserTab {
+  tab = open_blank_tab(browser: browser)
   tab.set_reduced_motion(is_calm)
   tab.set_frame_rate(10)
   tab.visit(address)
