@@ -1,4 +1,5 @@
-import test_tabs { css, wait }
+import random { Rng }
+import test_tabs { BrowserTab, css, wait }
 import ./helpers { heading, open_page, steer, steps, win }
 
 with test_tabs
@@ -85,4 +86,39 @@ test "a player who came back by the bare address can share the yard that it open
   tab.visit("/")
   expect heading(tab) == "Yard 2 of 18 Two at Once"
   expect heading(open_page(tab.address(), browser: "friend")) == "Yard 2 of 18 Two at Once"
+}
+
+type Move = bare_address | bad_link | reload | numbered | daily | fresh | there_and_back
+
+fn make_move(tab: BrowserTab, move: Move, edit rng: Rng) {
+  match move {
+    :bare_address => tab.visit("/")
+    :bad_link => tab.visit("/?yard={["", "19", "long-"][rng.below(3)]}")
+    :reload => tab.reload()
+    :numbered => choose(tab, css(".numbered .tile:nth-child({rng.between(1, 18)})"))
+    :daily => choose(tab, css(".endless .tile"))
+    :fresh => choose(tab, "Long")
+    :there_and_back => {
+      choose(tab, "Longer")
+      tab.back()
+    }
+  }
+}
+
+fn choose(tab: BrowserTab, target: Str) {
+  tab.click("Yards")
+  tab.click(target)
+}
+
+test "however a player got to a yard, the address opens that yard for a stranger" {
+  set_time_limit(120s)
+  (tab, stranger) = (open_page("/?yard=1"), open_page("/", browser: "stranger"))
+  steer(tab, "URUUU")
+  var rng = random.new(1), moves = Move.all.flat_map(move => List.filled(3, move))
+  rng.shuffle(edit moves)
+  for move in moves {
+    make_move(tab, move, edit rng)
+    stranger.visit(tab.address())
+    expect (move, heading(stranger)) == (move, heading(tab))
+  }
 }
