@@ -10,17 +10,19 @@ pub task follow_address {
   restart on router.url
 
   id = router.query("yard")
-  named = Choice.parse(id else "")
-  if id is not none and named is none { toasts.show("There’s no such yard, so here’s another.") }
-  game.open(named else progress.first_unfinished())
+  if Choice.parse(id else "") is some(named) {
+    game.open(named)
+    return
+  }
+
+  // The first unfinished yard differs by player and over time, so the address has to name it.
+  if id is not none { toasts.show("There’s no such yard, so here’s another.") }
+  game.open(progress.first_unfinished())
+  router.replace("?yard={game.choice.id()}")
 }
 
 pub fn go_to(choice: Choice) {
-  if choice == game.choice { return }
-
-  // The bare address means the first unfinished yard, which may be another by the time of a Back.
-  router.replace("?yard={game.choice.id()}")
-  router.push("?yard={choice.id()}")
+  if choice != game.choice { router.push("?yard={choice.id()}") }
 }
 
 pub fn go_to_fresh(size: DogSize) { go_to(:fresh(size, Seed(Random.below(seed_count)))) }
