@@ -5,8 +5,11 @@ import ./help { Help }
 import ./keys
 import ./panel { Panel }
 import ./sound
+import ./speaker { Speaker, WebAudio }
 import ./stage { Stage }
 import ./yard_list { YardList }
+
+with Speaker = WebAudio {}
 
 type Popup = yards | help
 

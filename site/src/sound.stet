@@ -1,25 +1,12 @@
 // The sounds, which are all made from plain tones.
-import browser
 import storage
+import ./speaker { Speaker, Tone }
 
 // A pentatonic scale, in which any notes go together.
 const bells = [523.25, 587.33, 659.25, 783.99, 880.0, 1046.5]
 
 live muted = storage.slot("muted", false)
 pub live is_on = not @muted.value
-
-// A browser allows sound only after a click or a key press, so this is made for the first tone.
-var audio: AudioContext? = none
-
-data Tone {
-  pitch: F64,
-  // The pitch slides to this multiple of itself.
-  slide: F64 = 1.0,
-  seconds: F64,
-  volume: F64,
-  delay: F64 = 0.0,
-  wave: OscillatorType = :sine,
-}
 
 pub fn toggle() { @muted.set(@is_on) }
 
@@ -53,20 +40,5 @@ fn ring(bell: Int, delay: F64) {
 }
 
 fn play(tone: Tone) {
-  if not @is_on { return }
-  if @audio is none and window.supports("AudioContext") { @audio = AudioContext() }
-  context = @audio else return
-  start = context.current_time + tone.delay
-  end = start + tone.seconds
-  source = OscillatorNode(context, type: tone.wave)
-  source.frequency.set_value_at_time(tone.pitch, start)
-  source.frequency.exponential_ramp_to_value_at_time(tone.pitch * tone.slide, end)
-  envelope = GainNode(context)
-  envelope.gain.set_value_at_time(0.0, start)
-  envelope.gain.linear_ramp_to_value_at_time(tone.volume, start + 0.008)
-  envelope.gain.exponential_ramp_to_value_at_time(0.001, end)
-  source.connect(envelope)
-  envelope.connect(context.destination)
-  source.start(start)
-  source.stop(end)
+  if @is_on { Speaker.play(tone) }
 }

@@ -1,0 +1,44 @@
+// Plays tones. It's a port so that tests can hear them.
+import browser
+
+pub data Tone {
+  pitch: F64,
+  // The pitch slides to this multiple of itself.
+  slide: F64 = 1.0,
+  seconds: F64,
+  volume: F64,
+  delay: F64 = 0.0,
+  wave: OscillatorType = :sine,
+}
+
+pub port Speaker {
+  play(tone: Tone)
+}
+
+// A browser allows sound only after a click or a key press, so this is made for the first tone.
+var audio: AudioContext? = none
+
+pub data WebAudio {}
+
+pub WebAudio is Speaker {
+  fn play(self, tone: Tone) {
+    if speaker.audio is none and window.supports("AudioContext") { speaker.audio = AudioContext() }
+    if speaker.audio is some(context) { schedule(context, tone) }
+  }
+}
+
+fn schedule(context: AudioContext, tone: Tone) {
+  start = context.current_time + tone.delay
+  end = start + tone.seconds
+  source = OscillatorNode(context, type: tone.wave)
+  source.frequency.set_value_at_time(tone.pitch, start)
+  source.frequency.exponential_ramp_to_value_at_time(tone.pitch * tone.slide, end)
+  envelope = GainNode(context)
+  envelope.gain.set_value_at_time(0.0, start)
+  envelope.gain.linear_ramp_to_value_at_time(tone.volume, start + 0.008)
+  envelope.gain.exponential_ramp_to_value_at_time(0.001, end)
+  source.connect(envelope)
+  envelope.connect(context.destination)
+  source.start(start)
+  source.stop(end)
+}
