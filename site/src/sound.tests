@@ -1,9 +1,10 @@
 import test_tabs { wait }
 import ./helpers { open_page, steer }
 
-type FakeSpeaker {}
+type FakeSpeaker { is_allowed: Bool = true }
 
 FakeSpeaker is Speaker {
+  fn is_awake(self) -> Bool { @is_allowed }
   fn play(self, _tone: Tone) {}
 }
 
@@ -19,4 +20,11 @@ test "steps, bumps, undos, words and wins all make a sound, unless it's turned o
     wait(200ms)
     expect (Speaker.play.calls.size > before) == wants_sound
   }
+}
+
+// A phone allows no sound until a finger has been lifted, so this is how a first drag goes.
+test "steps that are taken before the browser allows sound aren't saved up"
+    with Speaker = FakeSpeaker { is_allowed: false } {
+  steer(open_page("/?yard=1"), "URUUU")
+  expect Speaker.play.calls.size == 0
 }

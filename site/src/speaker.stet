@@ -12,6 +12,8 @@ pub data Tone {
 }
 
 pub port Speaker {
+  // Whether the browser lets sound through. While it doesn't, it holds tones back to play later.
+  is_awake() -> Bool
   play(tone: Tone)
 }
 
@@ -21,10 +23,16 @@ var audio: AudioContext? = none
 pub data WebAudio {}
 
 pub WebAudio is Speaker {
+  fn is_awake(self) -> Bool { audio_context()?.state == :running }
+
   fn play(self, tone: Tone) {
-    if speaker.audio is none and window.supports("AudioContext") { speaker.audio = AudioContext() }
-    if speaker.audio is some(context) { schedule(context, tone) }
+    if audio_context() is some(context) { schedule(context, tone) }
   }
+}
+
+fn audio_context() -> AudioContext? {
+  if @audio is none and window.supports("AudioContext") { @audio = AudioContext() }
+  @audio
 }
 
 fn schedule(context: AudioContext, tone: Tone) {
