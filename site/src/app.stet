@@ -11,6 +11,9 @@ import ./yard_list { YardList }
 
 with Speaker = WebAudio {}
 
+// Every tone goes through the one function that checks whether it should be played.
+claim never uses Speaker.play except [sound.play]
+
 type Popup = yards | help
 
 var popup: Popup? = none

@@ -39,6 +39,9 @@ fn ring(bell: Int, delay: F64) {
   play(Tone { pitch: bells[bell] * 3.0, seconds: 0.25, volume: 0.025, delay })
 }
 
-fn play(tone: Tone) {
+pub fn play(tone: Tone) {
+  // No tone is handed to a browser that would hold it back and play it late.
+  claim before Speaker.play(_) { last Speaker.is_awake() returned true }
+
   if @is_on { Speaker.play(tone) }
 }
