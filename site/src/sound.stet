@@ -43,5 +43,6 @@ pub fn play(tone: Tone) {
   // No tone is handed to a browser that would hold it back and play it late.
   claim before Speaker.play(_) { last Speaker.is_awake() returned true }
 
-  if @is_on { Speaker.play(tone) }
+  if not @is_on { return }
+  if Speaker.is_awake() { Speaker.play(tone) } else { Speaker.wake() }
 }

@@ -5,6 +5,7 @@ type FakeSpeaker { is_allowed: Bool = true }
 
 FakeSpeaker is Speaker {
   fn is_awake(self) -> Bool { @is_allowed }
+  fn wake(self) {}
   fn play(self, _tone: Tone) {}
 }
 
@@ -26,5 +27,5 @@ test "steps, bumps, undos, words and wins all make a sound, unless it's turned o
 test "steps that are taken before the browser allows sound aren't saved up"
     with Speaker = FakeSpeaker { is_allowed: false } {
   steer(open_page("/?yard=1"), "URUUU")
-  expect Speaker.play.calls.size == 0
+  expect Speaker.play.calls.size == 0 and Speaker.wake.calls.size > 0
 }

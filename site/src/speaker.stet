@@ -14,6 +14,9 @@ pub data Tone {
 pub port Speaker {
   // Whether the browser lets sound through. While it doesn't, it holds tones back to play later.
   is_awake() -> Bool
+
+  // Asks it to, which it grants a moment later if the player has clicked, tapped or pressed a key.
+  wake()
   play(tone: Tone)
 }
 
@@ -25,6 +28,8 @@ pub data WebAudio {}
 pub WebAudio is Speaker {
   fn is_awake(self) -> Bool { audio_context()?.state == :running }
 
+  fn wake(self) { resume() }
+
   fn play(self, tone: Tone) {
     if audio_context() is some(context) { schedule(context, tone) }
   }
@@ -33,6 +38,14 @@ pub WebAudio is Speaker {
 fn audio_context() -> AudioContext? {
   if @audio is none and window.supports("AudioContext") { @audio = AudioContext() }
   @audio
+}
+
+// A request that's refused is never answered, so it mustn't hold up the next.
+action resume() {
+  restart if running
+
+  context = audio_context() else return
+  await context.resume() catch _ {}
 }
 
 fn schedule(context: AudioContext, tone: Tone) {
