@@ -1,5 +1,5 @@
 import test_tabs { BrowserTab, css, wait }
-import ./helpers { Board, open_page, steer, steps }
+import ./helpers { Board, open_page, steer, steps, win }
 
 with test_tabs
 
@@ -170,4 +170,15 @@ test "a hint's letter is drawn in its gap" {
 
   // The lower gap gets the middle bar of an E, and the upper one the hole in an O.
   expect board.color_at(3.5, 4.49).b < 180 and board.color_at(3.5, 2.49).r > 230
+}
+
+test "in the next yard, a resting mouse shows the way to the square that it's now over" {
+  tab = open_page("/?yard=1")
+  Board(tab, 7, 5).point_at(0, 3)
+  win(tab, "URUUU")
+  tab.press("enter")
+  wait(200ms)
+
+  // The second yard's squares are smaller, so the mouse is now outside its fence.
+  expect tab.count(css(".can-go")) == 0 and Board(tab, 7, 7).color_at(0.5, 3.5).a == 0
 }
