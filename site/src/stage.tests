@@ -182,3 +182,35 @@ test "in the next yard, a resting mouse shows the way to the square that it's no
   // The second yard's squares are smaller, so the mouse is now outside its fence.
   expect tab.count(css(".can-go")) == 0 and Board(tab, 7, 7).color_at(0.5, 3.5).a == 0
 }
+
+// Which of the second yard's squares have anything drawn in their middles.
+fn marked_squares(board: Board) -> List<Bool> {
+  List.filled_by(49, i => board.color_at(F64(i % 7) + 0.5, F64(i / 7) + 0.5).a > 0)
+}
+
+type Shift = another_yard | resize
+
+test "however the squares shift under a resting mouse, it shows what it would if it had just come" {
+  set_time_limit(120s)
+  shift = each(Shift.all)
+  mouse = each(point(250.0, 400.0), point(320.0, 440.0), point(560.0, 440.0))
+  tab = open_page("/?yard=2")
+  if shift == :another_yard {
+    tab.click("Yards")
+    tab.click(css(".tile", showing: "First Snow"))
+  } else {
+    tab.resize(1280, 600)
+  }
+
+  wait(200ms)
+  tab.point_at(css("#yard"), mouse.x, mouse.y)
+  if shift == :another_yard { tab.back() } else { tab.resize(1280, 800) }
+  wait(300ms)
+  board = Board(tab, 7, 7)
+  resting = marked_squares(board)
+
+  tab.hover("Hint")
+  tab.point_at(css("#yard"), mouse.x, mouse.y)
+  wait(200ms)
+  expect resting == marked_squares(board)
+}
