@@ -8,18 +8,19 @@ import ./picture/camera { Camera }
 import ./picture/motion { Motion }
 import ./picture/point { Point, point }
 import ./picture/scene { Scene }
-import ./rules/grid { Direction, Spot }
+import ./rules/grid { Direction }
 import ./rules/leash
 
 var screen = Point {}
 var is_calm = Window.matches_media("(prefers-reduced-motion: reduce)")
 
-// The pointer that's dragging her, and the square that it or a resting mouse was last over.
+// The pointer that's dragging her, and the pixel that it or a resting mouse was last over.
 var dragging: Int? = none
-var pointed_at: Spot? = none
+var pointer: Point? = none
 
 live yard = game.walk.yard
 live camera = Camera(@yard.ground, @screen)
+live pointed_at = @pointer.map(pixel => @camera.spot_at(pixel))
 
 // The way that a click would take her.
 live preview = match @pointed_at {
@@ -44,24 +45,23 @@ live description = {
 fn press(event: PointerEvent) {
   if event.button != 0 or @dragging is not none { return }
   @dragging = event.id
-  @pointed_at = none
+  @pointer = none
   move(event)
 }
 
 fn move(event: PointerEvent) {
   if @dragging is some(id) and id != event.id { return }
-  spot = @camera.spot_at(point(event.x, event.y))
+  before = @pointed_at
+  @pointer = point(event.x, event.y)
 
   // Only a new square leads her on, or a trembling finger would repeat a step that was just undone.
-  if spot == @pointed_at { return }
-  @pointed_at = spot
-  if @dragging is not none { game.lead_to(spot) }
+  if @dragging is not none and @pointed_at is some(spot) and spot != before { game.lead_to(spot) }
 }
 
 fn release(event: PointerEvent) {
   if @dragging is some(id) and id != event.id { return }
   @dragging = none
-  @pointed_at = none
+  @pointer = none
 }
 
 // A button that's let go in another window may never be reported.

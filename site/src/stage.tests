@@ -214,3 +214,13 @@ test "however the squares shift under a resting mouse, it shows what it would if
   wait(200ms)
   expect resting == marked_squares(board)
 }
+
+test "a finger that trembles in one square doesn't repeat a step that was just undone" {
+  tab = open_page("/")
+  above = Board(tab, 7, 5).pixel(1.5, 3.5)
+  tab.finger_down(css("#yard"), above.x, above.y)
+  expect steps(tab) == "1"
+  tab.press("z")
+  tab.finger_move(css("#yard"), above.x + 9.0, above.y + 9.0)
+  expect steps(tab) == "0"
+}
