@@ -24,7 +24,7 @@ test "the keys that the help lists do what it says, once it's closed" {
 }
 
 test "on a phone, either way up, the yard and the controls are all on the screen" {
-  (width, height) = each((360, 640), (390, 844), (844, 390))
+  (width, height) = each((320, 600), (360, 640), (390, 844), (844, 390))
   tab = open_page("/?yard=18")
   tab.resize(width, height)
   yard = tab.bounding_box(css("#yard"))
