@@ -1,5 +1,7 @@
+import json
 import test_tabs { css }
 import ./helpers { open_page, steer, steps }
+import ./rules/scores { Score, Scores }
 
 with test_tabs
 
@@ -37,6 +39,23 @@ test "on a phone, either way up, the yard and the controls are all on the screen
   // A longer remark mustn't resize the yard in the middle of a drag.
   steer(tab, "R")
   expect tab.bounding_box(css("#yard")) == yard
+}
+
+test "on any phone, every yard's panel fits, even with a best score beside its title" {
+  set_time_limit(120s)
+  (width, height) = each((320, 568), (344, 700), (360, 640), (568, 320))
+  ids = List.filled_by(18, i => "{i + 1}") + ["2027-01-09", "longest-999999"]
+  scores = Scores { best: Map.of(ids, id => (id, Score { steps: 100, par: 5 })) }
+  tab = open_page("/")
+  tab.store(:local, "scores", json.encode(scores))
+  tab.resize(width, height)
+  for id in ids {
+    tab.visit("/?yard={id}")
+    expect tab.count(css("#best")) == 1 and not tab.overflows_horizontally(css("html, .panel"))
+    for box in tab.bounding_boxes(css("button")) {
+      expect box.x + box.width <= F64(width) and box.y + box.height <= F64(height)
+    }
+  }
 }
 
 test "nothing that's clicked or pressed at random breaks the page" {
