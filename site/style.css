@@ -41,6 +41,11 @@ body { margin: 0; color: var(--ink); background: var(--cream) }
   .banner button { padding-inline: 9px }
 }
 
+@media (max-width: 340px) {
+  .banner { padding-left: 10px }
+  .banner button { padding-inline: 7px }
+}
+
 .stage { position: relative; background: #47609a }
 .stage canvas { position: absolute; inset: 0; width: 100%; height: 100% }
 #yard { touch-action: none; user-select: none; -webkit-tap-highlight-color: transparent }

@@ -116,3 +116,13 @@ li { margin: 0 }
 @media (orientation: portrait) {
   .panel { box-sizing: border-box; height: 270px; padding-inline: max(14px, 50% - 260px) }
 }
+
+/* On the narrowest phones, Undo and Hint have to go on sharing a row, and a title has to keep to one. */
+@media (max-width: 340px) {
+  .panel { padding-inline: 10px }
+  .arrows { grid-template-columns: 44px 44px 44px }
+  .count { gap: 8px }
+  h2 { font-size: 0.95rem }
+  .remark { font-size: 0.82rem }
+  .buttons button { font-size: 0.85rem }
+}
