@@ -156,3 +156,14 @@ test "the game goes on if the saved scores are damaged, or can't be saved" {
   tab.set_storage_full(true)
   win(tab, in_five)
 }
+
+test "a saved score with absurd numbers doesn't stop the page from choosing a yard" {
+  tab = open_blank_tab()
+  tab.store(
+    :local,
+    "scores",
+    `{"best":{"1":{"steps":9223372036854775807,"par":9223372036854775806}}}`,
+  )
+  tab.visit("/")
+  expect heading(tab) == "Yard 2 of 18 Two at Once"
+}
