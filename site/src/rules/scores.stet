@@ -1,6 +1,9 @@
 // What the player has earned in each yard.
 import json { Json }
 
+// Saved scores may have been edited, so these have to cope with any numbers.
+must not panic
+
 pub data Score { steps: Int, par: Int }
 Score is Json
 
