@@ -12,7 +12,7 @@ pub data Scores { best: Map<Text, Score> = Map() }
 Scores is Json
 
 // The most steps that still earn two bones, which is half as many again as par.
-pub fn near_par(par: Int) -> Int { par + par.ceil_div(2) }
+pub fn near_par(par: Int) -> i128 { i128(par) + par.ceil_div(2) }
 
 pub fn Score.bones(self) -> Int {
   claim 1 <= result <= 3
