@@ -22,7 +22,11 @@ pub fn Score.bones(self) -> Int {
   if @steps <= @par { 3 } else if @steps <= near_par(@par) { 2 } else { 1 }
 }
 
-pub fn Scores.bones_in(self, id: Str) -> Int { @best.get(id)?.bones() else 0 }
+pub fn Scores.bones_in(self, id: Str) -> Int {
+  claim (result > 0) == @best.has(id)
+
+  @best.get(id)?.bones() else 0
+}
 
 pub fn Scores.record(edit self, id: Str, score: Score) {
   claim @best.has(id) and @best[id].steps <= score.steps

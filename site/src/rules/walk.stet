@@ -59,7 +59,7 @@ pub fn Walk.is_stuck(self) -> Bool {
 pub fn Walk.step(edit self, direction: Direction) -> Bool {
   spec before = old self
   spec target = before.nose().toward(direction)
-  claim result == (before.yard.ground.is_open(target) and not before.pose().has(target))
+  claim result == (before.yard.ground.at(target) is :snow | :gap and not before.pose().has(target))
   claim if result { @trail == before.trail + [target] } else { identical(self, before) }
   claim identical(@yard, before.yard)
 

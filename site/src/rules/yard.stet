@@ -22,6 +22,10 @@ pub type Yard {
   claim is_trail(@ground, @start.size, @start)
 
 pub fn Yard.new(take ground: Ground, take sweater: List<Char>, take start: List<Spot>) -> Yard {
+  claim if succeeds {
+    result.ground == ground and result.sweater == sweater and result.start == start
+  }
+
   if ground.rows.any(row => row.size != ground.width()) { fail Flaw.ragged }
   lines = find_lines(ground)
   if lines.is_empty() { fail Flaw.no_words }
