@@ -1,3 +1,6 @@
+import codec
+import sha256
+
 test "every built-in word is three to five capitals" {
   for word in all_words {
     expect 3 <= word.size <= 5 and word.bytes.all(letter => letter is 'A'..='Z')
@@ -13,6 +16,15 @@ test "the built-in words are just those in the two lists" {
     "{everyday_text} {others_text}".replace("\n", " ").split(' ').list().filter(it => it != "")
   expect listed.all(is_word) and listed.size == all_words.size
   expect (everyday.size, all_words.size) == (1770, 7445)
+}
+
+fn fingerprint(words: [Text]) -> Text { codec.hex(sha256.sha256(words.join(" "))[..6]) }
+
+// Any word can change which yard a link opens, even where the samples in choice.tests miss it. If
+// this fails, give the built yards new ids, and don't just paste in the new answers.
+test "the words are the ones that links and best scores were made with" {
+  expect fingerprint(everyday) == "52d8eac7b8d4"
+  expect fingerprint(words_in(others_text).sorted()) == "61c9ad8a4101"
 }
 
 test "rarer words and plurals count, though no yard is built from them" {
