@@ -183,7 +183,6 @@ proof fn follows_a_step(search: Search, i: Int, walk: Walk, size: Int) {
   spot = walk.trail[size - 1]
   nose = search.footprints[i].spot
   longer = search.footprints[i].trail + [spot]
-  prove search.body(i)[search.first()] == nose
   direction: Direction = if spot.x < nose.x {
     :left
   } else if spot.x > nose.x {
@@ -195,7 +194,6 @@ proof fn follows_a_step(search: Search, i: Int, walk: Walk, size: Int) {
   }
 
   prove is_step(nose, direction, spot)
-  prove not search.body(i).has(spot)
   prove search.has_reached(longer)
 }
 
