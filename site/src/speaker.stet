@@ -28,7 +28,9 @@ pub data WebAudio {}
 pub WebAudio is Speaker {
   fn is_awake(self) -> Bool { audio_context()?.state == :running }
 
-  fn wake(self) { resume() }
+  fn wake(self) {
+    if may_be_allowed() { resume() }
+  }
 
   fn play(self, tone: Tone) {
     if audio_context() is some(context) { schedule(context, tone) }
@@ -38,6 +40,10 @@ pub WebAudio is Speaker {
 fn audio_context() -> AudioContext? {
   if @audio is none and window.supports("AudioContext") { @audio = AudioContext() }
   @audio
+}
+
+fn may_be_allowed() -> Bool {
+  not window.navigator.supports("userActivation") or window.navigator.user_activation.has_been_active
 }
 
 // A request that's refused is never answered, so it mustn't hold up the next.
