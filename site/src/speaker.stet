@@ -43,7 +43,8 @@ fn audio_context() -> AudioContext? {
 }
 
 fn may_be_allowed() -> Bool {
-  not window.navigator.supports("userActivation") or window.navigator.user_activation.has_been_active
+  not window.navigator.supports("userActivation")
+    or window.navigator.user_activation.has_been_active
 }
 
 // A request that's refused is never answered, so it mustn't hold up the next.
