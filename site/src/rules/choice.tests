@@ -1,6 +1,8 @@
 import codec
 import sha256
 import ./grid { Spot }
+import ./helpers { route_of }
+import ./spelling { spelling }
 import ./yard { Yard }
 
 test "a yard's id names that same yard" (choice: Choice) {
@@ -98,4 +100,23 @@ test "so do the numbered yards, and a spread of dates and seeds" {
   seeds = [0, 1, 2, 3, 255, 4821, 65_536, 123_456, 500_000, 999_999]
   expect DogSize.all.map(size => fingerprint(seeds.map(seed => "{size.name}-{seed}")))
     == ["9679e6731f10", "4275761fabf3", "68bb4b5692a8"]
+}
+
+// Each of these routes once showed its word.
+const rude_routes: List<(Text, Text, Text)> = [
+  ("2027-01-05", "URUUURUU", "RAPE"),
+  ("2027-03-19", "UUUURRRRUULDLU", "DICK"),
+  ("2027-04-02", "UUUURUU", "TURD"),
+  ("2027-05-25", "LUUURURD", "JAP"),
+  ("2027-12-03", "UURRRURRDLDDLUUUUUU", "WHORE"),
+  ("2027-12-05", "UUUU", "CRAP"),
+  ("2027-12-05", "UUUULDDDD", "ASS"),
+  ("longest-738832", "UUURRRRUUURDDRUU", "SHIT"),
+]
+
+test "the routes that showed rude words no longer do" {
+  (id, route, word) = each(rude_routes)
+  var walk = (Choice.parse(id) else panic("there's no such yard")).puzzle().start()
+  for direction in route_of(route) { _ = walk.step(direction) }
+  expect not walk.yard.lines.map(line => spelling(walk, line)).has(word)
 }
