@@ -3,6 +3,7 @@ import time { Date }
 import ./builder { DogSize }
 import ./levels { levels }
 import ./puzzle { Puzzle }
+import ./rudeness { is_polite }
 
 pub const seed_count = 1_000_000
 
@@ -31,6 +32,8 @@ pub fn Choice.parse(id: Str) -> Choice? {
 pub proof fn id_names_its_yard(choice: Choice) { claim Choice.parse(choice.id()) == choice }
 
 pub fn Choice.puzzle(self) -> Puzzle {
+  claim is_polite(result.solution.yard)
+
   match self {
     :numbered(number) => levels[number - 1].puzzle()
     // The days' seeds lie above the others, so that no fresh yard gives away a day's.

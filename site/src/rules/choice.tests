@@ -1,8 +1,9 @@
 import codec
 import sha256
 import ./grid { Spot }
-import ./helpers { route_of }
+import ./helpers { every_spelling, route_of }
 import ./spelling { spelling }
+import ./words
 import ./yard { Yard }
 
 test "a yard's id names that same yard" (choice: Choice) {
@@ -119,4 +120,21 @@ test "the routes that showed rude words no longer do" {
   var walk = (Choice.parse(id) else panic("there's no such yard")).puzzle().start()
   for direction in route_of(route) { _ = walk.step(direction) }
   expect not walk.yard.lines.map(line => spelling(walk, line)).has(word)
+}
+
+fn rude_words_in(choice: Choice) -> List<Text> {
+  every_spelling(choice.puzzle().start()).keys().filter(it => words.rude.has(it.chars.list()))
+}
+
+test "no pose shows a rude word in those yards, or in a numbered one" {
+  set_time_limit(120s)
+  id = each(rude_routes.map(((id, _, _)) => id) + List.filled_by(18, i => "{i + 1}"))
+  expect rude_words_in(Choice.parse(id) else panic("there's no such yard")) == []
+}
+
+test "nor does any pose in a run of fresh yards" {
+  set_time_limit(120s)
+  for seed in 0..200 {
+    expect (seed, rude_words_in(:fresh(:long, Seed(seed)))) == (seed, [])
+  }
 }

@@ -1,5 +1,6 @@
-import ./grid { Direction }
+import ./grid { Direction, Spot }
 import ./sketch { read_yard }
+import ./spelling { spelling }
 import ./walk { Walk }
 
 pub fn walked(sweater: Str, sketch: Str, route: [Direction]) -> Walk {
@@ -17,4 +18,18 @@ pub fn route_of(initials: Str) -> List<Direction> {
     'R' => Direction.right
     else => panic("{initial} isn't a direction")
   })
+}
+
+// Tries every pose that she can reach, and gives each way that a word of the yard can read.
+pub fn every_spelling(start: Walk) -> Set<Text> {
+  var found = Set<Text>(), seen = Set<List<Spot>>(), to_try: List<Walk> = [start]
+  while to_try.pop() is some(walk) {
+    for line in walk.yard.lines { _ = found.add(spelling(walk, line)) }
+    for direction in Direction.all {
+      var next = copy walk
+      if next.step(direction) and seen.add(next.pose()) { to_try.push(next) }
+    }
+  }
+
+  found
 }

@@ -35,3 +35,17 @@ test "rarer words and plurals count, though no yard is built from them" {
 
 expect is_word("DOG") and is_word("SNOW") and is_word("SCARF")
 expect not is_word("") and not is_word("DGO") and not is_word("D_G")
+
+test "every rude word is three to five capitals, and no yard is built round one" {
+  expect rude.size == words_in(rude_text).size
+  for word in words_in(rude_text) {
+    expect 3 <= word.size <= 5 and word.bytes.all(letter => letter is 'A'..='Z')
+    expect not everyday.has(word)
+  }
+}
+
+test "the rude words include the owner's, with their other forms" {
+  for word in "RAPE RAPED DICK DICKS TURD TURDS JAP JAPS WHORE CRAP ASS ASSES SHIT SHAT".words() {
+    expect rude.has(word.chars.list())
+  }
+}
