@@ -5,6 +5,7 @@ import ./grid { Direction, Spot }
 import ./ground { Ground, Square }
 import ./lines { Heading, Line, find_lines }
 import ./puzzle { Puzzle }
+import ./rudeness { is_polite, might_be_rude }
 import ./spelling { spelling }
 import ./words
 import ./yard { Yard }
@@ -31,6 +32,7 @@ type Draft {
 
 // The same size and seed always give the same yard, so that a link can share it.
 pub fn build(size: DogSize, seed: Int) -> Puzzle {
+  claim is_polite(result.solution.yard)
   claim result.par() >= result.solution.yard.sweater.size + 4
   claim every line in result.solution.yard.lines {
     words.everyday.has(spelling(result.solution, line))
@@ -40,7 +42,7 @@ pub fn build(size: DogSize, seed: Int) -> Puzzle {
   loop {
     yard = propose(size, edit rng) else continue
     puzzle = Puzzle.of(yard) else continue
-    if is_worth_playing(puzzle) { return puzzle }
+    if is_worth_playing(puzzle) and not might_be_rude(puzzle.solution.yard) { return puzzle }
   }
 }
 

@@ -63,6 +63,7 @@ fn mark_at(yard: Yard, spot: Spot) -> Text {
 }
 
 test "a date and a link open the yards that they always have" {
+  expect portrait("longer-4821").starts_with("PULLOVER in 21\n")
   expect portrait("2027-01-09") == """
     DOGHOUSE in 16
     ..#B__Y.
@@ -89,18 +90,23 @@ fn fingerprint(ids: [Text]) -> Text {
   codec.hex(sha256.sha256(ids.map(id => portrait(id)).join("\n"))[..6])
 }
 
+// These two of the sample were replaced, and their new yards are pinned further down.
+const were_rude: List<Text> = ["2027-08-24", "longer-65536"]
+
 test "so do the numbered yards, and a spread of dates and seeds" {
   set_time_limit(120s)
   expect fingerprint(List.filled_by(18, i => "{i + 1}")) == "26d3bd14044f"
 
   new_year = Date.parse("2027-01-01") else panic("not a date")
   dates = List.filled_by(24, i => "{new_year.plus_days(i * 47) else panic("out of range")}")
-  expect fingerprint(dates + ["0001-01-01", "1969-12-31", "2028-02-29", "9999-12-31"])
-    == "7a0b2cd7a8d6"
+  kept = dates.filter(date => not were_rude.has(date))
+  expect fingerprint(kept + ["0001-01-01", "1969-12-31", "2028-02-29", "9999-12-31"])
+    == "50e30c5876b3"
 
   seeds = [0, 1, 2, 3, 255, 4821, 65_536, 123_456, 500_000, 999_999]
-  expect DogSize.all.map(size => fingerprint(seeds.map(seed => "{size.name}-{seed}")))
-    == ["9679e6731f10", "4275761fabf3", "68bb4b5692a8"]
+  links = DogSize.all.map(size => seeds.map(seed => "{size.name}-{seed}"))
+  expect links.map(ids => fingerprint(ids.filter(id => not were_rude.has(id))))
+    == ["9679e6731f10", "1644e5550f63", "68bb4b5692a8"]
 }
 
 // Each of these routes once showed its word.
@@ -120,6 +126,16 @@ test "the routes that showed rude words no longer do" {
   var walk = (Choice.parse(id) else panic("there's no such yard")).puzzle().start()
   for direction in route_of(route) { _ = walk.step(direction) }
   expect not walk.yard.lines.map(line => spelling(walk, line)).has(word)
+}
+
+test "a replaced yard has the same size, and is the same for everyone" {
+  ids = rude_routes.map(((id, _, _)) => id) + were_rude
+  expect fingerprint(ids) == "0c4b22a6ace8"
+  for id in ids {
+    yard = (Choice.parse(id) else panic("there's no such yard")).puzzle().start().yard
+    size = (yard.ground.width(), yard.ground.height(), yard.lines.size)
+    expect size == if id.starts_with("longest") { (9, 8, 4) } else { (8, 7, 3) }
+  }
 }
 
 fn rude_words_in(choice: Choice) -> List<Text> {

@@ -1,12 +1,16 @@
 // The numbered yards, from easiest to hardest. sketch.stet explains the marks.
 import ./puzzle { Puzzle }
+import ./rudeness { is_polite, might_be_rude }
 import ./sketch { read_yard }
 
 pub data Level { title: Text, tip: Text? = none, sweater: Text, sketch: Text }
 
 // The tests open every level, so a mistake in one is caught before anybody plays it.
 pub fn Level.puzzle(self) -> Puzzle {
+  claim is_polite(result.solution.yard)
+
   yard = read_yard(@sweater, @sketch) catch _ { panic("{@title} is misdrawn") }
+  if might_be_rude(yard) { panic("{@title} might show a rude word") }
   Puzzle.of(yard) else panic("{@title} can't be won")
 }
 

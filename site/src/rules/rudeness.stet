@@ -9,13 +9,74 @@ import ./yard { Yard }
 pub spec fn is_polite(yard: Yard) -> Bool {
   every walk: Walk {
     every line: Line {
-      if identical(walk.yard, yard) and is_whole_run(yard.ground, line) {
-        every word in words.rude { not shows(walk, line, word) }
-      }
+      every word in words.rude { not (identical(walk.yard, yard) and shows(walk, line, word)) }
     }
   }
 }
 
 spec fn shows(walk: Walk, line: Line, word: [Char]) -> Bool {
-  word.size == line.size and (every i, letter in word { letter_at(walk, line.spot(i)) == letter })
+  is_whole_run(walk.yard.ground, line)
+    and word.size == line.size
+    and (every i, letter in word { letter_at(walk, line.spot(i)) == letter })
+}
+
+// This goes by her letters and doesn't search, so it may suspect a pose that she couldn't get into.
+pub fn might_be_rude(yard: Yard) -> Bool {
+  claim result or is_polite(yard)
+
+  prove every walk: Walk {
+    every line: Line {
+      every word in words.rude {
+        if identical(walk.yard, yard) and shows(walk, line, word) { could_spell(yard, line, word) }
+      }
+    }
+  } by {
+    could_spell_what_shows(walk, line, word)
+  }
+
+  yard.lines.any(line => words.rude.any(word => could_spell(yard, line, word)))
+}
+
+// The blocks have to match, and each two gaps need segments that could lie in them together.
+fn could_spell(yard: Yard, line: Line, word: [Char]) -> Bool {
+  word.size == line.size
+    and (every i, letter in word {
+      yard.ground.at(line.spot(i)) == :block(letter)
+        or (every j, other in word {
+          yard.ground.at(line.spot(i)) == :gap
+            and (yard.ground.at(line.spot(j)) != :gap
+              or could_lie_apart(yard.sweater, letter, other, (i - j).abs()))
+        })
+    })
+}
+
+fn could_lie_apart(sweater: [Char], one: Char, other: Char, squares: Int) -> Bool {
+  any i in 0..sweater.size {
+    any j in 0..sweater.size {
+      sweater[i] == one and sweater[j] == other and could_span((i - j).abs(), squares)
+    }
+  }
+}
+
+// She can take up slack in a bend, but only two segments at a time.
+fn could_span(segments: Int, squares: Int) -> Bool {
+  segments >= squares and (segments - squares) % 2 == 0
+}
+
+proof fn could_spell_what_shows(walk: Walk, line: Line, word: [Char]) {
+  claim if shows(walk, line, word) { could_spell(walk.yard, line, word) }
+
+  prove every i in 0..walk.yard.dog_length() {
+    every j in 0..=i { could_span(i - j, walk.part(i).distance_to(walk.part(j))) }
+  } by {
+    her_parts_span(walk, j, i)
+  }
+}
+
+proof fn her_parts_span(walk: Walk, front: Int, back: Int) {
+  require 0 <= front <= back < walk.yard.dog_length()
+  decreases back
+  claim could_span(back - front, walk.part(back).distance_to(walk.part(front)))
+
+  if back > front { her_parts_span(walk, front, back - 1) }
 }

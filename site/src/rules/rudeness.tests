@@ -1,0 +1,24 @@
+import ./sketch { read_yard }
+
+fn is_suspect(sweater: Str, word: Str) -> Bool {
+  might_be_rude(read_yard(sweater, "...... {word.pad_end(6, '.')} ...... @<<<<<"))
+}
+
+test "a yard is suspect if her letters would spell a listed word, across or down" {
+  expect is_suspect("XXCXX", "_RAP") and not is_suspect("XXTXX", "_RAP")
+  expect might_be_rude(read_yard("XC", "_.. R.. A.. P.. @<<"))
+}
+
+test "a listed word is no matter as part of a longer one" {
+  expect not is_suspect("XXCXX", "S_RAP") and not is_suspect("XXSXX", "BAS_")
+}
+
+test "a segment can't lie in two gaps" {
+  expect is_suspect("XSSXX", "PI__") and not is_suspect("XSXXX", "PI__")
+}
+
+test "two letters have to be able to lie as far apart as their gaps" {
+  expect ["CRXXX", "RCXXX", "CXXRX"].all(sweater => is_suspect(sweater, "__AP"))
+  expect not is_suspect("CXRXX", "__AP")
+  expect is_suspect("CXXPX", "_RA_") and not is_suspect("CPXXX", "_RA_")
+}
