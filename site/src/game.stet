@@ -9,8 +9,10 @@ import ./rules/spelling
 import ./rules/walk { Obstacle }
 import ./sound
 
-pub var choice = Choice.numbered(1)
-pub var puzzle = @choice.puzzle()
+var opened = Choice.numbered(1).open()
+pub live edition = @opened.edition
+pub live choice = @edition.choice
+pub live puzzle = @opened.puzzle
 pub var walk = @puzzle.start()
 
 // What stopped her last step, until she next moves.
@@ -30,8 +32,7 @@ pub live score = Score { steps: @walk.steps(), par: @puzzle.par() }
 // Choosing the yard that's already open leaves her where she is.
 pub fn open(chosen: Choice) {
   if chosen == @choice { return }
-  @choice = chosen
-  @puzzle = chosen.puzzle()
+  @opened = chosen.open()
   @hint = none
   start_over()
 }
@@ -60,7 +61,7 @@ fn move(direction: Direction) -> Bool {
     return false
   }
 
-  if @is_won { progress.record(@choice, @score) }
+  if @is_won { progress.record(@edition, @score) }
   true
 }
 

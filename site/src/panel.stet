@@ -30,7 +30,7 @@ pub view Panel() {
       <dl class="count">
         <div><dt>"Steps"</dt><dd id="steps">{game.walk.steps()}</dd></div>
         <div><dt>"Par"</dt><dd id="par">{game.puzzle.par()}</dd></div>
-        if progress.best_in(game.choice) is some(best) {
+        if progress.best_in(game.edition) is some(best) {
           <div><dt>"Best"</dt><dd id="best">{best.steps}</dd></div>
         }
       </dl>

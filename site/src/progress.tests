@@ -1,4 +1,5 @@
-import test_tabs { BrowserTab, css, open_blank_tab }
+import json
+import test_tabs { BrowserTab, css, open_blank_tab, wait }
 import ./helpers { Board, heading, open_page, steer, steps, win }
 
 with test_tabs
@@ -166,4 +167,34 @@ test "a saved score with absurd numbers doesn't stop the page from choosing a ya
   )
   tab.visit("/")
   expect heading(tab) == "Yard 2 of 18 Two at Once"
+}
+
+test "a score from a replaced yard doesn't count in its replacement, and the others stay" {
+  tab = open_blank_tab()
+  tab.store(
+    :local,
+    "scores",
+    `{"best":{"2027-01-09":{"steps":16,"par":16},"2027-12-03":{"steps":17,"par":17}}}`,
+  )
+
+  tab.visit("/?yard=2027-12-03")
+  expect tab.count(css("#best")) == 0
+  steer(tab, "URRRURRRUULLLULULDL")
+  tab.reload()
+  expect tab.texts(css("#best")) == ["19"]
+  tab.visit("/?yard=2027-01-09")
+  expect tab.texts(css("#best")) == ["16"]
+}
+
+test "nor does it put bones on the day's tile" {
+  (key, bones) = each(("2027-03-13", "0 of 3 bones"), ("2027-03-13/1", "3 of 3 bones"))
+  tab = open_blank_tab()
+  tab.store(:local, "scores", json.encode(Scores {
+    best: Map.of([key], it => (it, Score { steps: 17, par: 17 })),
+  }))
+
+  wait(24h * 12)
+  tab.visit("/")
+  tab.click("Yards")
+  expect tab.name_of(css(".endless .tile .bones")) == bones
 }

@@ -8,10 +8,10 @@ import ./bones { Bones }
 import ./game
 import ./progress
 import ./rules/builder { DogSize }
-import ./rules/choice { Choice }
+import ./rules/choice { Choice, Edition }
 
 pub view YardList(on.close) {
-  var today = Choice.daily(locale.local_date(Clock.now()) else time.date(Clock.now()))
+  var today = Choice.daily(locale.local_date(Clock.now()) else time.date(Clock.now())).edition()
 
   fn choose(choice: Choice) {
     address.go_to(choice)
@@ -28,13 +28,13 @@ pub view YardList(on.close) {
     </header>
     <div class="numbered">
       for choice in progress.numbered_yards key choice.id() {
-        <Tile choice={choice} mark={choice.id()} on.choose={choose(choice)}/>
+        <Tile edition={choice.edition()} mark={choice.id()} on.choose={choose(choice)}/>
       }
     </div>
     <div class="endless">
       <section>
         <h3>"New every day"</h3>
-        <Tile choice={@today} mark="★" on.choose={choose(@today)}/>
+        <Tile edition={@today} mark="★" on.choose={choose(@today.choice)}/>
       </section>
       <section>
         <h3>"Fresh snow, for a dog who is"</h3>
@@ -55,9 +55,9 @@ pub view YardList(on.close) {
   </dialog.Dialog>
 }
 
-view Tile(choice: Choice, mark: Str, on.choose) {
-  bones = progress.bones_in(choice)
-  is_open = choice == game.choice
+view Tile(edition: Edition, mark: Str, on.choose) {
+  bones = progress.bones_in(edition)
+  is_open = edition == game.edition
 
   <button
     class="plain tile"
@@ -67,7 +67,7 @@ view Tile(choice: Choice, mark: Str, on.choose) {
     on.click={on.choose()}
   >
     <b aria-hidden="true">{mark}</b>
-    <span class="title">{choice.title()}</span>
+    <span class="title">{edition.choice.title()}</span>
     <Bones count={bones}/>
   </button>
 }

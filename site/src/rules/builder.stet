@@ -30,19 +30,24 @@ type Draft {
   pose: List<Spot>,
 }
 
-// The same size and seed always give the same yard, so that a link can share it.
-pub fn build(size: DogSize, seed: Int) -> Puzzle {
-  claim is_polite(result.solution.yard)
-  claim result.par() >= result.solution.yard.sweater.size + 4
-  claim every line in result.solution.yard.lines {
-    words.everyday.has(spelling(result.solution, line))
-  }
+// A seed gives a series of yards, and the first polite one is kept. `passed_over` says which that
+// is, and goes on naming the same yard whatever is added to the rude words.
+pub data Built { puzzle: Puzzle, passed_over: Int }
 
-  var rng = random.new(seed)
+// The same size and seed always give the same yard, so that a link can share it.
+pub fn build(size: DogSize, seed: Int) -> Built {
+  spec solution = result.puzzle.solution
+  claim is_polite(solution.yard)
+  claim result.puzzle.par() >= solution.yard.sweater.size + 4
+  claim every line in solution.yard.lines { words.everyday.has(spelling(solution, line)) }
+
+  var rng = random.new(seed), passed_over = 0
   loop {
     yard = propose(size, edit rng) else continue
     puzzle = Puzzle.of(yard) else continue
-    if is_worth_playing(puzzle) and not might_be_rude(puzzle.solution.yard) { return puzzle }
+    if not is_worth_playing(puzzle) { continue }
+    if not might_be_rude(puzzle.solution.yard) { return Built { puzzle, passed_over } }
+    passed_over += 1
   }
 }
 

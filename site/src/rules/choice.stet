@@ -1,6 +1,6 @@
 // Names a yard, so that it can go in the page's address and among the saved scores.
 import time { Date }
-import ./builder { DogSize }
+import ./builder { Built, DogSize }
 import ./levels { levels }
 import ./puzzle { Puzzle }
 import ./rudeness { is_polite }
@@ -28,14 +28,39 @@ pub fn Choice.parse(id: Str) -> Choice? {
   :fresh(try DogSize.from_name(size), try Seed.of(try seed.to_int()))
 }
 
-// So no two yards share a link or a best score.
+// So no two yards share a link.
 pub proof fn id_names_its_yard(choice: Choice) { claim Choice.parse(choice.id()) == choice }
 
-pub fn Choice.puzzle(self) -> Puzzle {
-  claim is_polite(result.solution.yard)
+// One of the yards that a choice has opened, since a rude one gets replaced. What's saved for a
+// yard goes under its edition's key, so that it never shows in another.
+pub type Edition { pub readonly choice: Choice, passed_over: Int }
 
+// Gives "2027-01-09" for a first edition, as scores were first saved, and then "2027-01-09/1".
+pub fn Edition.key(self) -> Text {
+  if @passed_over == 0 { @choice.id() } else { "{@choice.id()}/{@passed_over}" }
+}
+
+pub proof fn key_names_its_yard(one: Edition, other: Edition) {
+  claim (one.key() == other.key()) == (one == other)
+}
+
+pub data Opened { edition: Edition, puzzle: Puzzle }
+
+pub fn Choice.open(self) -> Opened {
+  claim is_polite(result.puzzle.solution.yard)
+
+  Built { puzzle, passed_over } = @build()
+  Opened { edition: Edition { choice: self, passed_over }, puzzle }
+}
+
+// A numbered yard is never replaced, so it needn't be solved just to look up its score.
+pub fn Choice.edition(self) -> Edition {
+  if self is :numbered(_) { Edition { choice: self, passed_over: 0 } } else { @open().edition }
+}
+
+fn Choice.build(self) -> Built {
   match self {
-    :numbered(number) => levels[number - 1].puzzle()
+    :numbered(number) => Built { puzzle: levels[number - 1].puzzle(), passed_over: 0 }
     // The days' seeds lie above the others, so that no fresh yard gives away a day's.
     :daily(date) => builder.build(:longer, seed_count * 10 + date.day_number())
     :fresh(size, seed) => builder.build(size, seed)

@@ -18,7 +18,7 @@ test "an id that names no yard is refused" {
   }
 }
 
-fn day(text: Str) -> Puzzle { (Choice.parse(text) else panic("not a date")).puzzle() }
+fn day(text: Str) -> Puzzle { (Choice.parse(text) else panic("not a date")).open().puzzle }
 
 test "each day has its own yard" {
   expect day("2027-01-09") == day("2027-01-09") and day("2027-01-09") != day("2027-01-10")
@@ -37,7 +37,7 @@ test "ids are spelled as they were when scores were first saved" {
 
 // Gives the sweater, the par, and the yard in the marks of sketch.stet.
 fn portrait(id: Str) -> Text {
-  puzzle = (Choice.parse(id) else panic("there's no such yard")).puzzle()
+  puzzle = (Choice.parse(id) else panic("there's no such yard")).open().puzzle
   yard = puzzle.start().yard
   rows = List.filled_by(yard.ground.height(), y => {
     List.filled_by(yard.ground.width(), x => mark_at(yard, Spot { x, y })).join("")
@@ -123,7 +123,7 @@ const rude_routes: List<(Text, Text, Text)> = [
 
 test "the routes that showed rude words no longer do" {
   (id, route, word) = each(rude_routes)
-  var walk = (Choice.parse(id) else panic("there's no such yard")).puzzle().start()
+  var walk = (Choice.parse(id) else panic("there's no such yard")).open().puzzle.start()
   for direction in route_of(route) { _ = walk.step(direction) }
   expect not walk.yard.lines.map(line => spelling(walk, line)).has(word)
 }
@@ -132,14 +132,14 @@ test "a replaced yard has the same size, and is the same for everyone" {
   ids = rude_routes.map(((id, _, _)) => id) + were_rude
   expect fingerprint(ids) == "0c4b22a6ace8"
   for id in ids {
-    yard = (Choice.parse(id) else panic("there's no such yard")).puzzle().start().yard
+    yard = (Choice.parse(id) else panic("there's no such yard")).open().puzzle.start().yard
     size = (yard.ground.width(), yard.ground.height(), yard.lines.size)
     expect size == if id.starts_with("longest") { (9, 8, 4) } else { (8, 7, 3) }
   }
 }
 
 fn rude_words_in(choice: Choice) -> List<Text> {
-  every_spelling(choice.puzzle().start()).keys().filter(it => words.rude.has(it.chars.list()))
+  every_spelling(choice.open().puzzle.start()).keys().filter(it => words.rude.has(it.chars.list()))
 }
 
 test "no pose shows a rude word in those yards, or in a numbered one" {
@@ -152,5 +152,23 @@ test "nor does any pose in a run of fresh yards" {
   set_time_limit(120s)
   for seed in 0..200 {
     expect (seed, rude_words_in(:fresh(:long, Seed(seed)))) == (seed, [])
+  }
+}
+
+// These are the days on which a search of the first yard's every pose found a listed word.
+test "in 2027, only the days that could show a rude word have new yards and new keys" {
+  set_time_limit(120s)
+  new_year = Date.parse("2027-01-01") else panic("not a date")
+  days = List.filled_by(365, i => Choice.daily(new_year.plus_days(i) else panic("out of range")))
+  replaced = days.filter(day => day.edition().key() != day.id())
+  expect replaced.map(day => day.id().replace("2027-", "")).join(" ")
+    == "01-05 03-13 03-19 03-21 03-30 04-02 05-17 05-25 07-05 07-23 08-11 08-24 10-06 10-08 10-25 "
+      + "11-12 12-03 12-05"
+}
+
+test "a yard's scores are looked up under the edition that it opens with" {
+  for id in ["1", "18", "2027-01-09", "2027-12-03", "longest-738832"] {
+    choice = Choice.parse(id) else panic("there's no such yard")
+    expect choice.edition() == choice.open().edition
   }
 }

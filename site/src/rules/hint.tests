@@ -71,7 +71,7 @@ test "doing as the hints say wins from anywhere" (level: EarlyLevel, wandering: 
 fn hinted_yard() -> Puzzle {
   numbered = List.filled_by(levels.levels.size, i => "{i + 1}")
   id = each(numbered + ["2027-01-09", "long-1", "longer-1", "longest-1"])
-  (Choice.parse(id) else panic("there's no such yard")).puzzle()
+  (Choice.parse(id) else panic("there's no such yard")).open().puzzle
 }
 
 test "in every numbered yard, and each kind of built one, the hints win at par from the start" {

@@ -7,7 +7,7 @@ must not panic
 pub data Score { steps: Int, par: Int }
 Score is Json
 
-// Keyed by each yard's id.
+// Keyed by each yard's `Edition.key`.
 pub data Scores { best: Map<Text, Score> = Map() }
 Scores is Json
 
