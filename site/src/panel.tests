@@ -148,3 +148,13 @@ test "a winning step brings no advice, even if it boxes her in or follows a hint
   steer(hinted, "URUUU")
   expect remark(hinted) == "Every word is complete!"
 }
+
+test "a faint letter doesn't make a rude word with the letters that she has put in" {
+  tab = open_page("/?yard=2028-08-09")
+  tab.click("Hint")
+  expect tab.texts(css(".words li")).has("C H A T")
+  steer(tab, "URRRRUUURUURD")
+  expect tab.texts(css(".words li")).has("S A T")
+  tab.click("Undo")
+  expect tab.texts(css(".words li")).any(word => word.ends_with("H A T"))
+}
