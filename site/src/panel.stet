@@ -74,7 +74,7 @@ view Word(number: Int, line: Line) {
       <b class.gap={game.walk.yard.ground.at(spot) == :gap}>
         if letter_at(game.walk, spot) is some(letter) {
           "{letter}"
-        } else if game.hint is some(hint) and letter_at(hint.goal, spot) is some(hinted) {
+        } else if game.hint?.faint_letter(game.walk, spot) is some(hinted) {
           <span class="hinted">"{hinted}"</span>
         }
       </b>

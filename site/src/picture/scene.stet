@@ -2,7 +2,7 @@
 import math { pi }
 import ../rules/grid { Direction, Spot }
 import ../rules/hint { Hint }
-import ../rules/spelling { Verdict, letter_at }
+import ../rules/spelling { Verdict }
 import ../rules/walk { Walk }
 import ./blocks { paint_at }
 import ./brush { Brush, gold }
@@ -70,7 +70,7 @@ fn Scene.draw_gaps(self, brush: Brush) {
   for spot in @walk.yard.ground.spots() {
     if @walk.yard.ground.at(spot) != :gap { continue }
     is_empty = not @walk.pose().has(spot)
-    hinted = if is_empty and @hint is some(hint) { letter_at(hint.goal, spot) } else { none }
+    hinted = if is_empty { @hint?.faint_letter(@walk, spot) } else { none }
     brush.at(center_of(spot), () => blocks.draw_gap(brush, paint_at(@walk.yard, spot), hinted))
   }
 }

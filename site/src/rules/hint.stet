@@ -1,8 +1,11 @@
 // Help for a player who's stuck. A hint first shows which letters go in the gaps, and then the way.
 import ./grid { Spot }
+import ./lines { Line }
+import ./rudeness { is_polite }
 import ./solver { solve }
-import ./spelling { can_win, is_won }
+import ./spelling { can_win, is_won, letter_at }
 import ./walk { Walk }
+import ./words
 
 const prints_shown = 4
 
@@ -76,6 +79,23 @@ fn cut_short(walk: Walk, steps: Int) -> Walk {
   var shorter = copy walk
   for _ in steps..walk.steps() { shorter.undo() }
   shorter
+}
+
+// The letter that's shown faintly in a gap that she hasn't filled.
+pub fn Hint.faint_letter(self, walk: Walk, spot: Spot) -> Char? {
+  claim result is none or (letter_at(walk, spot) is none and result == letter_at(@goal, spot))
+
+  if letter_at(walk, spot) is not none { return none }
+  letter_at(@goal, spot)
+}
+
+// Faint letters never make a rude word, even mixed with hers.
+pub proof fn hints_are_polite(hint: Hint, walk: Walk, line: Line, word: List<Char>) {
+  require is_polite(walk.yard) and walk.yard.lines.has(line) and words.rude.has(word)
+  claim word.size != line.size
+    or (any i, spot in line.spots() {
+      letter_at(walk, spot) != word[i] and hint.faint_letter(walk, spot) != word[i]
+    })
 }
 
 // The squares to go to next. There are none once she has left the way, or has passed them all.
