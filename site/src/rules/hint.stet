@@ -1,7 +1,7 @@
 // Help for a player who's stuck. A hint first shows which letters go in the gaps, and then the way.
 import ./grid { Spot }
 import ./lines { Line }
-import ./rudeness { is_polite }
+import ./rudeness { is_polite, shows }
 import ./solver { solve }
 import ./spelling { can_win, is_won, letter_at }
 import ./walk { Walk }
@@ -81,21 +81,41 @@ fn cut_short(walk: Walk, steps: Int) -> Walk {
   shorter
 }
 
-// The letter that's shown faintly in a gap that she hasn't filled.
+// The letter that's shown faintly in a gap that she hasn't filled. It's held back while it would
+// make a rude word, as the H of CHAT would with her S before it.
 pub fn Hint.faint_letter(self, walk: Walk, spot: Spot) -> Char? {
   claim result is none or (letter_at(walk, spot) is none and result == letter_at(@goal, spot))
 
   if letter_at(walk, spot) is not none { return none }
+  lines = walk.yard.lines.filter(line => line.spots().has(spot))
+  if lines.any(line => words.rude.any(word => @would_show(walk, line, word))) { return none }
   letter_at(@goal, spot)
 }
 
-// Faint letters never make a rude word, even mixed with hers.
-pub proof fn hints_are_polite(hint: Hint, walk: Walk, line: Line, word: List<Char>) {
-  require is_polite(walk.yard) and walk.yard.lines.has(line) and words.rude.has(word)
-  claim word.size != line.size
-    or (any i, spot in line.spots() {
-      letter_at(walk, spot) != word[i] and hint.faint_letter(walk, spot) != word[i]
+fn Hint.would_show(self, walk: Walk, line: Line, word: [Char]) -> Bool {
+  word.size == line.size
+    and (every i, letter in word {
+      (letter_at(walk, line.spot(i)) else letter_at(@goal, line.spot(i))) == letter
     })
+}
+
+// Faint letters never make a rude word, even mixed with hers.
+pub proof fn hints_are_polite(hint: Hint, walk: Walk, line: Line) {
+  require is_polite(walk.yard) and walk.yard.lines.has(line)
+  claim every word in words.rude {
+    word.size != line.size
+      or (any i, letter in word {
+        letter_at(walk, line.spot(i)) != letter and hint.faint_letter(walk, line.spot(i)) != letter
+      })
+  } by {
+    // Her letters alone can't spell it, so one of them would have to be faint.
+    prove not shows(walk, line, word)
+    if hint.would_show(walk, line, word) {
+      prove every i in 0..line.size {
+        line.spots()[i] == line.spot(i) and hint.faint_letter(walk, line.spot(i)) is none
+      }
+    }
+  }
 }
 
 // The squares to go to next. There are none once she has left the way, or has passed them all.

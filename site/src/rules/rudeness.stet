@@ -14,7 +14,7 @@ pub spec fn is_polite(yard: Yard) -> Bool {
   }
 }
 
-spec fn shows(walk: Walk, line: Line, word: [Char]) -> Bool {
+pub spec fn shows(walk: Walk, line: Line, word: [Char]) -> Bool {
   is_whole_run(walk.yard.ground, line)
     and word.size == line.size
     and (every i, letter in word { letter_at(walk, line.spot(i)) == letter })
