@@ -1,6 +1,8 @@
+import browser
 import icons { Icon }
 import widgets/toasts
 import widgets/tooltips
+import ./clicks
 import ./help { Help }
 import ./keys
 import ./panel { Panel }
@@ -19,7 +21,7 @@ type Popup = yards | help
 var popup: Popup? = none
 
 view Page() {
-  <div class="page" on.keydown={keys.press(event)}>
+  <div class="page" on.mount={clicks.drop_strays(element)} on.keydown={keys.press(event)}>
     <Banner/>
     <main><Stage/><Panel/></main>
     if @popup == :yards { <YardList on.close={@popup = none}/> }
