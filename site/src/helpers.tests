@@ -26,6 +26,13 @@ pub fn steer(tab: BrowserTab, route: Str) {
   }
 }
 
+// Holds a key down until it has repeated this often.
+pub fn hold(tab: BrowserTab, key: Str, repeats: Int) {
+  tab.key_down(key)
+  for _ in 0..repeats { tab.key_repeat(key) }
+  tab.key_up(key)
+}
+
 // Takes a winning route, and waits for the victory card.
 pub fn win(tab: BrowserTab, route: Str) {
   steer(tab, route)

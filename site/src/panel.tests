@@ -1,5 +1,5 @@
 import test_tabs { BrowserTab, css, role, wait }
-import ./helpers { Board, open_page, steer, steps, win }
+import ./helpers { Board, hold, open_page, steer, steps, win }
 
 with test_tabs
 
@@ -157,4 +157,16 @@ test "a faint letter doesn't make a rude word with the letters that she has put 
   expect tab.texts(css(".words li")).has("S A T")
   tab.click("Undo")
   expect tab.texts(css(".words li")).any(word => word.ends_with("H A T"))
+}
+
+test "holding H gives one hint, and pressing it again gives the next" {
+  tab = open_page("/?yard=1")
+  board = Board(tab, 7, 5)
+  hold(tab, "h", 3)
+  wait(200ms)
+  expect tab.texts(css(".hinted")) == ["O"] and remark(tab).starts_with("The faint letters")
+  expect board.color_at(1.5, 3.7).a == 0
+  tab.press("h")
+  wait(200ms)
+  expect remark(tab) == "Follow the paw prints." and board.color_at(1.5, 3.7).a == 255
 }
