@@ -1,0 +1,45 @@
+import test_tabs
+import ./helpers { hold, open_page, steer, steps }
+
+with test_tabs
+
+// A route in the first yard, after which the order could be obeyed twice.
+table lead_in(order: Order) -> Str {
+  :step(:up)    => "L"
+  :step(:right) => "U"
+  :step(:left)  => "URRRUU"
+  else          => "URRRUUR"
+}
+
+test "a held key repeats if it steers or undoes, and otherwise acts once" {
+  set_time_limit(120s)
+  tab = open_page("/?yard=1")
+  for command in other_keys + listed_keys {
+    route = lead_in(command.id)
+    tab.press("r")
+    steer(tab, route)
+    (key, has_mod) = (command.keys.replace("mod+", ""), command.keys.starts_with("mod+"))
+    if has_mod { tab.key_down("ctrl") }
+    hold(tab, key, 1)
+    if has_mod { tab.key_up("ctrl") }
+    expected = match command.id {
+      :step(_) => route.size + 2
+      :undo => route.size - 2
+      :start_over => 0
+      :hint => route.size
+    }
+
+    expect (command.keys, steps(tab)) == (command.keys, "{expected}")
+    expect not tab.is_visible("Follow the paw prints.")
+  }
+
+  tab.press("h")
+  expect tab.is_visible("Follow the paw prints.")
+}
+
+test "holding Enter or Space on the Hint button gives one hint too" {
+  tab = open_page("/?yard=1")
+  tab.focus("Hint")
+  hold(tab, each("enter", "space"), 3)
+  expect tab.is_visible("The faint letters would do. Take another hint to see the way.")
+}
