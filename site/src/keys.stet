@@ -33,6 +33,7 @@ pub fn press(event: KeyEvent) {
     :step(direction) => game.step(direction)
     :undo => game.undo()
     :start_over => game.start_over()
-    :hint => game.ask_for_hint()
+    // A held key would go straight on to the second hint, which gives away the way.
+    :hint => if not event.repeat { game.ask_for_hint() }
   }
 }
