@@ -170,3 +170,9 @@ test "holding H gives one hint, and pressing it again gives the next" {
   wait(200ms)
   expect remark(tab) == "Follow the paw prints." and board.color_at(1.5, 3.7).a == 255
 }
+
+test "a screen reader is told the hinted word" {
+  tab = open_page("/?yard=1")
+  hold(tab, "h", 3)
+  expect word(tab) == "D_G, across, unfinished, hint: DOG"
+}
