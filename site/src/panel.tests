@@ -176,3 +176,17 @@ test "a screen reader is told the hinted word" {
   hold(tab, "h", 3)
   expect word(tab) == "D_G, across, unfinished, hint: DOG"
 }
+
+test "all along a walk, a word's name gives its hint exactly when it shows a faint letter" {
+  set_time_limit(120s)
+  tab = open_page("/?yard=2027-01-09")
+  tab.press("h")
+  for initial in "UUUURRRDRRULUURD".chars {
+    steer(tab, "{initial}")
+    for i, hinted in ["BODY", "GOES", "EWE"] {
+      item = ".words li:nth-child({i + 1})"
+      is_faint = tab.count(css("{item} .hinted")) > 0
+      expect tab.name_of(css(item)).cut_text(", hint: ").1 == if is_faint { hinted } else { none }
+    }
+  }
+}
