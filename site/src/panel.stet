@@ -68,7 +68,7 @@ view Word(number: Int, line: Line) {
   <li
     class="is-{verdict.name}"
     style.color={paint_of_line(number).color}
-    aria-label="{spelling(game.walk, line)}, {line.heading.name}, {description_of(verdict)}"
+    aria-label="{spelling(game.walk, line)}, {line.heading.name}, {description_of(verdict)}{spoken_hint(line)}"
   >
     for i, spot in line.spots() key i {
       <b class.gap={game.walk.yard.ground.at(spot) == :gap}>
@@ -82,6 +82,13 @@ view Word(number: Int, line: Line) {
     if verdict == :word { <Icon name={icons.check}/> }
     if verdict == :nonsense { <small>{description_of(verdict)}</small> }
   </li>
+}
+
+// A word's name is read out in place of its letters, so it has to tell of the faint ones too.
+fn spoken_hint(line: Line) -> Text {
+  hint = game.hint else return ""
+  is_shown = line.spots().any(spot => hint.faint_letter(game.walk, spot) is not none)
+  if is_shown { ", hint: {spelling(hint.goal, line)}" } else { "" }
 }
 
 table description_of(verdict: Verdict) -> Str {
