@@ -13,7 +13,7 @@ var opened = Choice.numbered(1).open()
 pub live edition = @opened.edition
 pub live choice = @edition.choice
 pub live puzzle = @opened.puzzle
-pub var walk = @puzzle.start()
+pub var walk = progress.walk_in(@opened)
 
 // What stopped her last step, until she next moves.
 pub var obstacle: Obstacle? = none
@@ -33,8 +33,9 @@ pub live score = Score { steps: @walk.steps(), par: @puzzle.par() }
 pub fn open(chosen: Choice) {
   if chosen == @choice { return }
   @opened = chosen.open()
+  @walk = progress.walk_in(@opened)
   @hint = none
-  start_over()
+  @obstacle = none
 }
 
 pub fn step(direction: Direction) {
@@ -61,6 +62,7 @@ fn move(direction: Direction) -> Bool {
     return false
   }
 
+  progress.keep_walk(@edition, @walk)
   if @is_won { progress.record(@edition, @score) }
   true
 }
@@ -84,9 +86,11 @@ action push(direction: Direction) {
 }
 
 pub fn undo() {
-  if @walk.steps() > 0 { sound.undo() }
-  @walk.undo()
   @obstacle = none
+  if @walk.steps() == 0 { return }
+  sound.undo()
+  @walk.undo()
+  progress.keep_walk(@edition, @walk)
 }
 
 pub fn ask_for_hint() {
@@ -96,6 +100,8 @@ pub fn ask_for_hint() {
 }
 
 pub fn start_over() {
-  @walk = @puzzle.start()
   @obstacle = none
+  if @walk.steps() == 0 { return }
+  @walk = @puzzle.start()
+  progress.keep_walk(@edition, @walk)
 }

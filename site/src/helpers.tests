@@ -73,3 +73,12 @@ pub fn Board.click(self, x: Int, y: Int) {
 pub fn steps(tab: BrowserTab) -> Text { tab.texts(css("#steps"))[0] }
 
 pub fn heading(tab: BrowserTab) -> Text { tab.texts(css(".panel hgroup"))[0] }
+
+pub fn nose(tab: BrowserTab) -> Text {
+  tab.name_of(css("#yard")).replace("The yard. Her nose is in ", "")
+}
+
+pub fn choose(tab: BrowserTab, title: Str) {
+  tab.click("Yards")
+  tab.click(css(".tile", showing: title))
+}

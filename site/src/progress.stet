@@ -1,10 +1,19 @@
-// The scores that this browser keeps.
+// The scores and the unfinished walks that this browser keeps.
 import storage
-import ./rules/choice { Choice, Edition, LevelNumber }
+import ./rules/choice { Choice, Edition, LevelNumber, Opened }
 import ./rules/levels { levels }
+import ./rules/route { retrace, write_route }
 import ./rules/scores { Score, Scores }
+import ./rules/spelling { is_won }
+import ./rules/walk { Walk }
+import ./rules/walks { Walks, from_lines, to_lines }
 
 live saved = storage.slot("scores", Scores {})
+
+// These are kept apart, so that no damage to them can cost a score. They're saved at every step,
+// which is too often to say that the browser can't.
+live saved_walks =
+  storage.slot("walks", Walks {}, from_text: from_lines, to_text: to_lines, shows_notice: false)
 
 pub live numbered_yards = List.filled_by(levels.size, i => Choice.numbered(LevelNumber(i + 1)))
 pub live total_bones = @numbered_yards.sum(choice => bones_in(choice.edition()))
@@ -19,4 +28,21 @@ pub fn first_unfinished() -> Choice {
 
 pub fn record(edition: Edition, score: Score) {
   @saved.change(it => it.record(edition.key(), score))
+}
+
+// How she was left in this yard, or else its start.
+pub fn walk_in(opened: Opened) -> Walk {
+  claim identical(result.yard, opened.puzzle.solution.yard)
+
+  start = opened.puzzle.start()
+  route = @saved_walks.value.route_in(opened.edition.key()) else return start
+  retrace(start.yard, route) else start
+}
+
+pub fn keep_walk(edition: Edition, walk: Walk) {
+  if walk.steps() == 0 or is_won(walk) {
+    @saved_walks.change(it => it.forget(edition.key()))
+  } else {
+    @saved_walks.change(it => it.keep(edition.key(), write_route(walk)))
+  }
 }

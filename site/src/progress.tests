@@ -1,6 +1,6 @@
 import json
 import test_tabs { BrowserTab, css, open_blank_tab, wait }
-import ./helpers { Board, heading, open_page, steer, steps, win }
+import ./helpers { Board, choose, heading, open_page, steer, steps, win }
 
 with test_tabs
 
@@ -10,11 +10,6 @@ const in_seven = "LURRUUU"
 
 fn award(tab: BrowserTab) -> (Text, List<Text>) {
   (tab.name_of(css(".victory .bones")), tab.texts(css(".victory p")))
-}
-
-fn choose(tab: BrowserTab, title: Str) {
-  tab.click("Yards")
-  tab.click(css(".tile", showing: title))
 }
 
 test "shorter walks earn more bones, and a longer one doesn't replace the best" {

@@ -1,5 +1,5 @@
 import test_tabs { BrowserTab, css, wait }
-import ./helpers { Board, open_page, steer, steps, win }
+import ./helpers { Board, nose, open_page, steer, steps, win }
 
 with test_tabs
 
@@ -59,10 +59,6 @@ test "a hint's paw prints mark her next four steps, and no more" {
   // Her way is up, right twice and then up, and each print lies just past the edge of a square.
   places = [(1.5, 5.7), (2.05, 5.5), (3.05, 5.5), (3.5, 4.95), (3.5, 3.95)]
   expect places.map(((x, y)) => seen_at(board, x, y) == "fur") == [true, true, true, true, false]
-}
-
-fn nose(tab: BrowserTab) -> Text {
-  tab.name_of(css("#yard")).replace("The yard. Her nose is in ", "")
 }
 
 test "resting the mouse on a square shows her way there, and a click takes it" {
