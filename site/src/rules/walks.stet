@@ -8,7 +8,7 @@ const most_kept = 50
 
 // `yard` is an `Edition.key`, and route.stet has the form of a route.
 pub data LeftWalk { yard: Text, route: Text }
-LeftWalk is Json
+LeftWalk is Json { is_saved = true }
 
 // The one that she moved in longest ago comes first.
 pub data Walks { left: List<LeftWalk> = [] }
