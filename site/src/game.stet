@@ -6,7 +6,7 @@ import ./rules/hint { Hint }
 import ./rules/leash
 import ./rules/scores { Score }
 import ./rules/spelling
-import ./rules/walk { Obstacle }
+import ./rules/walk { Obstacle, Walk }
 import ./sound
 
 var opened = Choice.numbered(1).open()
@@ -14,6 +14,9 @@ pub live edition = @opened.edition
 pub live choice = @edition.choice
 pub live puzzle = @opened.puzzle
 pub var walk = progress.walk_in(@opened)
+
+// The walk that the last Start over dropped, until Undo brings it back or another yard is opened.
+var dropped: Walk? = none
 
 // What stopped her last step, until she next moves.
 pub var obstacle: Obstacle? = none
@@ -27,6 +30,7 @@ pub var pushing: Direction? = none
 pub live verdicts = @walk.yard.lines.map(line => spelling.verdict(@walk, line))
 live complete_words = @verdicts.count(verdict => verdict == :word)
 pub live is_won = spelling.is_won(@walk)
+pub live can_undo = @walk.steps() > 0 or @dropped is not none
 pub live score = Score { steps: @walk.steps(), par: @puzzle.par() }
 
 // Choosing the yard that's already open leaves her where she is.
@@ -34,6 +38,7 @@ pub fn open(chosen: Choice) {
   if chosen == @choice { return }
   @opened = chosen.open()
   @walk = progress.walk_in(@opened)
+  @dropped = none
   @hint = none
   @obstacle = none
 }
@@ -87,9 +92,8 @@ action push(direction: Direction) {
 
 pub fn undo() {
   @obstacle = none
-  if @walk.steps() == 0 { return }
+  if @walk.steps() > 0 { @walk.undo() } else { @walk = @dropped.take() else return }
   sound.undo()
-  @walk.undo()
   progress.keep_walk(@edition, @walk)
 }
 
@@ -102,6 +106,7 @@ pub fn ask_for_hint() {
 pub fn start_over() {
   @obstacle = none
   if @walk.steps() == 0 { return }
+  @dropped = @walk
   @walk = @puzzle.start()
   progress.keep_walk(@edition, @walk)
 }

@@ -138,3 +138,57 @@ test "if the browser can't save, she walks on with no complaint" {
   expect place(tab) == after_six and tab.stored(:local, "walks") is none
   expect not tab.screen().contains("save")
 }
+
+test "Undo at the start brings back the walk that Start over dropped, once" {
+  set_time_limit(120s)
+  tab = open_page("/?yard=3")
+  steer(tab, six_steps)
+  for key in ["r", "r", "up", "z"] { tab.press(key) }
+  expect steps(tab) == "0" and tab.is_enabled("Undo") and tab.is_disabled("Start over")
+  tab.press("z")
+  expect place(tab) == after_six
+  for _ in 0..6 { tab.press("z") }
+  expect steps(tab) == "0" and tab.is_disabled("Undo")
+  tab.press("z")
+  expect steps(tab) == "0"
+}
+
+test "it's the last Start over's walk that comes back, and it's then saved again" {
+  tab = open_page("/?yard=3")
+  for route in ["UR", six_steps] {
+    steer(tab, route)
+    tab.click("Start over")
+  }
+
+  tab.click("Undo")
+  expect place(tab) == after_six
+  tab.reload()
+  expect place(tab) == after_six
+}
+
+test "a dropped win comes back as a win" {
+  tab = open_page("/?yard=1")
+  win(tab, "URUUU")
+  for key in ["r", "z"] { tab.press(key) }
+  win(tab, "")
+  tab.reload()
+  expect steps(tab) == "0"
+}
+
+test "a reload or another yard forgets the dropped walk" {
+  is_reload = each(true, false)
+  tab = open_page("/?yard=3")
+  steer(tab, six_steps)
+  tab.press("r")
+  if is_reload {
+    tab.reload()
+  } else {
+    choose(tab, "Two at Once")
+    expect tab.is_disabled("Undo")
+    tab.back()
+  }
+
+  expect tab.is_disabled("Undo")
+  tab.press("z")
+  expect steps(tab) == "0"
+}

@@ -120,7 +120,7 @@ view Arrows() {
 
 view Buttons() {
   <div class="buttons">
-    <button disabled={game.walk.steps() == 0} on.click={game.undo()}>
+    <button disabled={not game.can_undo} on.click={game.undo()}>
       <Icon name={icons.undo_2}/>"Undo"
     </button>
     if not @shows_victory {

@@ -45,8 +45,9 @@ test "Undo gets her out of a corner, and Start over goes all the way back" {
   tab.press("z")
   expect steps(tab) == "8" and not remark(tab).starts_with("She’s boxed in")
   tab.press("r")
-  tab.press("z")
   expect steps(tab) == "0"
+  tab.press("z")
+  expect steps(tab) == "8"
 }
 
 test "a held key keeps her walking, but doesn't carry her past a win" {
