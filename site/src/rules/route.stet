@@ -64,6 +64,7 @@ pub fn retrace(yard: Yard, route: [u8]) -> Walk? {
       if identical(left.yard, yard) and follows(left, route) { left.trail.starts_with(walk.trail) }
     }
 
+    // If some unfinished walk follows the route, then none of the three refusals below can happen.
     prove every left: Walk {
       if follows(left, route) { initial is 'U' | 'D' | 'L' | 'R' }
     }

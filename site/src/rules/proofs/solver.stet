@@ -193,6 +193,7 @@ proof fn follows_a_step(search: Search, i: Int, walk: Walk, size: Int) {
     :down
   }
 
+  // The walk's step goes one of the four ways, and the search has tried each.
   prove is_step(nose, direction, spot)
   prove search.has_reached(longer)
 }
