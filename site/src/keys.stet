@@ -31,7 +31,8 @@ pub fn press(event: KeyEvent) {
   order = @listener.press(event, listed_keys + other_keys) else return
   match order {
     :step(direction) => game.step(direction)
-    :undo => game.undo()
+    // A held key stops at the start, so that it can't run on into what Start over dropped.
+    :undo => if not event.repeat or game.walk.steps() > 0 { game.undo() }
     :start_over => game.start_over()
     // A held key would go straight on to the second hint, which gives away the way.
     :hint => if not event.repeat { game.ask_for_hint() }

@@ -43,3 +43,16 @@ test "holding Enter or Space on the Hint button gives one hint too" {
   hold(tab, each("enter", "space"), 3)
   expect tab.is_visible("The faint letters would do. Take another hint to see the way.")
 }
+
+test "a held undo key stops at step 0, and a fresh press brings back the dropped walk" {
+  key = each("z", "backspace", "enter")
+  tab = open_page("/?yard=3")
+  steer(tab, "URRRUU")
+  tab.press("r")
+  steer(tab, "U")
+  tab.focus("Undo")
+  hold(tab, key, 5)
+  expect steps(tab) == "0"
+  tab.press(key)
+  expect steps(tab) == "6"
+}
