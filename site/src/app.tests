@@ -1,6 +1,6 @@
 import json
 import test_tabs { css }
-import ./helpers { open_page, steer, steps }
+import ./helpers { open_page, steer, steps, win }
 import ./rules/scores { Score, Scores }
 
 with test_tabs
@@ -62,4 +62,34 @@ test "nothing that's clicked or pressed at random breaks the page" {
   set_time_limit(120s)
   tab = open_page("/?yard=5", is_calm: false)
   tab.run_random_steps(80)
+}
+
+test "on a desktop, a best score makes no title wrap, and the panel needs no scrolling" {
+  set_time_limit(120s)
+  (width, height) = each((1280, 800), (1366, 660))
+  ids = List.filled_by(18, i => "{i + 1}") + ["2027-01-09", "longest-999999"]
+  scores = Scores { best: Map.of(ids, id => (id, Score { steps: 100, par: 5 })) }
+  tab = open_page("/")
+  tab.store(:local, "scores", json.encode(scores))
+  tab.resize(width, height)
+  one_line = tab.bounding_box(css(".panel h2")).height
+  for id in ids {
+    tab.visit("/?yard={id}")
+    expect tab.count(css("#best")) == 1 and tab.bounding_box(css(".panel h2")).height == one_line
+    undo = tab.bounding_box("Undo")
+    expect undo.y + undo.height <= F64(height)
+  }
+}
+
+test "on a phone, Next yard's focus ring is clear of the sentence above it" {
+  (width, height) = each((320, 568), (390, 844), (568, 320))
+  tab = open_page("/?yard=1")
+  tab.resize(width, height)
+  win(tab, "LURRUUU")
+  (sentence, button) = (tab.bounding_box(css(".victory p")), tab.bounding_box("Next yard"))
+
+  // The ring reaches four pixels out.
+  expect button.y - 4.0 >= sentence.y + sentence.height + 2.0
+  undo = tab.bounding_box("Undo")
+  expect undo.y + undo.height <= F64(height)
 }

@@ -97,6 +97,13 @@ li { margin: 0 }
   .remark { padding-block: 8px; font-size: 0.9rem }
 }
 
+/* The counts go under the title, which needs the panel's whole width to keep to one line. */
+@media (orientation: landscape) and (min-height: 621px) {
+  header { flex-direction: column; gap: 2px }
+  .count { gap: 18px }
+  .count div { display: flex; align-items: baseline; gap: 6px }
+}
+
 /* With little room, the yard itself shows the words, and the list is left to screen readers. */
 @media (orientation: portrait), (max-height: 620px) {
   .panel { position: relative; gap: 8px; padding: 10px 14px 14px }

@@ -27,5 +27,5 @@ button.primary { width: 100%; min-height: 46px; font-size: 1.05rem; font-weight:
   .award { font-size: 1.5rem }
   p, button.primary { grid-column: 1 / -1 }
   p { font-size: 0.85rem }
-  button.primary { min-height: 38px }
+  button.primary { min-height: 36px; margin-top: 5px }  /* The margin is for its focus ring. */
 }
