@@ -1,12 +1,22 @@
 import ./grid { Direction, Spot }
+import ./plan { Plan }
 import ./sketch { read_yard }
 import ./spelling { spelling }
 import ./walk { Walk }
+import ./yard { Yard }
 
 pub fn walked(sweater: Str, sketch: Str, route: [Direction]) -> Walk {
   var walk = Walk(read_yard(sweater, sketch))
   for direction in route { expect walk.step(direction) }
   walk
+}
+
+// Puts a part on a square, which is counted from 1, and grows the plan toward her tail.
+pub fn planned(yard: Yard, part: Int, column: Int, row: Int, route: Str) -> Plan {
+  var plan = Plan(yard)
+  expect plan.begin(part, Spot { x: column - 1, y: row - 1 }) is none
+  for direction in route_of(route) { expect plan.grow(:tail, direction) is none }
+  plan
 }
 
 // Gives a step for each of U, D, L and R.

@@ -1,4 +1,4 @@
-import ./helpers { walked }
+import ./helpers { planned, walked }
 
 fn steps_to(x: Int, y: Int) -> List<Direction> {
   steps_toward(walked("WAG", "..C_T ..... .#... .@<<<", []), Spot { x, y })
@@ -46,4 +46,30 @@ test "a click gets her to any square that's one turn away, and to no other" (
       expect steps_toward(walk, target) == expected
     }
   }
+}
+
+// Clicks with a plan that has her W in the second row, and gives its squares and any refusal.
+fn drawn_to(end: End, x: Int, y: Int) -> (List<(Int, Int)>, Refusal?) {
+  var plan = planned(walked("WAGS", "..C_T ..... .#... @<<<<", []).yard, 1, 2, 2, "")
+  refusal = draw_toward(edit plan, end, Spot { x, y })
+  (plan.spots.map(spot => (spot.x, spot.y)), refusal)
+}
+
+test "a click grows a plan straight there or with one turn, whichever way is clear" {
+  expect drawn_to(:tail, 3, 0) == ([(1, 1), (2, 1), (3, 1), (3, 0)], none)
+  expect drawn_to(:head, 0, 1) == ([(0, 1), (1, 1)], none)
+
+  var plan = planned(walked("WAGS", "..C_T ..... .#... @<<<<", []).yard, 0, 1, 3, "")
+  expect draw_toward(edit plan, :tail, Spot { x: 2, y: 1 }) is none
+  expect plan.part(1) == Spot { x: 0, y: 1 } and plan.part(3) == Spot { x: 2, y: 1 }
+}
+
+test "a click on or behind something adds nothing, and one on the growing end is no mistake" {
+  expect drawn_to(:tail, 2, 0) == ([(1, 1)], some(Refusal.blocked(:block('C'))))
+  expect drawn_to(:tail, 1, 3) == ([(1, 1)], some(Refusal.blocked(:tree)))
+  expect drawn_to(:tail, 1, 1) == ([(1, 1)], none)
+}
+
+test "a click that's too far off adds the parts that are left" {
+  expect drawn_to(:tail, 4, 3) == ([(1, 1), (2, 1), (3, 1), (4, 1)], some(Refusal.no_part_left))
 }
