@@ -1,4 +1,5 @@
 import ./grid { Direction, Spot }
+import ./levels { levels }
 import ./plan { Plan }
 import ./sketch { read_yard }
 import ./spelling { spelling }
@@ -9,6 +10,10 @@ pub fn walked(sweater: Str, sketch: Str, route: [Direction]) -> Walk {
   var walk = Walk(read_yard(sweater, sketch))
   for direction in route { expect walk.step(direction) }
   walk
+}
+
+pub fn start_of(number: Int) -> Walk {
+  walked(levels[number - 1].sweater, levels[number - 1].sketch, [])
 }
 
 // Puts a part on a square, which is counted from 1, and grows the plan toward her tail.

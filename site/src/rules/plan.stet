@@ -122,6 +122,11 @@ pub fn Plan.rub_out(edit self, end: End) {
   }
 }
 
+// Whether each planned part is on its planned square, given her squares from tail to nose.
+pub spec fn lies_on(plan: Plan, body: [Spot]) -> Bool {
+  every i, spot in plan.spots { body.get(body.size - 1 - plan.first - i) == spot }
+}
+
 // A plan is an unbroken run of her parts, each on its own snow or gap square, beside the next.
 pub proof fn is_a_run_of_her_parts(plan: Plan) {
   claim every number: Int {

@@ -1,12 +1,16 @@
 // Keeps rude words out of the yards, since her letters can spell anything as they slide by.
 import ./lines { Line, is_whole_run }
+import ./plan { Plan }
+import ./plan_spelling
 import ./spelling { letter_at }
 import ./walk { Walk }
 import ./words
 import ./yard { Yard }
 
-// Whether no pose that she can reach makes any of the yard's words a rude one.
-pub spec fn is_polite(yard: Yard) -> Bool {
+// Whether no pose that she can reach, and no plan at all, makes any of the yard's words a rude one.
+pub spec fn is_polite(yard: Yard) -> Bool { walks_are_polite(yard) and plans_are_polite(yard) }
+
+spec fn walks_are_polite(yard: Yard) -> Bool {
   every walk: Walk {
     every line: Line {
       every word in words.rude { not (identical(walk.yard, yard) and shows(walk, line, word)) }
@@ -20,7 +24,23 @@ pub spec fn shows(walk: Walk, line: Line, word: [Char]) -> Bool {
     and (every i, letter in word { letter_at(walk, line.spot(i)) == letter })
 }
 
-// This goes by her letters and doesn't search, so it may suspect a pose that she couldn't get into.
+spec fn plans_are_polite(yard: Yard) -> Bool {
+  every plan: Plan {
+    every line: Line {
+      every word in words.rude {
+        not (identical(plan.yard, yard) and plan_shows(plan, line, word))
+      }
+    }
+  }
+}
+
+spec fn plan_shows(plan: Plan, line: Line, word: [Char]) -> Bool {
+  is_whole_run(plan.yard.ground, line)
+    and word.size == line.size
+    and (every i, letter in word { plan_spelling.letter_at(plan, line.spot(i)) == letter })
+}
+
+// This goes by her letters and doesn't search, so it covers plans that she couldn't get into.
 pub fn might_be_rude(yard: Yard) -> Bool {
   claim result or is_polite(yard)
 
@@ -32,6 +52,18 @@ pub fn might_be_rude(yard: Yard) -> Bool {
     }
   } by {
     could_spell_what_shows(walk, line, word)
+  }
+
+  prove every plan: Plan {
+    every line: Line {
+      every word in words.rude {
+        if identical(plan.yard, yard) and plan_shows(plan, line, word) {
+          could_spell(yard, line, word)
+        }
+      }
+    }
+  } by {
+    could_spell_what_is_planned(plan, line, word)
   }
 
   yard.lines.any(line => words.rude.any(word => could_spell(yard, line, word)))
@@ -79,4 +111,22 @@ proof fn her_parts_span(walk: Walk, front: Int, back: Int) {
   claim could_span(back - front, walk.part(back).distance_to(walk.part(front)))
 
   if back > front { her_parts_span(walk, front, back - 1) }
+}
+
+proof fn could_spell_what_is_planned(plan: Plan, line: Line, word: [Char]) {
+  claim if plan_shows(plan, line, word) { could_spell(plan.yard, line, word) }
+
+  prove every i in 0..plan.spots.size {
+    every j in 0..=i { could_span(i - j, plan.spots[i].distance_to(plan.spots[j])) }
+  } by {
+    planned_parts_span(plan, j, i)
+  }
+}
+
+proof fn planned_parts_span(plan: Plan, front: Int, back: Int) {
+  require 0 <= front <= back < plan.spots.size
+  decreases back
+  claim could_span(back - front, plan.spots[back].distance_to(plan.spots[front]))
+
+  if back > front { planned_parts_span(plan, front, back - 1) }
 }

@@ -1,3 +1,4 @@
+import ./helpers { planned }
 import ./sketch { read_yard }
 
 fn is_suspect(sweater: Str, word: Str) -> Bool {
@@ -21,4 +22,10 @@ test "two letters have to be able to lie as far apart as their gaps" {
   expect ["CRXXX", "RCXXX", "CXXRX"].all(sweater => is_suspect(sweater, "__AP"))
   expect not is_suspect("CXRXX", "__AP")
   expect is_suspect("CXXPX", "_RA_") and not is_suspect("CPXXX", "_RA_")
+}
+
+test "a yard is suspect even if only a plan that she can't reach would spell the word" {
+  yard = read_yard("XC", "_RAP #### .@<<")
+  expect plan_spelling.letters_of(planned(yard, 2, 1, 1, ""), yard.lines[0]) == "CRAP"
+  expect might_be_rude(yard)
 }
