@@ -35,16 +35,22 @@ pub fn route_of(initials: Str) -> List<Direction> {
   })
 }
 
-// Tries every pose that she can reach, and gives each way that a word of the yard can read.
-pub fn every_spelling(start: Walk) -> Set<Text> {
-  var found = Set<Text>(), seen = Set<List<Spot>>(), to_try: List<Walk> = [start]
+// Gives a walk to each pose that she can reach.
+pub fn every_pose(start: Walk) -> List<Walk> {
+  var found = List<Walk>(), seen = Set<List<Spot>>(), to_try: List<Walk> = [start]
   while to_try.pop() is some(walk) {
-    for line in walk.yard.lines { _ = found.add(spelling(walk, line)) }
     for direction in Direction.all {
       var next = copy walk
       if next.step(direction) and seen.add(next.pose()) { to_try.push(next) }
     }
+
+    found.push(walk)
   }
 
   found
+}
+
+// Tries every pose that she can reach, and gives each way that a word of the yard can read.
+pub fn every_spelling(start: Walk) -> Set<Text> {
+  Set.of(every_pose(start).flat_map(walk => walk.yard.lines.map(line => spelling(walk, line))))
 }

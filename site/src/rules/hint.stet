@@ -1,6 +1,8 @@
 // Help for a player who's stuck. A hint first shows which letters go in the gaps, and then the way.
 import ./grid { Spot }
 import ./lines { Line }
+import ./plan { Plan }
+import ./reach { cut_short, steps_worth_keeping }
 import ./rudeness { is_polite, shows }
 import ./solver { solve }
 import ./spelling { can_win, is_won, letter_at }
@@ -31,7 +33,7 @@ pub fn Hint.of(walk: Walk, shows_way: Bool) -> Hint? {
   claim if result is some(hint) { (hint.dead_end is none) == can_win(walk.yard, walk.trail) }
   claim if result is some(hint) { hint.keeps_steps_of(walk, shows_way) }
 
-  kept = steps_worth_keeping(walk)
+  kept = steps_worth_keeping(walk, Plan(walk.yard))
   fork = cut_short(walk, kept)
   Hint {
     goal: try solve(fork),
@@ -49,36 +51,6 @@ spec fn Hint.keeps_steps_of(self, walk: Walk, shows_way: Bool) -> Bool {
     and walk.yard.start.size <= kept <= walk.trail.size
     and @goal.trail.starts_with(walk.trail[..kept])
     and (if shows_way { @first_print == kept } else { @first_print is none })
-}
-
-// If she can win after some step then she could before it, so this can search by halves.
-fn steps_worth_keeping(walk: Walk) -> Int {
-  spec start = walk.yard.start.size
-  claim 0 <= result <= walk.steps()
-  claim result == 0 or can_win(walk.yard, walk.trail[..start + result])
-  claim result == walk.steps() or not can_win(walk.yard, walk.trail[..start + result + 1])
-
-  if solve(walk) is not none { return walk.steps() }
-  var kept = 0, too_many = walk.steps()
-  while too_many - kept > 1 {
-    // The step that spoiled her chances lies between these two.
-    invariant kept == 0 or can_win(walk.yard, walk.trail[..start + kept])
-    invariant not can_win(walk.yard, walk.trail[..start + too_many])
-
-    middle = (kept + too_many) / 2
-    if solve(cut_short(walk, middle)) is none { too_many = middle } else { kept = middle }
-  }
-
-  kept
-}
-
-fn cut_short(walk: Walk, steps: Int) -> Walk {
-  require 0 <= steps <= walk.steps()
-  claim walk.goes_on_from(result) and result.steps() == steps
-
-  var shorter = copy walk
-  for _ in steps..walk.steps() { shorter.undo() }
-  shorter
 }
 
 // The letter that's shown faintly in a gap that she hasn't filled. It's held back while it would

@@ -1,6 +1,7 @@
 // A pose that the player draws in the snow, before walking it. It needn't have all of her parts.
 import ./grid { Direction, Spot }
 import ./ground { Square }
+import ./walk { Walk }
 import ./yard { Yard, is_trail }
 
 pub type End = head | tail
@@ -125,6 +126,13 @@ pub fn Plan.rub_out(edit self, end: End) {
 // Whether each planned part is on its planned square, given her squares from tail to nose.
 pub spec fn lies_on(plan: Plan, body: [Spot]) -> Bool {
   every i, spot in plan.spots { body.get(body.size - 1 - plan.first - i) == spot }
+}
+
+pub fn Plan.is_under(self, walk: Walk) -> Bool {
+  claim result == lies_on(self, walk.body())
+
+  pose = walk.pose()
+  every i, spot in @spots { pose.get(@first + i) == spot }
 }
 
 // A plan is an unbroken run of her parts, each on its own snow or gap square, beside the next.

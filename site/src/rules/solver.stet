@@ -1,7 +1,9 @@
 // Finds a shortest winning route, by trying every pose that she can reach, nearest first.
 import ./grid { Direction, Spot }
+import ./plan { Plan, lies_on }
 import ./spelling { a_win_fills_the_gap, is_winning_pose, is_won, wins_by }
 import ./walk { Walk }
+import ./yard { Yard }
 
 part proofs/solver
 
@@ -18,6 +20,7 @@ data Footprint {
 
 type Search {
   from: Walk,
+  plan: Plan,
   gaps: List<Spot>,
   // How many values `bends` can have.
   shapes: Int,
@@ -36,7 +39,31 @@ pub fn solve(from: Walk) -> Walk? {
     }
   }
 
-  var search = Search(from)
+  solve_onto(from, Plan(from.yard))
+}
+
+// Whether the walk wins this yard, by way of this trail, with her lying on the plan.
+pub spec fn wins_on(plan: Plan, walk: Walk, yard: Yard, trail: [Spot]) -> Bool {
+  wins_by(walk, yard, trail) and lies_on(plan, walk.body())
+}
+
+pub spec fn can_win_on(plan: Plan, yard: Yard, trail: [Spot]) -> Bool {
+  any walk: Walk { wins_on(plan, walk, yard, trail) }
+}
+
+// The same, but it goes on past any win that isn't on the plan. Every win is on an empty one.
+pub fn solve_onto(from: Walk, plan: Plan) -> Walk? {
+  claim if result is some(finished) {
+    is_won(finished) and finished.goes_on_from(from) and lies_on(plan, finished.body())
+  }
+
+  claim every other: Walk {
+    if wins_on(plan, other, from.yard, from.trail) {
+      result is some(finished) and finished.trail.size <= other.trail.size
+    }
+  }
+
+  var search = Search(from, plan)
   var next = search.footprints.size - 1
   while next < search.footprints.size {
     // proofs/solver.stet says why this is enough.
@@ -44,7 +71,7 @@ pub fn solve(from: Walk) -> Walk? {
 
     if search.fills_every_gap(next) {
       finished = search.walk_to(next)
-      if is_won(finished) {
+      if plan.is_under(finished) and is_won(finished) {
         proof no_win_is_nearer(search, next)
         return finished
       }
@@ -59,13 +86,14 @@ pub fn solve(from: Walk) -> Walk? {
 }
 
 // The first footprints are the squares that she's lying on, from her tail to her nose.
-fn Search.new(from: Walk) -> Search {
-  claim identical(result.from, from) and result.footprints.size == from.yard.start.size
+fn Search.new(from: Walk, plan: Plan) -> Search {
+  claim identical(result.from, from) and identical(result.plan, plan)
+  claim result.footprints.size == from.yard.start.size
   claim result.is_in_order() and result.has_finished(result.first())
 
   ground = from.yard.ground
   gaps = ground.spots().filter(spot => ground.at(spot) == :gap)
-  var search = Search { from, gaps, shapes: 4.pow(from.yard.sweater.size) }
+  var search = Search { from, plan, gaps, shapes: 4.pow(from.yard.sweater.size) }
   pose = from.pose().reversed()
   search.footprints.push(Footprint {
     spot: pose[0],
@@ -75,7 +103,8 @@ fn Search.new(from: Walk) -> Search {
   })
 
   for i in 1..pose.size {
-    invariant identical(search.from, from) and search.shapes == 4.power(from.yard.sweater.size)
+    invariant identical(search.from, from) and identical(search.plan, plan)
+    invariant search.shapes == 4.power(from.yard.sweater.size)
     invariant every gap in search.gaps { ground.at(gap) == :gap }
     invariant search.seen.is_empty() and search.footprints.size == i
     invariant every j in 0..i { search.is_linked(j) }
@@ -104,8 +133,9 @@ fn Search.footprint_after(self, nose: Int, direction: Direction) -> Footprint {
 
 fn Search.try_each_step(edit self, nose: Int) {
   proved require @is_in_order() and @has_finished(nose) and nose < @footprints.size
-  proved require not is_winning_pose(@from.yard, @body(nose))
-  claim identical(@from, old @from) and @is_in_order() and @has_finished(nose + 1)
+  proved require not @is_goal(nose)
+  claim identical(@from, old @from) and identical(@plan, old @plan)
+  claim @is_in_order() and @has_finished(nose + 1)
 
   for done, direction in Direction.all {
     invariant @extends(old self) and @is_in_order() and @is_within_a_step_of(nose)

@@ -1,7 +1,7 @@
 // Why the search misses no win, and finds the nearest. Each footprint stands for a pose. Once a
 // footprint is finished, every pose one step on has a footprint too, and footprints are finished in
 // order of their steps. So any walk stays among the finished poses until it's as long as the next
-// footprint's, and none of those poses wins.
+// footprint's, and none of those poses wins. Here a win counts only if it's on the search's plan.
 part of solver
 
 // The footprint of the pose that the search starts from. Those before it only hold her body.
@@ -15,6 +15,12 @@ spec fn Search.body(self, i: Int) -> [Spot] {
   require 0 <= i < @footprints.size
 
   last_of(@footprints[i].trail, @first() + 1)
+}
+
+spec fn Search.is_goal(self, i: Int) -> Bool {
+  require 0 <= i < @footprints.size
+
+  is_winning_pose(@from.yard, @body(i)) and lies_on(@plan, @body(i))
 }
 
 spec fn is_step(from: Spot, direction: Direction, to: Spot) -> Bool {
@@ -76,6 +82,7 @@ spec fn Search.is_within_a_step_of(self, nose: Int) -> Bool {
 
 spec fn Search.extends(self, earlier: Search) -> Bool {
   identical(@from, earlier.from)
+    and identical(@plan, earlier.plan)
     and earlier.footprints.size <= @footprints.size
     and (every i, print in earlier.footprints { identical(@footprints[i], print) })
 }
@@ -107,7 +114,7 @@ spec fn Search.has_tried(self, i: Int, direction: Direction) -> Bool {
 spec fn Search.has_finished(self, next: Int) -> Bool {
   @first() <= next <= @footprints.size
     and (if next < @footprints.size { @is_within_a_step_of(next) })
-    and (every i in @first()..next { not is_winning_pose(@from.yard, @body(i)) })
+    and (every i in @first()..next { not @is_goal(i) })
     and (every i in @first()..next {
       every direction: Direction { @has_tried(i, direction) }
     })
@@ -145,7 +152,7 @@ proof fn a_win_fills_every_gap(search: Search, i: Int) {
 proof fn no_win_is_nearer(search: Search, next: Int) {
   require search.is_in_order() and search.has_finished(next)
   claim every other: Walk {
-    if wins_by(other, search.from.yard, search.from.trail) {
+    if wins_on(search.plan, other, search.from.yard, search.from.trail) {
       next < search.footprints.size and search.footprints[next].trail.size <= other.trail.size
     }
   } by {

@@ -1,0 +1,58 @@
+import ./grid { Direction }
+import ./helpers { every_pose, planned, route_of, start_of }
+import ./sketch { read_yard }
+
+fn after(number: Int, route: Str) -> Walk {
+  var walk = start_of(number)
+  for direction in route_of(route) { expect walk.step(direction) }
+  walk
+}
+
+test "nothing is said of a plan until it completes every word" {
+  expect reach_of(start_of(12), planned(start_of(12).yard, 3, 3, 1, "RDDDR")) is none
+  expect reach_of(start_of(12), Plan(start_of(12).yard)) is none
+}
+
+test "she can get there now, or after undoing the fewest steps, or never" {
+  fireside = planned(start_of(12).yard, 1, 3, 3, "UURDDDR")
+  expect reach_of(start_of(12), fireside) == :from_here
+  expect reach_of(after(12, "UULDD"), fireside) == :after_undoing(2)
+
+  (bedtime, late) = (start_of(5), after(5, "URRUULDLDRRDL"))
+  expect reach_of(bedtime, planned(bedtime.yard, 1, 3, 5, "ULDLU")) == :out_of_reach
+  expect reach_of(late, planned(bedtime.yard, 1, 3, 5, "ULDLU")) == :out_of_reach
+  expect reach_of(late, planned(bedtime.yard, 1, 3, 5, "LDLUU")) == :after_undoing(1)
+}
+
+test "another win on the way is ignored" {
+  expect reach_of(start_of(4), planned(start_of(4).yard, 4, 2, 2, "")) == :from_here
+}
+
+// Undoes one step at a time, and looks through every pose that she could then reach.
+fn plain_reach(from: Walk, plan: Plan) -> Reach {
+  var walk = copy from
+  for undone in 0..=from.steps() {
+    if every_pose(walk).any(it => it.pose()[plan.first..].starts_with(plan.spots)) {
+      return if undone == 0 { :from_here } else { :after_undoing(undone) }
+    }
+
+    walk.undo()
+  }
+
+  :out_of_reach
+}
+
+test "it agrees with the obvious search, for any plan and from wherever she has wandered" (
+  wandering: List<Direction>,
+  growth: List<(Bool, Direction)>,
+  has_second_vowel: Bool,
+) {
+  var walk = Walk(read_yard("AXOX", "...#. C_T.. ...#. .#... @<<<<"))
+  for direction in wandering { _ = walk.step(direction) }
+  var plan = planned(walk.yard, if has_second_vowel { 3 } else { 1 }, 2, 2, "")
+  for (is_head, direction) in growth {
+    _ = plan.grow(if is_head { :head } else { :tail }, direction)
+  }
+
+  expect reach_of(walk, plan) == plain_reach(walk, plan)
+}
