@@ -9,6 +9,7 @@
   --pine: #1f6f5c;
   --biscuit: #f1dfbb;
   --gold: #ffd45e;
+  --chalk: #2456b3;
   --ink: #3a2a26;
   --radius: 12px;
   --font-sans: ui-rounded, "Trebuchet MS", system-ui, sans-serif;

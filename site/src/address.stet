@@ -1,6 +1,7 @@
 // The address says which yard is open, so that Back, a reload and a shared link all work.
 import router
 import widgets/toasts
+import ./controls
 import ./game
 import ./progress
 import ./rules/builder { DogSize }
@@ -11,13 +12,13 @@ pub task follow_address {
 
   id = router.query("yard")
   if Choice.parse(id else "") is some(named) {
-    game.open(named)
+    controls.open(named)
     return
   }
 
   // The first unfinished yard differs by player and over time, so the address has to name it.
   if id is not none { toasts.show("There’s no such yard, so here’s another.") }
-  game.open(progress.first_unfinished())
+  controls.open(progress.first_unfinished())
   router.replace("?yard={game.choice.id()}")
 }
 

@@ -33,9 +33,7 @@ pub live is_won = spelling.is_won(@walk)
 pub live can_undo = @walk.steps() > 0 or @dropped is not none
 pub live score = Score { steps: @walk.steps(), par: @puzzle.par() }
 
-// Choosing the yard that's already open leaves her where she is.
 pub fn open(chosen: Choice) {
-  if chosen == @choice { return }
   @opened = chosen.open()
   @walk = progress.walk_in(@opened)
   @dropped = none

@@ -72,6 +72,30 @@ pub fn Board.click(self, x: Int, y: Int) {
 
 pub fn steps(tab: BrowserTab) -> Text { tab.texts(css("#steps"))[0] }
 
+pub fn remark(tab: BrowserTab) -> Text { tab.texts(css(".remark"))[0] }
+
+// The words as a screen reader is told them, up to the first comma.
+pub fn words(tab: BrowserTab) -> List<Text> {
+  List.filled_by(tab.count(css(".words li")), i => {
+    Text(tab.name_of(css(".words li:nth-child({i + 1})")).cut(',').0)
+  })
+}
+
+pub fn is_planning(tab: BrowserTab) -> Bool { tab.attribute("Plan", "aria-pressed") == "true" }
+
+// Begins a plan by the keyboard alone. Part 0 is her head, and squares are counted from 1.
+pub fn put(tab: BrowserTab, part: Int, column: Int, row: Int) {
+  while tab.attribute(css(".parts li:nth-child({part + 1}) button"), "aria-pressed") != "true" {
+    tab.press("n")
+  }
+
+  place = tab.name_of(css("#yard")).cut_text("marker is in column ").1 else panic("no marker")
+  (x, y) = (Int(place[0] - '0'), Int(place[place.size - 2] - '0'))
+  steer(tab, (if x < column { "R" } else { "L" }).repeat((x - column).abs()))
+  steer(tab, (if y < row { "D" } else { "U" }).repeat((y - row).abs()))
+  tab.press("enter")
+}
+
 pub fn heading(tab: BrowserTab) -> Text { tab.texts(css(".panel hgroup"))[0] }
 
 pub fn nose(tab: BrowserTab) -> Text {

@@ -1,15 +1,19 @@
 // What the keyboard does.
 import widgets/shortcuts { Command }
-import ./game
+import ./controls
+import ./planning
 import ./rules/grid { Direction }
 
-pub type Order = step(Direction) | undo | start_over | hint
+pub type Order = step(Direction) | undo | start_over | hint | plan | next_part | switch_ends
 
 // The help lists these, and explains steering in words.
 pub const listed_keys: List<Command<Order>> = [
   Command { id: :undo, label: "Undo", keys: "z" },
   Command { id: :start_over, label: "Start over", keys: "r" },
   Command { id: :hint, label: "Hint", keys: "h" },
+  Command { id: :plan, label: "Plan, or stop planning", keys: "p" },
+  Command { id: :next_part, label: "Begin a plan with her next part", keys: "n" },
+  Command { id: :switch_ends, label: "Switch the plan’s ends", keys: "e" },
 ]
 
 const other_keys: List<Command<Order>> = [
@@ -30,11 +34,16 @@ var listener = shortcuts.Listener()
 pub fn press(event: KeyEvent) {
   order = @listener.press(event, listed_keys + other_keys) else return
   match order {
-    :step(direction) => game.step(direction)
+    :step(direction) => controls.step(direction)
     // A held key stops at the start, so that it can't run on into what Start over dropped.
-    :undo => if not event.repeat or game.walk.steps() > 0 { game.undo() }
-    :start_over => game.start_over()
+    :undo => if not event.repeat or not controls.is_at_start { controls.undo() }
+    :start_over => controls.start_over()
     // A held key would go straight on to the second hint, which gives away the way.
-    :hint => if not event.repeat { game.ask_for_hint() }
+    :hint => if not event.repeat { controls.ask_for_hint() }
+    :plan => if not event.repeat { planning.toggle() }
+    :next_part => if not event.repeat { planning.choose_next() }
+    :switch_ends => if not event.repeat { planning.switch_ends() }
   }
+
+  controls.offer_marker()
 }

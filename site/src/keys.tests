@@ -1,5 +1,5 @@
 import test_tabs
-import ./helpers { hold, open_page, steer, steps }
+import ./helpers { hold, is_planning, open_page, put, remark, steer, steps }
 
 with test_tabs
 
@@ -26,11 +26,13 @@ test "a held key repeats if it steers or undoes, and otherwise acts once" {
       :step(_) => route.size + 2
       :undo => route.size - 2
       :start_over => 0
-      :hint => route.size
+      :hint | :plan | :next_part | :switch_ends => route.size
     }
 
     expect (command.keys, steps(tab)) == (command.keys, "{expected}")
     expect not tab.is_visible("Follow the paw prints.")
+    expect is_planning(tab) == (command.id == :plan)
+    if command.id == :plan { tab.press("p") }
   }
 
   tab.press("h")
@@ -55,4 +57,15 @@ test "a held undo key stops at step 0, and a fresh press brings back the dropped
   expect steps(tab) == "0"
   tab.press(key)
   expect steps(tab) == "6"
+}
+
+test "a held key chooses one part or switches ends once, but goes on drawing" {
+  tab = open_page("/?yard=1")
+  tab.press("p")
+  hold(tab, "n", 2)
+  expect tab.attribute("Her W, letter 1", "aria-pressed") == "true"
+  put(tab, 3, 1, 4)
+  hold(tab, "e", 1)
+  hold(tab, "d", 1)
+  expect remark(tab) == "The plan grows toward her head. Her head is next."
 }

@@ -42,6 +42,17 @@ li { margin: 0 }
 .sweater li:nth-child(even) { background: var(--pine) }
 .sweater li.in-gap { color: var(--ink); background: var(--gold) }
 
+/* Her head comes first here, so the stripes begin one place later. */
+.parts li:nth-child(even):not(.in-gap) { background: var(--cranberry) }
+.parts li:nth-child(odd):not(.in-gap) { background: var(--pine) }
+.parts li:first-child:not(.in-gap) { background: #a3562a }
+.parts li.unplanned { opacity: 0.4 }
+.parts button { display: grid; place-content: center; width: 100%; height: 100%; min-height: 0; padding: 0; border-radius: 0; color: inherit; background: none; font: inherit; opacity: 1 }
+.parts button[aria-pressed="true"] { color: var(--chalk); background: #fff; box-shadow: inset 0 0 0 3px var(--chalk) }
+.parts li:first-child button { border-radius: 18px 0 0 18px }
+.parts li:last-child button { border-radius: 0 18px 18px 0 }
+.parts button:focus-visible { outline: 3px solid var(--gold); outline-offset: -3px }
+
 .words { display: grid; gap: 8px }
 .words li { display: flex; align-items: center; gap: 4px }
 .words small { margin-left: 4px; color: var(--cranberry); font-size: 0.8rem }
@@ -68,7 +79,7 @@ li { margin: 0 }
   margin: 0 0 auto;
   padding: 12px 14px;
   border-radius: 12px;
-  background: #f8ead0;
+  background: var(--remark, #f8ead0);
   font-size: 1rem;
   line-height: 1.4;
 }
@@ -84,10 +95,16 @@ li { margin: 0 }
 .to-down { grid-area: down }
 .to-left { grid-area: left }
 .to-right { grid-area: right }
+.arrows .corner { grid-area: 1 / 3; color: var(--chalk); background: #fff; font-size: 0.68rem; font-weight: 700; line-height: 1.15; white-space: normal }
 
 .buttons { display: flex; gap: 8px }
 .buttons button { flex: auto; min-height: 44px; padding-inline: 10px; background: var(--biscuit); font-weight: 700 }
 .buttons button:enabled:hover { background: var(--gold) }
+.arrows + .buttons button { flex-direction: column; gap: 2px; padding: 0; font-size: 0.8rem; line-height: 1.1 }
+
+.planning { --remark: #fff; --biscuit: #fff; background: #dfeafc }
+.planning .arrows button { box-shadow: 0 3px 0 #17356f }
+.planning .arrows button:not(.corner), .buttons button[aria-pressed="true"]:enabled { color: #fff; background: var(--chalk) }
 
 @media (max-height: 720px) {
   .panel { gap: 10px; padding-block: 14px }
@@ -114,9 +131,9 @@ li { margin: 0 }
 
   .controls { grid-auto-flow: column; grid-auto-columns: auto 1fr; align-items: end; gap: 10px }
   .arrows { grid-template: ". up ." 46px "left down right" 46px / 50px 50px 50px; gap: 5px }
-  .buttons { flex-wrap: wrap; gap: 6px }
+  .buttons { gap: 6px }
   .buttons button { min-height: 45px; padding-inline: 6px }
-  .arrows + .buttons .start-over { flex-basis: 100% }
+  .arrows + .buttons { display: grid; grid-template-columns: 1fr 1fr }
 }
 
 /* The height is fixed, or the yard would change size under a finger whenever the remark did. */
@@ -132,4 +149,6 @@ li { margin: 0 }
   h2 { font-size: 0.95rem }
   .remark { font-size: 0.82rem }
   .buttons button { font-size: 0.85rem }
+  .arrows + .buttons button { font-size: 0.72rem }
+  .arrows .corner { font-size: 0.62rem }
 }

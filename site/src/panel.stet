@@ -1,13 +1,15 @@
 // The words, the count of steps and the buttons, beside the yard.
 import icons { Icon }
+import ./controls
 import ./game
 import ./picture/blocks { paint_of_line }
+import ./planning
 import ./progress
-import ./remarks { wording_of }
+import ./remarks { plan_wording, wording_of }
 import ./rules/grid { Direction }
 import ./rules/lines { Line }
 import ./rules/remark { remark_on }
-import ./rules/spelling { Verdict, letter_at, spelling }
+import ./rules/spelling { Verdict, spelling }
 import ./victory { Victory }
 
 // The victory card takes the arrows' place. It waits a moment, so that she can be seen to arrive,
@@ -23,8 +25,16 @@ task wait_after_win {
   @has_waited = game.is_won
 }
 
+live remark = if planning.is_on {
+  plan_wording(
+    planning.plan, planning.growing_end, planning.chosen, planning.refusal, planning.reach,
+  )
+} else {
+  remark_on(game.walk, game.obstacle, game.hint).map(wording_of) else game.choice.tip()
+}
+
 pub view Panel() {
-  <aside class="panel">
+  <aside class="panel" class.planning={planning.is_on}>
     <header>
       <hgroup><p>{game.choice.caption()}</p><h2>{game.choice.title()}</h2></hgroup>
       <dl class="count">
@@ -35,16 +45,14 @@ pub view Panel() {
         }
       </dl>
     </header>
-    <Sweater/>
+    if planning.is_on { <Parts/> } else { <Sweater/> }
     <ul class="words" aria-label="Words">
       for i, line in game.walk.yard.lines key i { <Word number={i} line={line}/> }
     </ul>
     if @shows_victory {
       <Victory/>
     } else {
-      <p class="remark" role="status">
-        {remark_on(game.walk, game.obstacle, game.hint).map(wording_of) else game.choice.tip()}
-      </p>
+      <p class="remark" role="status">{@remark}</p>
     }
     <div class="controls">
       if not @shows_victory { <Arrows/> }
@@ -62,19 +70,48 @@ view Sweater() {
   </ol>
 }
 
+// While planning, her head joins her letters, and any of them can be chosen to begin with.
+view Parts() {
+  plan = planning.plan
+
+  <ol class="sweater parts" aria-label="Her parts, from nose to tail">
+    for number in 0..plan.yard.dog_length() {
+      letter = plan.yard.sweater.get(number - 1)
+      spot = plan.part(number)
+      <li
+        class.unplanned={spot is none and not plan.is_empty()}
+        class.in-gap={letter is not none and spot is some(it) and plan.yard.ground.at(it) == :gap}
+      >
+        <button
+          class="plain"
+          aria-label={if letter is some(it) { "Her {it}, letter {number}" } else { "Her head" }}
+          aria-pressed={plan.is_empty() and number == planning.chosen}
+          disabled={not plan.is_empty()}
+          on.click={
+            planning.choose_part(number)
+            controls.offer_marker()
+          }
+        >
+          if letter is some(it) { "{it}" } else { <Icon name={icons.dog}/> }
+        </button>
+      </li>
+    }
+  </ol>
+}
+
 view Word(number: Int, line: Line) {
-  verdict = game.verdicts.get(number) else return
+  verdict = controls.verdicts.get(number) else return
 
   <li
     class="is-{verdict.name}"
     style.color={paint_of_line(number).color}
-    aria-label="{spelling(game.walk, line)}, {line.heading.name}, {description_of(verdict)}{spoken_hint(line)}"
+    aria-label="{controls.letters_of(line)}, {line.heading.name}, {description_of(verdict)}{spoken_hint(line)}"
   >
     for i, spot in line.spots() key i {
       <b class.gap={game.walk.yard.ground.at(spot) == :gap}>
-        if letter_at(game.walk, spot) is some(letter) {
+        if controls.letter_at(spot) is some(letter) {
           "{letter}"
-        } else if game.hint?.faint_letter(game.walk, spot) is some(hinted) {
+        } else if controls.hint?.faint_letter(game.walk, spot) is some(hinted) {
           <span class="hinted">"{hinted}"</span>
         }
       </b>
@@ -86,7 +123,7 @@ view Word(number: Int, line: Line) {
 
 // A word's name is read out in place of its letters, so it has to tell of the faint ones too.
 fn spoken_hint(line: Line) -> Text {
-  hint = game.hint else return ""
+  hint = controls.hint else return ""
   is_shown = line.spots().any(spot => hint.faint_letter(game.walk, spot) is not none)
   if is_shown { ", hint: {spelling(hint.goal, line)}" } else { "" }
 }
@@ -110,24 +147,34 @@ view Arrows() {
       <button
         class="to-{direction.name}"
         aria-label="Step {direction.name}"
-        on.click={game.step(direction)}
+        on.click={controls.step(direction)}
       >
         <Icon name={arrow_for(direction)}/>
       </button>
+    }
+    if planning.is_choosing {
+      <button class="corner" on.click={planning.place()}>"Place"</button>
+    } else if planning.is_on {
+      <button class="corner" on.click={planning.switch_ends()}>"Switch ends"</button>
     }
   </div>
 }
 
 view Buttons() {
   <div class="buttons">
-    <button disabled={not game.can_undo} on.click={game.undo()}>
+    <button disabled={not controls.can_undo} on.click={controls.undo()}>
       <Icon name={icons.undo_2}/>"Undo"
     </button>
     if not @shows_victory {
-      <button on.click={game.ask_for_hint()}><Icon name={icons.paw_print}/>"Hint"</button>
+      <button on.click={controls.ask_for_hint()}><Icon name={icons.paw_print}/>"Hint"</button>
     }
-    <button class="start-over" disabled={game.walk.steps() == 0} on.click={game.start_over()}>
+    <button disabled={controls.is_at_start} on.click={controls.start_over()}>
       <Icon name={icons.rotate_ccw}/>"Start over"
     </button>
+    if not @shows_victory {
+      <button aria-pressed={planning.is_on} disabled={game.is_won} on.click={planning.toggle()}>
+        <Icon name={icons.pencil}/>"Plan"
+      </button>
+    }
   </div>
 }

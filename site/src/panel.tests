@@ -1,9 +1,8 @@
 import test_tabs { BrowserTab, css, role, wait }
-import ./helpers { Board, hold, open_page, steer, steps, win }
+import ./helpers { Board, hold, open_page, remark, steer, steps, win }
 
 with test_tabs
 
-fn remark(tab: BrowserTab) -> Text { tab.texts(css(".remark"))[0] }
 fn word(tab: BrowserTab) -> Text { tab.name_of(css(".words li")) }
 
 test "the word changes as her letters slide through its gap" {

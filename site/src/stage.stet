@@ -1,6 +1,7 @@
 // The yard on the screen. It's two canvases, so that the backdrop needn't be painted in every
 // frame.
 import browser
+import ./controls
 import ./game
 import ./picture/backdrop { draw_backdrop }
 import ./picture/brush { Brush }
@@ -8,8 +9,10 @@ import ./picture/camera { Camera }
 import ./picture/motion { Motion }
 import ./picture/point { Point, point }
 import ./picture/scene { Scene }
-import ./rules/grid { Direction }
+import ./planning
+import ./rules/grid { Direction, Spot }
 import ./rules/leash
+import ./rules/plan { End }
 
 var screen = Point {}
 var is_calm = Window.matches_media("(prefers-reduced-motion: reduce)")
@@ -37,10 +40,18 @@ live scene = Scene {
   is_calm: @is_calm,
 }
 
-live description = {
-  nose = game.walk.nose()
-  "The yard. Her nose is in column {nose.x + 1}, row {nose.y + 1}."
+live description = "The yard. Her nose is in {name_of(game.walk.nose())}.{@plan_description}"
+
+live plan_description = {
+  end = if planning.is_on { planning.growing_end } else { End.tail }
+  match planning.plan.tip(end) {
+    some(tip) => " The plan’s {end.name} end is in {name_of(tip)}."
+    none if planning.is_on => " The marker is in {name_of(planning.marker)}."
+    none => ""
+  }
 }
+
+fn name_of(spot: Spot) -> Text { "column {spot.x + 1}, row {spot.y + 1}" }
 
 fn press(event: PointerEvent) {
   if event.button != 0 or @dragging is not none { return }
@@ -55,7 +66,7 @@ fn move(event: PointerEvent) {
   @pointer = point(event.x, event.y)
 
   // Only a new square leads her on, or a trembling finger would repeat a step that was just undone.
-  if @dragging is not none and @pointed_at is some(spot) and spot != before { game.lead_to(spot) }
+  if @dragging is not none and @pointed_at is some(spot) and spot != before { controls.lead_to(spot) }
 }
 
 fn release(event: PointerEvent) {
@@ -70,6 +81,13 @@ task release_on_blur {
     await Window.wait_for(["blur"])
     @dragging = none
   }
+}
+
+// A drag that was drawing mustn't go on to move her, nor the other way about.
+task release_on_switch {
+  restart on planning.is_on
+
+  @dragging = none
 }
 
 fn follow_size(stage: HTMLElement) {
@@ -111,6 +129,9 @@ pub view Stage() {
       id="yard"
       role="img"
       aria-label={@description}
+      tabindex={if planning.is_on { "0" }}
+      on.keydown.enter={planning.place()}
+      on.keydown.space={planning.place()}
       class.can-go={not @preview.is_empty()}
       on.pointerdown={press(event)}
       on.pointermove={move(event)}

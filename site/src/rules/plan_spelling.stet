@@ -41,6 +41,13 @@ pub fn completes_every_word(plan: Plan) -> Bool {
   plan.yard.lines.all(line => verdict(plan, line) == :word)
 }
 
+// As with her, this waits until every gap is full.
+pub fn unknown_word(plan: Plan) -> Text? {
+  lines = plan.yard.lines
+  if lines.any(line => verdict(plan, line) == :unfinished) { return none }
+  letters_of(plan, try lines.first_where(line => verdict(plan, line) == :nonsense))
+}
+
 // A word that the plan fills is read and judged just as it will be when she gets there.
 pub proof fn is_judged_as_hers(plan: Plan, walk: Walk, line: Line) {
   require identical(walk.yard, plan.yard) and lies_on(plan, walk.body())

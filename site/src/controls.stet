@@ -1,0 +1,57 @@
+// The controls steer her, or while planning they draw instead. The words follow suit.
+import ./game
+import ./planning
+import ./rules/choice { Choice }
+import ./rules/grid { Direction, Spot }
+import ./rules/lines { Line }
+import ./rules/plan_spelling
+import ./rules/spelling
+
+// Whether there's no step, or no part of a plan, to take back.
+pub live is_at_start = if planning.is_on { planning.plan.is_empty() } else { game.walk.steps() == 0 }
+pub live can_undo = if planning.is_on { planning.can_undo } else { game.can_undo }
+pub live verdicts = if planning.is_on { planning.verdicts } else { game.verdicts }
+
+// A hint waits out of sight while planning, so that the gaps have the plan's letters alone.
+pub live hint = if planning.is_on { none } else { game.hint }
+
+pub fn letter_at(spot: Spot) -> Char? {
+  if planning.is_on { plan_spelling.letter_at(planning.plan, spot) } else { spelling.letter_at(game.walk, spot) }
+}
+
+pub fn letters_of(line: Line) -> Text {
+  if planning.is_on { plan_spelling.letters_of(planning.plan, line) } else { spelling.spelling(game.walk, line) }
+}
+
+// Choosing the yard that's already open leaves everything as it is.
+pub fn open(chosen: Choice) {
+  if chosen == game.choice { return }
+  game.open(chosen)
+  planning.open()
+}
+
+pub fn step(direction: Direction) {
+  if planning.is_on { planning.step(direction) } else { game.step(direction) }
+}
+
+pub fn lead_to(target: Spot) {
+  if planning.is_on { planning.lead_to(target) } else { game.lead_to(target) }
+}
+
+pub fn undo() {
+  if planning.is_on { planning.undo() } else { game.undo() }
+}
+
+pub fn start_over() {
+  if planning.is_on { planning.start_over() } else { game.start_over() }
+}
+
+pub fn ask_for_hint() {
+  if planning.is_on { planning.toggle() }
+  game.ask_for_hint()
+}
+
+// Enter places the first part only while the yard has the focus, since it also presses buttons.
+pub fn offer_marker() {
+  if planning.is_choosing { Window.focus("yard") }
+}
