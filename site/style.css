@@ -51,6 +51,10 @@ body { margin: 0; color: var(--ink); background: var(--cream) }
 .stage canvas { position: absolute; inset: 0; width: 100%; height: 100% }
 #yard { touch-action: none; user-select: none; -webkit-tap-highlight-color: transparent }
 #yard.can-go { cursor: pointer }
+#yard:focus-visible { outline: 3px solid var(--gold); outline-offset: -9px }
+
+.planning-frame { position: absolute; inset: 0; border: 6px solid var(--chalk); text-align: center; line-height: 0; pointer-events: none }
+.planning-frame b { display: inline-block; padding: 0 1.2em 0.3em; border-radius: 0 0 12px 12px; color: #fff; background: var(--chalk); font-size: clamp(0.75rem, 2.6vmin, 1.25rem); line-height: 1.1 }
 
 .banner button { color: inherit; background: none; font-weight: 700 }
 .banner button:hover { background: rgb(0 0 0 / 0.2) }

@@ -8,7 +8,12 @@ import ./rules/plan_spelling
 import ./rules/spelling
 
 // Whether there's no step, or no part of a plan, to take back.
-pub live is_at_start = if planning.is_on { planning.plan.is_empty() } else { game.walk.steps() == 0 }
+pub live is_at_start = if planning.is_on {
+  planning.plan.is_empty()
+} else {
+  game.walk.steps() == 0
+}
+
 pub live can_undo = if planning.is_on { planning.can_undo } else { game.can_undo }
 pub live verdicts = if planning.is_on { planning.verdicts } else { game.verdicts }
 
@@ -16,11 +21,19 @@ pub live verdicts = if planning.is_on { planning.verdicts } else { game.verdicts
 pub live hint = if planning.is_on { none } else { game.hint }
 
 pub fn letter_at(spot: Spot) -> Char? {
-  if planning.is_on { plan_spelling.letter_at(planning.plan, spot) } else { spelling.letter_at(game.walk, spot) }
+  if planning.is_on {
+    plan_spelling.letter_at(planning.plan, spot)
+  } else {
+    spelling.letter_at(game.walk, spot)
+  }
 }
 
 pub fn letters_of(line: Line) -> Text {
-  if planning.is_on { plan_spelling.letters_of(planning.plan, line) } else { spelling.spelling(game.walk, line) }
+  if planning.is_on {
+    plan_spelling.letters_of(planning.plan, line)
+  } else {
+    spelling.spelling(game.walk, line)
+  }
 }
 
 // Choosing the yard that's already open leaves everything as it is.

@@ -35,9 +35,15 @@ pub fn plan_wording(plan: Plan, end: End, chosen: Int, refusal: Refusal?, reach:
     return "Begin with her {name_of_part(plan, chosen)}, or choose another part. Then click a square, or use the arrows and Place."
   }
 
-  if plan.spots.size == plan.yard.dog_length() { return "All of her is planned, but a gap has no letter." }
+  if plan.spots.size == plan.yard.dog_length() {
+    return "All of her is planned, but a gap has no letter."
+  }
+
   next = plan.number_at(end) + (if end == :head { -1 } else { 1 })
-  if not (0 <= next < plan.yard.dog_length()) { return "The plan has reached her {end.name}. Switch ends to add more." }
+  if not (0 <= next < plan.yard.dog_length()) {
+    return "The plan has reached her {end.name}. Switch ends to add more."
+  }
+
   "The plan grows toward her {end.name}. Her {name_of_part(plan, next)} is next."
 }
 

@@ -10,7 +10,7 @@ import ./picture/motion { Motion }
 import ./picture/point { Point, point }
 import ./picture/scene { Scene }
 import ./planning
-import ./rules/grid { Direction, Spot }
+import ./rules/grid { Spot }
 import ./rules/leash
 import ./rules/plan { End }
 
@@ -25,16 +25,37 @@ live yard = game.walk.yard
 live camera = Camera(@yard.ground, @screen)
 live pointed_at = @pointer.map(pixel => @camera.spot_at(pixel))
 
-// The way that a click would take her.
+// The squares that a click would take her through, or add to the plan.
 live preview = match @pointed_at {
-  some(spot) if @dragging is none and not game.is_won => leash.steps_toward(game.walk, spot)
-  else => List<Direction>()
+  some(spot) if @dragging is none and not game.is_won => squares_toward(spot)
+  else => List<Spot>()
+}
+
+fn squares_toward(target: Spot) -> List<Spot> {
+  if planning.is_on {
+    added = planning.after_click(target).0.spots.filter(spot => not planning.plan.spots.has(spot))
+    return if planning.growing_end == :head { added.reversed() } else { added }
+  }
+
+  var spot = game.walk.nose(), squares = List<Spot>()
+  for direction in leash.steps_toward(game.walk, target) {
+    spot = spot.toward(direction)
+    squares.push(spot)
+  }
+
+  squares
 }
 
 live scene = Scene {
   walk: game.walk,
-  verdicts: game.verdicts,
-  hint: game.hint,
+  verdicts: controls.verdicts,
+  hint: controls.hint,
+  plan: planning.plan,
+  cursor: if planning.is_on {
+    planning.plan.tip(planning.growing_end) else planning.marker
+  } else {
+    none
+  },
   preview: @preview,
   pushing: game.pushing,
   is_calm: @is_calm,
@@ -66,7 +87,9 @@ fn move(event: PointerEvent) {
   @pointer = point(event.x, event.y)
 
   // Only a new square leads her on, or a trembling finger would repeat a step that was just undone.
-  if @dragging is not none and @pointed_at is some(spot) and spot != before { controls.lead_to(spot) }
+  if @dragging is not none and @pointed_at is some(spot) and spot != before {
+    controls.lead_to(spot)
+  }
 }
 
 fn release(event: PointerEvent) {
@@ -139,5 +162,8 @@ pub view Stage() {
       on.pointercancel={release(event)}
       on.pointerleave={release(event)}
     ></canvas>
+    if planning.is_on {
+      <div class="planning-frame" aria-hidden="true"><b>"Planning"</b></div>
+    }
   </div>
 }

@@ -1,5 +1,5 @@
-import test_tabs { BrowserTab, css, wait }
-import ./helpers { Board, nose, open_page, steer, steps, win }
+import test_tabs { BrowserTab, css, open_blank_tab, wait }
+import ./helpers { Board, nose, open_page, put, remark, steer, steps, win, words }
 
 with test_tabs
 
@@ -219,4 +219,98 @@ test "a finger that trembles in one square doesn't repeat a step that was just u
   tab.press("z")
   tab.finger_move(css("#yard"), above.x + 9.0, above.y + 9.0)
   expect steps(tab) == "0"
+}
+
+test "clicks and drags draw a plan, and leave her where she is" {
+  tab = open_page("/?yard=12")
+  board = Board(tab, 8, 7)
+  for name in ["Plan", "Her R, letter 3"] { tab.click(name) }
+  board.click(1, 0)
+  expect remark(tab) == "The blocks are frozen to the ground."
+  board.point_at(2, 0)
+  tab.pointer_down()
+  for (x, y) in [(3, 0), (3, 1), (3, 0), (4, 1), (3, 1)] { board.point_at(x, y) }
+  tab.pointer_up()
+  expect words(tab) == ["FIR", "SNACK", "_IRE", "CI__R"]
+
+  // A resting mouse shows the squares that a click would add.
+  expect board.color_at(3.5, 2.5).a == 0
+  board.point_at(3, 3)
+  wait(200ms)
+  expect board.color_at(3.5, 2.5).a > 0
+  board.click(3, 3)
+  board.click(4, 3)
+  tab.click("Switch ends")
+  board.click(2, 2)
+  expect words(tab) == ["FIR", "SNACK", "FIRE", "CIDER"] and steps(tab) == "0"
+}
+
+test "a finger can draw a whole plan on the narrowest phone" {
+  tab = open_blank_tab()
+  tab.add_touch_screen()
+  tab.set_frame_rate(10)
+  tab.resize(320, 568)
+  tab.visit("/?yard=12")
+  for name in ["Plan", "Her R, letter 3"] { tab.tap(name) }
+  board = Board(tab, 8, 7)
+  for route in [
+    [(2.5, 0.5), (3.5, 0.5), (3.5, 3.5), (4.5, 3.5)][..],
+    [(2.5, 1.5), (2.5, 2.5)][..],
+  ] {
+    pixels = route.map(((x, y)) => board.pixel(x, y))
+    tab.finger_down(css("#yard"), pixels[0].x, pixels[0].y)
+    for pixel in pixels { tab.finger_move(css("#yard"), pixel.x, pixel.y) }
+    tab.finger_up()
+    tab.tap("Switch ends")
+  }
+
+  expect words(tab) == ["FIR", "SNACK", "FIRE", "CIDER"] and steps(tab) == "0"
+}
+
+test "a drag that was drawing doesn't go on to move her once planning is off" {
+  tab = open_page("/")
+  board = Board(tab, 7, 5)
+  tab.press("p")
+  board.point_at(1, 3)
+  tab.pointer_down()
+  tab.press("p")
+  board.point_at(0, 3)
+  expect steps(tab) == "0"
+}
+
+// Where there's fur on a line across her tail, at the start of the first yard.
+fn across_her_tail(board: Board) -> List<Bool> {
+  List.filled_by(13, i => {
+    color = board.color_at(6.4, 4.32 + F64(i) * 0.03)
+    color.r > color.b + 20
+  })
+}
+
+test "while planning she's faded and still, and a plan that spells every word throws no confetti" {
+  tab = open_page("/", is_calm: false)
+  board = Board(tab, 7, 5)
+  tab.press("p")
+  put(tab, 2, 3, 3)
+  wait(1500ms)
+  expect is_lit(board, 1.0, 2.0) and not is_anything_falling(board)
+  expect 30 < board.color_at(2.6, 4.72).a < 170 and tab.is_visible(css(".planning-frame"))
+  before = across_her_tail(board)
+  wait(300ms)
+  expect before.has(true) and across_her_tail(board) == before
+}
+
+test "with planning off, a plan is a faint outline with no letters, and a flag at its tail end" {
+  tab = open_page("/")
+  board = Board(tab, 7, 5)
+  tab.press("p")
+  put(tab, 1, 3, 2)
+  steer(tab, "RR")
+  tab.press("e")
+  wait(200ms)
+  expect board.color_at(3.5, 1.5).a > 200
+  tab.press("p")
+  wait(200ms)
+  expect [2.5, 3.5, 4.5].all(x => board.color_at(x, 1.5).a == 0)
+  expect 60 < board.color_at(3.5, 1.15).a < 170 and 60 < board.color_at(3.5, 1.85).a < 170
+  expect [2.5, 3.5, 4.5].map(x => board.color_at(x + 0.33, 1.05).a == 255) == [false, false, true]
 }

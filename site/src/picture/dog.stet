@@ -18,9 +18,9 @@ const stripes = ["#c42f3e", "#1f7a65"]
 const collar = 0.5
 const hem = 0.48
 
-pub fn draw_dog(brush: Brush, yard: Yard, spine: Spine, motion: Motion) {
+pub fn draw_dog(brush: Brush, yard: Yard, spine: Spine, motion: Motion, fills_gaps: Bool = true) {
   claim draw_letter.calls.size == yard.sweater.size
-  claim before draw_letter(_, whose, _, index) {
+  claim before draw_letter(_, whose, _, index, _) {
     identical(whose, yard) and index == draw_letter.calls.size
   }
 
@@ -35,7 +35,7 @@ pub fn draw_dog(brush: Brush, yard: Yard, spine: Spine, motion: Motion) {
   on_spine(brush, spine, rump - 0.68, () => draw_tail(brush, wag))
   brush.line(coat, girth - 6.0, spine.points(rump - 0.46, spine.nose - 0.5))
   draw_sweater(brush, spine, yard.sweater.size)
-  for i in 0..yard.sweater.size { draw_letter(brush, yard, spine, i) }
+  for i in 0..yard.sweater.size { draw_letter(brush, yard, spine, i, fills_gaps) }
   nose = spine.at(spine.nose)
   face = Face { clock: motion.clock, stride, is_happy, is_wincing: motion.lean.length() > 3.0 }
   facing = (nose - spine.at(spine.nose - 0.6)).angle()
@@ -103,13 +103,14 @@ fn draw_ribbing(brush: Brush, width: F64) {
 }
 
 // Her letters stay upright, however she bends. One that slides into a gap comes to look like a
-// block.
-fn draw_letter(brush: Brush, yard: Yard, spine: Spine, index: Int) {
+// block, unless the gaps are kept for a plan's letters.
+fn draw_letter(brush: Brush, yard: Yard, spine: Spine, index: Int, fills_gaps: Bool) {
   claim before Brush.letter(_, _, drawn, _) { drawn == yard.sweater[index] }
 
   letter = yard.sweater[index]
   place = spine.nose - F64(index + 1)
   spot = spine.trail[place.round().to_int_clamped(0, spine.trail.size - 1)]
+  if not fills_gaps and yard.ground.at(spot) == :gap { return }
   brush.at(spine.at(place), () => {
     brush.at(point(0.0, 2.5), () => brush.letter("rgb(0 0 0 / 0.25)", letter, 48.0))
     brush.letter(cream, letter, 48.0)

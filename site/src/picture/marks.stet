@@ -1,5 +1,5 @@
 // What's drawn on the snow: her tracks, the way that a click would take her, and a hint's prints.
-import ../rules/grid { Direction, Spot }
+import ../rules/grid { Spot }
 import ./brush { Brush }
 import ./point { center_of, point }
 import ./spine { Spine }
@@ -16,10 +16,8 @@ pub fn draw_tracks(brush: Brush, spine: Spine) {
   brush.line("rgb(255 255 255 / 0.35)", 40.0, furrow)
 }
 
-pub fn draw_preview(brush: Brush, nose: Spot, route: [Direction]) {
-  var spot = nose
-  for i, direction in route {
-    spot = spot.toward(direction)
+pub fn draw_preview(brush: Brush, route: [Spot]) {
+  for i, spot in route {
     radius = if i == route.size - 1 { 15.0 } else { 7.0 }
     brush.at(center_of(spot), () => brush.dot("rgb(70 105 175 / 0.4)", 0.0, 0.0, radius))
   }

@@ -2,6 +2,7 @@
 import math { pi }
 import ../rules/grid { Direction, Spot }
 import ../rules/hint { Hint }
+import ../rules/plan { Plan }
 import ../rules/spelling { Verdict }
 import ../rules/walk { Walk }
 import ./blocks { paint_at }
@@ -10,6 +11,7 @@ import ./camera { Camera, extent_of }
 import ./dog { draw_dog }
 import ./marks
 import ./motion { Motion }
+import ./outline
 import ./point { center_of, point }
 import ./scenery
 import ./spine { Spine }
@@ -20,7 +22,10 @@ pub data Scene {
   walk: Walk,
   verdicts: List<Verdict>,
   hint: Hint?,
-  preview: List<Direction>,
+  plan: Plan,
+  // The square that the plan is being drawn from, which is none unless planning is on.
+  cursor: Spot?,
+  preview: List<Spot>,
   pushing: Direction?,
   // Whether the player has asked their device for less motion.
   is_calm: Bool,
@@ -28,21 +33,33 @@ pub data Scene {
 
 pub fn Scene.advance(self, edit motion: Motion, seconds: F64) {
   if not @is_calm { motion.clock += seconds }
-  motion.follow(@walk, seconds)
+  if @cursor is none { motion.follow(@walk, seconds) } else { motion.nose = Motion(@walk).nose }
   motion.light_words(@walk, @verdicts, seconds)
   motion.push(@pushing, seconds)
 }
 
 pub fn Scene.draw(self, brush: Brush, camera: Camera, motion: Motion) {
   extent = extent_of(@walk.yard.ground)
-  trimmings.draw_lights(brush, extent.x, motion.clock, motion.won_for() > 0.0)
+
+  // A plan lights up the words, but it's no win.
+  won_for = if @cursor is none { motion.won_for() } else { 0.0 }
+  trimmings.draw_lights(brush, extent.x, motion.clock, won_for > 0.0)
   spine = Spine(@walk, motion.nose)
   marks.draw_tracks(brush, spine)
   @draw_trays(brush, motion)
   @draw_gaps(brush)
-  marks.draw_preview(brush, @walk.nose(), @preview)
-  draw_dog(brush, @walk.yard, spine, motion)
+  if @cursor is none {
+    marks.draw_preview(brush, @preview)
+    draw_dog(brush, @walk.yard, spine, motion)
+    outline.draw_outline(brush, @plan)
+  } else {
+    brush.faded(0.2, () => draw_dog(brush, @walk.yard, spine, Motion(@walk), fills_gaps: false))
+    marks.draw_preview(brush, @preview)
+    outline.draw_plan(brush, @plan)
+  }
+
   for spot in @walk.yard.ground.spots() { @draw_standing_thing(brush, spot, motion) }
+  if @cursor is some(spot) { outline.draw_cursor(brush, spot) }
 
   // These lie on top, since the way may lead through squares that she hasn't left yet.
   if @hint is some(hint) {
@@ -50,8 +67,8 @@ pub fn Scene.draw(self, brush: Brush, camera: Camera, motion: Motion) {
   }
 
   if @is_calm { return }
-  trimmings.draw_hearts(brush, spine.at(spine.nose), motion.won_for())
-  trimmings.draw_confetti(brush, extent / 2.0, motion.won_for())
+  trimmings.draw_hearts(brush, spine.at(spine.nose), won_for)
+  trimmings.draw_confetti(brush, extent / 2.0, won_for)
   trimmings.draw_snowfall(brush, camera, motion.clock)
 }
 

@@ -1,7 +1,7 @@
 // Reads the letters back from the canvas. Fonts differ from one machine to the next, so the tests
 // first learn each letter's shape from a toy block, and then look for those shapes elsewhere.
 import test_tabs { wait }
-import ../helpers { Board, open_page, steer }
+import ../helpers { Board, open_page, put, steer }
 import ../rules/helpers as rules_helpers { route_of, walked }
 import ../rules/levels { levels }
 import ./point { Point }
@@ -104,4 +104,13 @@ test "the canvas shows the right letter on each segment, in each hinted gap and 
   steer(board.tab, route)
   wait(3s)
   expect alphabet.read_sweater(board, walk_in(18, route)) == "GINGERBREAD"
+
+  // While planning, the gaps lose her letters and the hint's, and show only the plan's.
+  for key in ["z", "p"] { board.tab.press(key) }
+  put(board.tab, 6, 5, 1)
+  steer(board.tab, "RDD")
+  wait(200ms)
+  expect gaps.map(gap => alphabet.read(board, center_of(gap), 48.0)).join("") == "RB????"
+  on_snow = [Spot { x: 5, y: 1 }, Spot { x: 5, y: 2 }]
+  expect on_snow.map(spot => alphabet.read(board, center_of(spot), 48.0)) == ["R", "E"]
 }
