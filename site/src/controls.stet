@@ -61,7 +61,7 @@ pub fn start_over() {
 
 pub fn ask_for_hint() {
   if planning.is_on { planning.toggle() }
-  game.ask_for_hint()
+  game.ask_for_hint(planning.plan)
 }
 
 // Enter places the first part only while the yard has the focus, since it also presses buttons.

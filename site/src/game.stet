@@ -4,6 +4,7 @@ import ./rules/choice { Choice }
 import ./rules/grid { Direction, Spot }
 import ./rules/hint { Hint }
 import ./rules/leash
+import ./rules/plan { Plan }
 import ./rules/scores { Score }
 import ./rules/spelling
 import ./rules/walk { Obstacle, Walk }
@@ -21,7 +22,7 @@ var dropped: Walk? = none
 // What stopped her last step, until she next moves.
 pub var obstacle: Obstacle? = none
 
-// A hint lasts until another yard is opened, so its letters are still there after starting over.
+// A hint lasts until the plan or the yard changes, so its letters are still there after Start over.
 pub var hint: Hint? = none
 
 // The way that she's pushing against an obstacle, for a moment after a blocked step.
@@ -95,11 +96,13 @@ pub fn undo() {
   progress.keep_walk(@edition, @walk)
 }
 
-pub fn ask_for_hint() {
+pub fn ask_for_hint(plan: Plan) {
   if @is_won { return }
-  @hint = Hint.of(@walk, shows_way: @hint is not none)
+  @hint = Hint.of(@walk, plan, shows_way: @hint is not none)
   @obstacle = none
 }
+
+pub fn drop_hint() { @hint = none }
 
 pub fn start_over() {
   @obstacle = none

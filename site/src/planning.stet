@@ -134,4 +134,5 @@ pub fn start_over() {
 fn change(take changed: Plan) {
   @plan = changed
   if @plan.is_empty() { @growing_end = :tail }
+  game.drop_hint()
 }

@@ -1,7 +1,8 @@
 import test_tabs { BrowserTab, css, wait }
 import ./helpers {
-  choose, hold, is_planning, nose, open_page, put, remark, steer, steps, win, words,
+  Board, choose, hold, is_planning, nose, open_page, put, remark, steer, steps, win, words,
 }
+import ./picture/point { point }
 
 with test_tabs
 
@@ -153,4 +154,100 @@ test "planning is off when a yard opens, and unavailable while she has won" {
   expect steps(tab) == "4"
   tab.press("p")
   expect is_planning(tab) and tab.is_disabled("Undo")
+}
+
+fn hinted_words(tab: BrowserTab) -> List<Text> {
+  tab.texts(css(".words li")).map(word => word.replace(" ", ""))
+}
+
+// Finds the first paw print on the canvas, and gives the step that it points out.
+fn printed_step(board: Board) -> Text? {
+  place = nose(board.tab)
+  middle = point(F64(place[7] - '0'), F64(place[14] - '0')) - point(0.5, 0.5)
+  for (initial, x, y) in [("U", 0.0, -1.0), ("D", 0.0, 1.0), ("L", -1.0, 0.0), ("R", 1.0, 0.0)] {
+    color = board.color_at(middle.x + x * 0.8, middle.y + y * 0.8)
+    if (color.r, color.g, color.b) == (0xc9, 0x82, 0x0e) { return initial }
+  }
+
+  none
+}
+
+fn follow_hints(board: Board) {
+  for _ in 0..30 {
+    if board.tab.count(css("#best")) > 0 { break }
+    board.tab.press("h")
+    wait(200ms)
+    if printed_step(board) is some(initial) { steer(board.tab, initial) }
+  }
+
+  win(board.tab, "")
+}
+
+test "hints ignore a plan that she can never get to" {
+  set_time_limit(120s)
+  tab = planning_in("5")
+  put(tab, 1, 3, 5)
+  steer(tab, "ULDLU")
+  expect words(tab) == ["SNORE", "WAG"]
+  expect remark(tab)
+    == "The plan spells every word, but she can never get there, even from the start."
+  follow_hints(Board(tab, 7, 6))
+  expect steps(tab) == "14"
+}
+
+test "a hint asks for the steps that the plan needs undone, though she could still win" {
+  set_time_limit(120s)
+  tab = open_page("/?yard=5")
+  steer(tab, "URRUULDLDRRDL")
+  tab.press("p")
+  put(tab, 1, 3, 5)
+  steer(tab, "LDLUU")
+  expect remark(tab) == "The plan spells every word. She can get there after undoing 1 step."
+  tab.click("Hint")
+  expect not is_planning(tab) and remark(tab) == "To get to the plan, undo 1 step."
+  win(tab, "L")
+  expect steps(tab) == "14"
+}
+
+test "a new plan drops the hint, and the next ones show its letters and then the way" {
+  set_time_limit(120s)
+  tab = open_page("/?yard=6")
+  board = Board(tab, 7, 6)
+  tab.press("h")
+  expect hinted_words(tab) == ["TEA", "SLEEP", "CAT"]
+  tab.press("p")
+  put(tab, 1, 4, 5)
+  steer(tab, "RRURU")
+  tab.press("p")
+  expect tab.count(css(".hinted")) == 0
+
+  tab.press("h")
+  wait(200ms)
+  expect hinted_words(tab) == ["TEN", "SLEET", "CAP"] and printed_step(board) is none
+  follow_hints(board)
+  expect words(tab) == ["TEN", "SLEET", "CAP"] and steps(tab) == "21"
+  expect tab.name_of(css(".victory .bones")) == "2 of 3 bones"
+}
+
+test "on her way to a plan, she stops at another win" {
+  set_time_limit(120s)
+  tab = planning_in("4")
+  put(tab, 4, 2, 2)
+  expect words(tab) == ["CAP", "CUT"] and remark(tab) == from_here
+  follow_hints(Board(tab, 7, 6))
+  expect words(tab) == ["NAP", "NUT"]
+}
+
+test "every change to the plan drops the hint, and nothing else in planning does" {
+  set_time_limit(120s)
+  tab = planning_in("1")
+  put(tab, 1, 1, 4)
+  keys = [
+    ("left", true), ("e", true), ("right", false), ("z", false), ("r", false), ("n", true),
+    ("up", true), ("r", true), ("z", false),
+  ]
+  for (key, is_kept) in keys {
+    for each in ["h", "p", key, "p"] { tab.press(each) }
+    expect (key, tab.count(css(".hinted")) > 0) == (key, is_kept)
+  }
 }

@@ -9,6 +9,7 @@ pub fn wording_of(remark: Remark) -> Text {
   match remark {
     :won => "Every word is complete!"
     :dead_end(steps) => "She can’t win from here. Undo {steps.with_noun("step", "steps")}."
+    :off_plan(steps) => "To get to the plan, undo {steps.with_noun("step", "steps")}."
     :boxed_in => "She’s boxed in! Undo a step, or start over."
     :blocked(obstacle) => complaint_about(obstacle)
     :follow_prints => "Follow the paw prints."

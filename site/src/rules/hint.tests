@@ -1,7 +1,8 @@
 import random
 import ./choice { Choice }
 import ./grid { Direction }
-import ./helpers { route_of, walked }
+import ./helpers { every_pose, planned, route_of, start_of, walked }
+import ./leash
 import ./levels
 import ./puzzle { Puzzle }
 
@@ -14,7 +15,7 @@ const lanes = """
   """
 
 fn hint_for(walk: Walk, shows_way: Bool = true) -> Hint {
-  Hint.of(walk, shows_way: shows_way) else panic("the yard can't be won")
+  Hint.of(walk, Plan(walk.yard), shows_way: shows_way) else panic("the yard can't be won")
 }
 
 fn prints(hint: Hint, route: [Direction]) -> List<(Int, Int)> {
@@ -45,19 +46,20 @@ test "in a dead end, it counts down the steps to undo" {
   expect hint.steps_to_undo(walk) == 0 and hint.prints(walk)[0] == Spot { x: 2, y: 3 }
 }
 
-// Undoes what each hint says to and follows its prints, until she has won.
-fn follow_hints(edit walk: Walk) {
+// Undoes what each hint says to and follows its prints, until she has won on the plan, if any.
+fn follow_hints(edit walk: Walk, plan: Plan? = none) {
+  aim = plan else Plan(walk.yard)
   for _ in 0..20 {
-    hint = hint_for(walk)
+    hint = Hint.of(walk, aim, shows_way: true) else panic("the yard can't be won")
     for _ in 0..hint.steps_to_undo(walk) { walk.undo() }
     for spot in hint.prints(walk) {
       expect walk.step(walk.nose().direction_to(spot) else panic("the prints have a hole"))
     }
 
-    if is_won(walk) { break }
+    if is_won(walk) and aim.is_under(walk) { break }
   }
 
-  expect is_won(walk)
+  expect is_won(walk) and aim.is_under(walk)
 }
 
 type EarlyLevel = Int where 0 <= it < 6
@@ -98,4 +100,27 @@ test "however long she has walked, a hint keeps every step that it can" {
 
   cornered = walked("WOF", lanes, route_of(wandering + "RDRRU"))
   expect hint_for(cornered).steps_to_undo(cornered) == 3
+}
+
+test "hints lead to a plan of any win, from anywhere" (
+  level: EarlyLevel,
+  wandering: List<Direction>,
+  pick: u8,
+) {
+  set_time_limit(120s)
+  var walk = start_of(level + 1)
+  wins = every_pose(walk).filter(it => is_won(it))
+  pose = wins[Int(pick) % wins.size].pose()
+  var plan = planned(walk.yard, 0, pose[0].x + 1, pose[0].y + 1, "")
+  for spot in pose[1..] { expect leash.draw_toward(edit plan, :tail, spot) is none }
+  for direction in wandering { _ = walk.step(direction) }
+  follow_hints(edit walk, plan: plan)
+  expect walk.pose() == pose
+}
+
+test "a plan that's unfinished, or that she can't get to, makes no difference to a hint" {
+  var walk = start_of(5)
+  for direction in route_of(each("", "URRUULDLDRRDL", "URRRRRUU")) { _ = walk.step(direction) }
+  plan = planned(walk.yard, 1, 3, 5, each("ULDLU", "LDL"))
+  expect Hint.of(walk, plan, shows_way: true) == hint_for(walk)
 }

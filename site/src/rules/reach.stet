@@ -4,6 +4,7 @@ import ./plan { Plan, lies_on }
 import ./plan_spelling { completes_every_word, getting_there_wins }
 import ./solver { can_win_on, solve_onto }
 import ./walk { Walk }
+import ./yard { Yard }
 
 pub type Reach = from_here | after_undoing(steps: Int) | out_of_reach
 
@@ -21,9 +22,16 @@ pub fn reach_of(walk: Walk, plan: Plan) -> Reach? {
   claim if identical(walk.yard, plan.yard) and result is some(reach) { is_true(reach, walk, plan) }
 
   if not completes_every_word(plan) { return none }
-  if solve_onto(Walk(walk.yard), plan) is none { return :out_of_reach }
+  if not is_within_reach(walk.yard, plan) { return :out_of_reach }
   steps = walk.steps() - steps_worth_keeping(walk, plan)
   if steps == 0 { :from_here } else { :after_undoing(steps) }
+}
+
+// Whether the plan completes every word, and she can get there, if only by undoing all her steps.
+pub fn is_within_reach(yard: Yard, plan: Plan) -> Bool {
+  claim result == (completes_every_word(plan) and can_win_on(plan, yard, yard.start))
+
+  completes_every_word(plan) and solve_onto(Walk(yard), plan) is not none
 }
 
 pub spec fn is_true(reach: Reach, walk: Walk, plan: Plan) -> Bool {

@@ -1,11 +1,13 @@
 // Chooses what to tell the player about how things stand. ../remarks.stet has the wording.
 import ./hint { Hint }
+import ./solver { can_win_on }
 import ./spelling { can_win, is_won, spelling, verdict }
 import ./walk { Obstacle, Walk, stuck_is_the_end }
 
 pub type Remark =
   | won
   | dead_end(steps_to_undo: Int)
+  | off_plan(steps_to_undo: Int)
   | boxed_in
   | blocked(Obstacle)
   | follow_prints
@@ -23,9 +25,20 @@ pub fn remark_on(walk: Walk, obstacle: Obstacle?, hint: Hint?) -> Remark? {
     hint is some(given) and not can_win(given.goal.yard, walk.trail)
   }
 
+  // The steps that it asks to have undone for a plan are needed, and are enough.
+  claim if result is :off_plan(steps) {
+    hint is some(given)
+      and 1 <= steps <= walk.trail.size
+      and given.goal.trail.starts_with(walk.trail[..walk.trail.size - steps])
+      and not can_win_on(given.plan, given.goal.yard, walk.trail[..walk.trail.size - steps + 1])
+  }
+
   if is_won(walk) { return :won }
-  steps_to_undo = hint?.steps_to_undo(walk) else 0
-  if steps_to_undo > 0 { return :dead_end(steps_to_undo) }
+  if hint is some(given) {
+    steps = given.steps_to_undo(walk)
+    if steps > 0 { return if given.plan.is_empty() { :dead_end(steps) } else { :off_plan(steps) } }
+  }
+
   if walk.is_stuck() {
     prove every other: Walk {
       if other.goes_on_from(walk) { other.trail == walk.trail }
