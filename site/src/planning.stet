@@ -1,5 +1,6 @@
 // The plan that's being drawn. Only game.stet can change her walk, so nothing here can move her.
 import ./game
+import ./progress
 import ./rules/grid { Direction, Spot }
 import ./rules/leash
 import ./rules/plan { End, Plan, Refusal }
@@ -8,7 +9,7 @@ import ./rules/reach { reach_of }
 import ./sound
 
 pub var is_on = false
-pub var plan = Plan(game.walk.yard)
+pub var plan = progress.plan_in(game.edition, game.walk.yard)
 pub var growing_end = End.tail
 
 // The part that an empty plan will begin with, and the square that Place would put it on.
@@ -32,7 +33,7 @@ pub live reach = if @is_on { reach_of(game.walk, @plan) } else { none }
 // Follows the game into the yard that it has just opened.
 pub fn open() {
   @is_on = false
-  @plan = Plan(game.walk.yard)
+  @plan = progress.plan_in(game.edition, game.walk.yard)
   @growing_end = :tail
   @chosen = 0
   @rubbed_out = none
@@ -135,4 +136,5 @@ fn change(take changed: Plan) {
   @plan = changed
   if @plan.is_empty() { @growing_end = :tail }
   game.drop_hint()
+  progress.keep_plan(game.edition, @plan)
 }

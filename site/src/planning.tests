@@ -1,4 +1,4 @@
-import test_tabs { BrowserTab, css, wait }
+import test_tabs { BrowserTab, css, open_blank_tab, wait }
 import ./helpers {
   Board, choose, hold, is_planning, nose, open_page, put, remark, steer, steps, win, words,
 }
@@ -13,6 +13,8 @@ fn planning_in(id: Str) -> BrowserTab {
   tab.press("p")
   tab
 }
+
+fn tail_end(tab: BrowserTab) -> Text { nose(tab).cut_text("tail end is in ").1 else "no plan" }
 
 test "a plan completes the words and says whether she can get there, but wins nothing" {
   set_time_limit(120s)
@@ -33,6 +35,18 @@ test "a plan completes the words and says whether she can get there, but wins no
   steer(tab, "UULDD")
   tab.press("p")
   expect remark(tab) == "The plan spells every word. She can get there after undoing 2 steps."
+
+  tab.reload()
+  wait(200ms)
+  expect not is_planning(tab) and steps(tab) == "5" and tail_end(tab) == "column 5, row 4."
+  expect Board(tab, 8, 7).color_at(4.83, 3.05).a == 255
+  tab.click("Start over")
+  win(tab, "UULUURRRRRRDDDDLLUUULUUULDDL")
+  expect tab.name_of(css(".victory .bones")) == "3 of 3 bones"
+  tab.reload()
+  expect tail_end(tab) == "column 5, row 4."
+  tab.press("p")
+  expect words(tab) == ["FIR", "SNACK", "FIRE", "CIDER"] and remark(tab) == from_here
 }
 
 test "a block, the plan itself and a step past her tail are each refused, with the reason" {
@@ -250,4 +264,77 @@ test "every change to the plan drops the hint, and nothing else in planning does
     for each in ["h", "p", key, "p"] { tab.press(each) }
     expect (key, tab.count(css(".hinted")) > 0) == (key, is_kept)
   }
+}
+
+test "a saved plan that's damaged or illegal is ignored whole, and costs no walk or score" {
+  set_time_limit(120s)
+  tab = open_page("/?yard=1")
+  steer(tab, "URUUU")
+  for key in ["z", "p"] { tab.press(key) }
+  (walks, scores) = (tab.stored(:local, "walks"), tab.stored(:local, "scores"))
+  put(tab, 1, 3, 2)
+  steer(tab, "RR")
+  saved = tab.stored(:local, "plans") else panic("nothing was saved")
+  expect saved == `{"yard":"1","route":"1,2,1,RR"}`
+  for edited in [saved.replace("RR", "RD"), saved.replace("RR", "R?"), saved[..28], "[7]"] {
+    tab.store(:local, "plans", edited)
+    tab.reload()
+    expect tail_end(tab) == "no plan" and steps(tab) == "4"
+    expect tab.stored(:local, "walks") == walks and tab.stored(:local, "scores") == scores
+  }
+}
+
+test "the fifty yards where a plan was last changed keep theirs" {
+  set_time_limit(120s)
+  ids = ["1", "2"] + List.filled_by(48, i => "long-{i}")
+  tab = open_blank_tab()
+  tab.store(
+    :local,
+    "plans",
+    ids.map(id => `{"yard":"ID","route":"1,1,1,"}`.replace("ID", id)).join("\n"),
+  )
+
+  // Walking, switching ends and being refused don't change a plan.
+  tab.visit("/?yard=1")
+  for key in ["up", "p", "e", "down"] { tab.press(key) }
+  expect remark(tab) == "The blocks are frozen to the ground."
+  tab.visit("/?yard=3")
+  for key in ["p", "enter"] { tab.press(key) }
+  for (id, end) in [("1", "no plan"), ("2", "column 2, row 2."), ("3", "column 1, row 6.")] {
+    tab.visit("/?yard={id}")
+    expect tail_end(tab) == end
+  }
+}
+
+test "a plan that's rubbed out stays so after a reload, and a replaced yard's isn't taken over" {
+  set_time_limit(120s)
+  tab = open_blank_tab()
+  tab.store(:local, "plans", `{"yard":"2027-12-03","route":"0,2,6,"}`)
+  tab.visit("/?yard=2027-12-03")
+  expect tail_end(tab) == "no plan"
+  tab.press("p")
+  put(tab, 0, 3, 7)
+  tab.reload()
+  expect tail_end(tab) == "column 3, row 7."
+  for key in ["p", "r"] { tab.press(key) }
+  tab.reload()
+  for key in ["p", "z"] { tab.press(key) }
+  expect tail_end(tab) == "no plan"
+}
+
+test "tabs that are open together keep each other's plans, and drawing goes on if none can be saved" {
+  set_time_limit(120s)
+  (first, second) = (planning_in("1"), planning_in("2"))
+  for key in ["enter", "up", "right"] {
+    first.press(key)
+    second.press(key)
+  }
+
+  choose(first, "Two at Once")
+  expect tail_end(first) == "column 3, row 6."
+  first.back()
+  expect tail_end(first) == "column 3, row 4."
+  second.set_storage_full(true)
+  steer(second, "R")
+  expect tail_end(second) == "column 4, row 6." and not second.screen().contains("save")
 }

@@ -1,19 +1,23 @@
-// The scores and the unfinished walks that this browser keeps.
+// The scores, the unfinished walks and the plans that this browser keeps.
 import storage
 import ./rules/choice { Choice, Edition, LevelNumber, Opened }
 import ./rules/levels { levels }
-import ./rules/route { retrace, write_route }
+import ./rules/plan { Plan }
+import ./rules/route { read_plan, retrace, write_plan, write_route }
 import ./rules/scores { Score, Scores }
 import ./rules/spelling { is_won }
 import ./rules/walk { Walk }
 import ./rules/walks { Walks, from_lines, to_lines }
+import ./rules/yard { Yard }
 
 live saved = storage.slot("scores", Scores {})
 
-// These are kept apart, so that no damage to them can cost a score. They're saved at every step,
+// These are kept apart, so that no damage to them can cost anything else. They're saved at every step,
 // which is too often to say that the browser can't.
 live saved_walks =
   storage.slot("walks", Walks {}, from_text: from_lines, to_text: to_lines, shows_notice: false)
+live saved_plans =
+  storage.slot("plans", Walks {}, from_text: from_lines, to_text: to_lines, shows_notice: false)
 
 pub live numbered_yards = List.filled_by(levels.size, i => Choice.numbered(LevelNumber(i + 1)))
 pub live total_bones = @numbered_yards.sum(choice => bones_in(choice.edition()))
@@ -44,5 +48,21 @@ pub fn keep_walk(edition: Edition, walk: Walk) {
     @saved_walks.change(it => it.forget(edition.key()))
   } else {
     @saved_walks.change(it => it.keep(edition.key(), write_route(walk)))
+  }
+}
+
+// The plan that was left in this yard, or else an empty one.
+pub fn plan_in(edition: Edition, yard: Yard) -> Plan {
+  claim identical(result.yard, yard)
+
+  text = @saved_plans.value.route_in(edition.key()) else return Plan(yard)
+  read_plan(yard, text) else Plan(yard)
+}
+
+pub fn keep_plan(edition: Edition, plan: Plan) {
+  if plan.is_empty() {
+    @saved_plans.change(it => it.forget(edition.key()))
+  } else {
+    @saved_plans.change(it => it.keep(edition.key(), write_plan(plan)))
   }
 }

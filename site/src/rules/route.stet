@@ -1,5 +1,7 @@
-// Writes a walk down as one of U, D, L and R for each step, and walks it again.
+// Writes a walk down as one of U, D, L and R for each step, and walks it again. A plan is
+// written in the same way, after its first part's number and square, as in "3,2,0,RDDDR".
 import ./grid { Direction, Spot }
+import ./plan { Plan }
 import ./spelling { is_winning_pose, is_won }
 import ./walk { Walk }
 import ./yard { Yard }
@@ -35,9 +37,21 @@ spec fn is_unfinished(walk: Walk) -> Bool {
 pub fn write_route(walk: Walk) -> Text {
   claim follows(walk, result)
 
+  route_through(walk.trail[walk.yard.dog_length() - 1..])
+}
+
+spec fn joins(spots: [Spot], route: [u8]) -> Bool {
+  spots.size == route.size + 1
+    and (every i in 0..route.size { is_step(spots[i], route[i], spots[i + 1]) })
+}
+
+fn route_through(spots: [Spot]) -> Text {
+  require not spots.is_empty()
+  claim joins(spots, result)
+
   var route = ""
-  for i in walk.yard.dog_length()..walk.trail.size {
-    direction = walk.trail[i - 1].direction_to(walk.trail[i]) else panic("the dog is in pieces")
+  for i in 1..spots.size {
+    direction = spots[i - 1].direction_to(spots[i]) else panic("the dog is in pieces")
     route.push(initial_of(direction))
   }
 
@@ -88,4 +102,39 @@ pub fn retrace(yard: Yard, route: [u8]) -> Walk? {
   }
 
   walk
+}
+
+pub fn write_plan(plan: Plan) -> Text {
+  require not plan.is_empty()
+
+  "{plan.first},{plan.spots[0].x},{plan.spots[0].y},{route_through(plan.spots)}"
+}
+
+pub fn read_plan(yard: Yard, text: Str) -> Plan? {
+  claim if result is some(plan) { identical(plan.yard, yard) }
+
+  [first, x, y, route] = text.split(',').list() else return none
+  redraw(yard, try first.to_int(), Spot { x: try x.to_int(), y: try y.to_int() }, route)
+}
+
+// Adds each part by the rules, and gives up on the whole plan if one is refused.
+fn redraw(yard: Yard, first: Int, start: Spot, route: [u8]) -> Plan? {
+  claim if result is some(plan) {
+    identical(plan.yard, yard)
+      and plan.first == first
+      and joins(plan.spots, route)
+      and plan.spots[0] == start
+  }
+
+  var plan = Plan(yard)
+  if not (0 <= first < yard.dog_length()) or plan.begin(first, start) is not none { return none }
+  for done, initial in route {
+    invariant identical(plan.yard, yard) and plan.first == first
+    invariant joins(plan.spots, route[..done]) and plan.spots[0] == start
+
+    direction = try Direction.all.first_where(it => initial_of(it) == initial)
+    if plan.grow(:tail, direction) is not none { return none }
+  }
+
+  plan
 }

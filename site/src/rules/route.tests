@@ -1,4 +1,4 @@
-import ./helpers { route_of, walked }
+import ./helpers { planned, route_of, start_of, walked }
 
 // URUUU wins it.
 const first_snow = "....... ....... .D_G... ....... .@<<<<."
@@ -31,4 +31,26 @@ test "any walk that she hasn't won comes back" (wandering: List<Direction>) {
   }
 
   expect retraced(write_route(walk)) == walk
+}
+
+expect write_plan(planned(start_of(12).yard, 3, 3, 1, "RDDDR")) == "3,2,0,RDDDR"
+
+type Part = Int where 0 <= it <= 8
+
+test "a plan is read back as it was drawn" (part: Part, growth: List<(Bool, Direction)>) {
+  var plan = planned(start_of(12).yard, part, 4, 3, "")
+  for (is_head, direction) in growth {
+    _ = plan.grow(if is_head { :head } else { :tail }, direction)
+  }
+
+  expect read_plan(plan.yard, write_plan(plan)) == plan
+}
+
+test "a plan that's damaged, or isn't legal in its yard, is ignored whole" {
+  damaged = [
+    "", "3,2,0", "3,2,0,R,D", "3,2,x,R", "3,2,0,R?", "3,2,0,rd", "3,2,99999999999999999999,",
+  ]
+  illegal = ["-1,2,0,", "9,2,0,", "3,1,0,", "3,2,-1,D", "3,2,0,RU", "3,2,0,RL", "4,2,0,RDDDR"]
+  huge = ["9223372036854775807,2,0,R", "3,9223372036854775807,0,R", "3,0,-9223372036854775808,U"]
+  for text in damaged[..] + illegal + huge { expect read_plan(start_of(12).yard, text) is none }
 }

@@ -1,4 +1,5 @@
-// The walks that she has left unfinished.
+// The walks that she has left unfinished. A plan is written as a route too, so the plans are kept
+// in a second list of this kind.
 import json { Json }
 
 // Saved walks may have been edited, so these have to cope with anything.
