@@ -1,6 +1,6 @@
 import json
-import test_tabs { css }
-import ./helpers { open_page, steer, steps, win }
+import test_tabs { BrowserTab, css }
+import ./helpers { open_page, put, remark, steer, steps, win }
 import ./rules/scores { Score, Scores }
 
 with test_tabs
@@ -92,4 +92,42 @@ test "on a phone, Next yard's focus ring is clear of the sentence above it" {
   expect button.y - 4.0 >= sentence.y + sentence.height + 2.0
   undo = tab.bounding_box("Undo")
   expect undo.y + undo.height <= F64(height)
+}
+
+test "the help explains planning, and lists its keys" {
+  tab = open_page("/")
+  tab.click("How to play")
+  for text in ["Press Plan to draw her pose", "Switch ends", "Plan, or stop planning"] {
+    expect tab.has_text(css("dialog"), text)
+  }
+}
+
+test "planning's longest remark and all its buttons fit, and the yard keeps its size" {
+  set_time_limit(120s)
+  (width, height) = each((320, 568), (344, 700), (568, 320), (1366, 660), (1536, 730))
+  tab = open_page("/?yard=5")
+  tab.resize(width, height)
+  yard = tab.bounding_box(css("#yard"))
+  tab.press("p")
+  put(tab, 1, 3, 5)
+  steer(tab, "ULDLU")
+  for key in ["e", "right"] { tab.press(key) }
+  expect remark(tab).starts_with("The blocks are frozen")
+    and remark(tab).ends_with("from the start.")
+  expect tab.bounding_box(css("#yard")) == yard
+  expect not tab.bounding_box(css(".remark")).overlaps(tab.bounding_box(css(".controls")))
+  expect_buttons_to_fit(tab, width, height)
+
+  // She has the most parts here.
+  tab.visit("/?yard=18")
+  tab.press("p")
+  expect_buttons_to_fit(tab, width, height)
+}
+
+fn expect_buttons_to_fit(tab: BrowserTab, width: Int, height: Int) {
+  expect not tab.overflows_horizontally(css("html, .panel, .panel button"))
+  for box in tab.bounding_boxes(css(".panel button")) {
+    expect box.x + box.width <= F64(width) and box.y + box.height <= F64(height)
+    expect box.width >= 24.0 and box.height >= 24.0
+  }
 }

@@ -22,7 +22,17 @@ pub view Help(on.close) {
       </li>
       <li>
         <strong>"She can’t back up or cross herself, "</strong>
-        "so plan her way in. Undo and hints cost nothing."
+        "so think about her way in. Undo and hints cost nothing."
+      </li>
+      <li>
+        <strong>"Press Plan to draw her pose before she walks it. "</strong>
+        "Choose any part of her, and click a square for it, or use the arrows and then Place or Enter. "
+        "Steer to add more parts, and Switch ends to grow the other way. Undo rubs one out."
+      </li>
+      <li>
+        <strong>"Once a plan spells every word, "</strong>
+        "you’re told whether she can get there. If she can, hints lead to it. "
+        "Press Plan again to walk it, and take her nose in at the flag on its tail end."
       </li>
       <li>
         <strong>"Every yard can be won. "</strong>

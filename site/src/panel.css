@@ -106,7 +106,7 @@ li { margin: 0 }
 .planning .arrows button { box-shadow: 0 3px 0 #17356f }
 .planning .arrows button:not(.corner), .buttons button[aria-pressed="true"]:enabled { color: #fff; background: var(--chalk) }
 
-@media (max-height: 720px) {
+@media (max-height: 780px) {
   .panel { gap: 10px; padding-block: 14px }
   .controls { gap: 12px }
   .words { gap: 4px }
@@ -134,6 +134,7 @@ li { margin: 0 }
   .buttons { gap: 6px }
   .buttons button { min-height: 45px; padding-inline: 6px }
   .arrows + .buttons { display: grid; grid-template-columns: 1fr 1fr }
+  .arrows + .buttons button { font-size: 0.72rem }
 }
 
 /* The height is fixed, or the yard would change size under a finger whenever the remark did. */
@@ -149,6 +150,5 @@ li { margin: 0 }
   h2 { font-size: 0.95rem }
   .remark { font-size: 0.82rem }
   .buttons button { font-size: 0.85rem }
-  .arrows + .buttons button { font-size: 0.72rem }
   .arrows .corner { font-size: 0.62rem }
 }
