@@ -3,9 +3,11 @@ import icons { Icon }
 import widgets/toasts
 import widgets/tooltips
 import ./clicks
+import ./game
 import ./help { Help }
 import ./keys
 import ./panel { Panel }
+import ./planning
 import ./sound
 import ./speaker { Speaker, WebAudio }
 import ./stage { Stage }
@@ -15,6 +17,12 @@ with Speaker = WebAudio {}
 
 // Every tone goes through the one function that checks whether it should be played.
 claim never uses Speaker.play except [sound.play]
+
+// While planning is on, no control reaches her walk.
+claim before game.step(_) { not planning.is_on }
+claim before game.lead_to(_) { not planning.is_on }
+claim before game.undo() { not planning.is_on }
+claim before game.start_over() { not planning.is_on }
 
 type Popup = yards | help
 

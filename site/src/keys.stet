@@ -31,8 +31,10 @@ const other_keys: List<Command<Order>> = [
 
 var listener = shortcuts.Listener()
 
+fn order_for(event: KeyEvent) -> Order? { @listener.press(event, listed_keys + other_keys) }
+
 pub fn press(event: KeyEvent) {
-  order = @listener.press(event, listed_keys + other_keys) else return
+  order = order_for(event) else return
   match order {
     :step(direction) => controls.step(direction)
     // A held key stops at the start, so that it can't run on into what Start over dropped.

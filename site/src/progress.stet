@@ -12,10 +12,11 @@ import ./rules/yard { Yard }
 
 live saved = storage.slot("scores", Scores {})
 
-// These are kept apart, so that no damage to them can cost anything else. They're saved at every step,
-// which is too often to say that the browser can't.
+// These are kept apart, so that no damage to them can cost anything else. They're saved at every
+// step, which is too often to say that the browser can't.
 live saved_walks =
   storage.slot("walks", Walks {}, from_text: from_lines, to_text: to_lines, shows_notice: false)
+
 live saved_plans =
   storage.slot("plans", Walks {}, from_text: from_lines, to_text: to_lines, shows_notice: false)
 

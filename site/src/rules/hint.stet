@@ -2,7 +2,7 @@
 import ./grid { Spot }
 import ./lines { Line }
 import ./plan { Plan, lies_on }
-import ./plan_spelling { completes_every_word }
+import ./plan_spelling { is_finished }
 import ./reach { can_get_to, cut_short, is_within_reach, steps_worth_keeping }
 import ./rudeness { is_polite, shows }
 import ./solver { can_win_on, solve_onto, wins_on }
@@ -43,7 +43,7 @@ pub fn Hint.of(walk: Walk, plan: Plan, shows_way: Bool) -> Hint? {
 
   // It leads to a plan that completes every word if she can get there, and ignores any other.
   claim if result is some(hint) and identical(walk.yard, plan.yard) {
-    if completes_every_word(plan) and can_get_to(plan, walk.yard.start) {
+    if is_finished(plan) and can_get_to(plan, walk.yard.start) {
       identical(hint.plan, plan)
     } else {
       hint.plan.is_empty() and (hint.dead_end is none) == can_win(walk.yard, walk.trail)

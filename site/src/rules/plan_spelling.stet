@@ -1,10 +1,10 @@
 // Reads the words that the blocks and a plan make together, just as spelling.stet reads hers.
 import ./grid { Spot }
-import ./lines { Line }
+import ./lines { Line, is_whole_run }
 import ./plan { Plan, lies_on }
 import ./spelling { Verdict }
 import ./walk { Walk }
-import ./words { is_word }
+import ./words { is_built_in, is_word }
 
 // The letter on a block, or on the segment that's planned for a gap. Her head fills no gap.
 pub fn letter_at(plan: Plan, spot: Spot) -> Char? {
@@ -27,17 +27,26 @@ pub fn letter_at(plan: Plan, spot: Spot) -> Char? {
 }
 
 pub fn letters_of(plan: Plan, line: Line) -> Text {
-  line.spots().map(spot => "{letter_at(plan, spot) else '_'}").join("")
+  claim result == reading(plan, line)
+
+  spots = line.spots()
+  prove every i, spot in spots { letter_at(plan, spot) == letter_in(plan, line, i) }
+  spots.map(spot => "{letter_at(plan, spot) else '_'}").join("")
 }
 
 pub fn verdict(plan: Plan, line: Line) -> Verdict {
-  claim (result == :unfinished) == any spot in line.spots() { letter_at(plan, spot) is none }
+  claim (result == :unfinished) == not is_filled(plan, line)
+  claim (result == :word) == is_complete(plan, line)
 
-  if line.spots().any(spot => letter_at(plan, spot) is none) { return :unfinished }
+  spots = line.spots()
+  prove every i, spot in spots { letter_at(plan, spot) == letter_in(plan, line, i) }
+  if spots.any(spot => letter_at(plan, spot) is none) { return :unfinished }
   if is_word(letters_of(plan, line)) { :word } else { :nonsense }
 }
 
 pub fn completes_every_word(plan: Plan) -> Bool {
+  claim result == is_finished(plan)
+
   plan.yard.lines.all(line => verdict(plan, line) == :word)
 }
 
@@ -48,22 +57,75 @@ pub fn unknown_word(plan: Plan) -> Text? {
   letters_of(plan, try lines.first_where(line => verdict(plan, line) == :nonsense))
 }
 
+// The same rules again, written from the yard's rows, for the claims.
+pub spec fn is_finished(plan: Plan) -> Bool {
+  every line: Line {
+    if is_whole_run(plan.yard.ground, line) { is_complete(plan, line) }
+  }
+}
+
+spec fn is_complete(plan: Plan, line: Line) -> Bool {
+  is_filled(plan, line) and is_built_in(reading(plan, line))
+}
+
+spec fn is_filled(plan: Plan, line: Line) -> Bool {
+  every index in 0..line.size { letter_in(plan, line, index) is not none }
+}
+
+spec fn reading(plan: Plan, line: Line) -> [u8] {
+  range_list(0, line.size).map(index => "{letter_in(plan, line, index) else '_'}").join("")
+}
+
+spec fn letter_in(plan: Plan, line: Line, index: Int) -> Char? {
+  x = if line.heading == :across { line.start.x + index } else { line.start.x }
+  y = if line.heading == :down { line.start.y + index } else { line.start.y }
+  rows = plan.yard.ground.rows
+  if not (0 <= y < rows.size and 0 <= x < rows[y].size) { return none }
+  if rows[y][x] is :block(letter) { return letter }
+  if rows[y][x] != :gap { return none }
+  segments = range_list(0, plan.yard.sweater.size)
+  plan.yard.sweater[
+    try segments.find_where(i => plan.spots.get(i + 1 - plan.first) == Spot { x, y })
+  ]
+}
+
 // A word that the plan fills is read and judged just as it will be when she gets there.
 pub proof fn is_judged_as_hers(plan: Plan, walk: Walk, line: Line) {
+  require identical(walk.yard, plan.yard) and lies_on(plan, walk.body()) and is_filled(plan, line)
+  claim spelling.reading(walk.yard, walk.body(), line) == reading(plan, line)
+  claim spelling.is_complete(walk.yard, walk.body(), line) == is_complete(plan, line)
+
+  prove every i in 0..line.size {
+    spelling.letter_in(walk.yard, walk.body(), line, i) == letter_in(plan, line, i)
+  } by {
+    has_her_letter(plan, walk, line, i)
+  }
+}
+
+proof fn has_her_letter(plan: Plan, walk: Walk, line: Line, index: Int) {
   require identical(walk.yard, plan.yard) and lies_on(plan, walk.body())
-  claim if verdict(plan, line) != :unfinished {
-    spelling.spelling(walk, line) == letters_of(plan, line)
-      and spelling.verdict(walk, line) == verdict(plan, line)
+  claim if letter_in(plan, line, index) is some(letter) {
+    spelling.letter_in(walk.yard, walk.body(), line, index) == letter
+  }
+
+  // No other segment of hers can be on a planned one's square.
+  spec body = walk.body()
+  prove every j in 0..body.size {
+    every i in 0..j { body[i] != body[j] }
   }
 }
 
 // So getting to a plan that completes every word is a win.
-pub proof fn getting_there_wins(plan: Plan, walk: Walk) {
-  require identical(walk.yard, plan.yard) and lies_on(plan, walk.body())
-  require completes_every_word(plan)
-  claim spelling.is_won(walk)
-
-  prove every line in plan.yard.lines { spelling.verdict(walk, line) == :word } by {
-    is_judged_as_hers(plan, walk, line)
+pub proof fn getting_there_wins(plan: Plan) {
+  claim every walk: Walk {
+    if is_finished(plan) and identical(walk.yard, plan.yard) and lies_on(plan, walk.body()) {
+      spelling.is_winning_pose(plan.yard, walk.body())
+    }
+  } by {
+    prove every line: Line {
+      if is_whole_run(plan.yard.ground, line) { spelling.is_complete(walk.yard, walk.body(), line) }
+    } by {
+      is_judged_as_hers(plan, walk, line)
+    }
   }
 }

@@ -1,7 +1,7 @@
 // Whether she can get to a plan, and how much of her walk is any use for it.
 import ./grid { Spot }
 import ./plan { Plan, lies_on }
-import ./plan_spelling { completes_every_word, getting_there_wins }
+import ./plan_spelling { completes_every_word, getting_there_wins, is_finished }
 import ./solver { can_win_on, solve_onto }
 import ./walk { Walk }
 import ./yard { Yard }
@@ -18,19 +18,24 @@ pub spec fn can_get_to(plan: Plan, trail: [Spot]) -> Bool {
 
 // Returns none until the plan completes every word.
 pub fn reach_of(walk: Walk, plan: Plan) -> Reach? {
-  claim (result is none) == not completes_every_word(plan)
+  claim (result is none) == not is_finished(plan)
   claim if identical(walk.yard, plan.yard) and result is some(reach) { is_true(reach, walk, plan) }
 
   if not completes_every_word(plan) { return none }
   if not is_within_reach(walk.yard, plan) { return :out_of_reach }
+  proof getting_there_wins(plan)
   steps = walk.steps() - steps_worth_keeping(walk, plan)
   if steps == 0 { :from_here } else { :after_undoing(steps) }
 }
 
 // Whether the plan completes every word, and she can get there, if only by undoing all her steps.
 pub fn is_within_reach(yard: Yard, plan: Plan) -> Bool {
-  claim result == (completes_every_word(plan) and can_win_on(plan, yard, yard.start))
+  claim result == (is_finished(plan) and can_win_on(plan, yard, yard.start))
+  claim if identical(yard, plan.yard) {
+    result == (is_finished(plan) and can_get_to(plan, yard.start))
+  }
 
+  proof getting_there_wins(plan)
   completes_every_word(plan) and solve_onto(Walk(yard), plan) is not none
 }
 

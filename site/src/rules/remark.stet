@@ -36,7 +36,9 @@ pub fn remark_on(walk: Walk, obstacle: Obstacle?, hint: Hint?) -> Remark? {
   if is_won(walk) { return :won }
   if hint is some(given) {
     steps = given.steps_to_undo(walk)
-    if steps > 0 { return if given.plan.is_empty() { :dead_end(steps) } else { :off_plan(steps) } }
+    if steps > 0 {
+      return if given.plan.is_empty() { :dead_end(steps) } else { :off_plan(steps) }
+    }
   }
 
   if walk.is_stuck() {

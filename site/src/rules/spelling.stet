@@ -81,7 +81,7 @@ pub spec fn is_winning_pose(yard: Yard, body: [Spot]) -> Bool {
   }
 }
 
-spec fn is_complete(yard: Yard, body: [Spot], line: Line) -> Bool {
+pub spec fn is_complete(yard: Yard, body: [Spot], line: Line) -> Bool {
   is_filled(yard, body, line) and is_built_in(reading(yard, body, line))
 }
 
@@ -89,11 +89,11 @@ spec fn is_filled(yard: Yard, body: [Spot], line: Line) -> Bool {
   every index in 0..line.size { letter_in(yard, body, line, index) is not none }
 }
 
-spec fn reading(yard: Yard, body: [Spot], line: Line) -> [u8] {
+pub spec fn reading(yard: Yard, body: [Spot], line: Line) -> [u8] {
   range_list(0, line.size).map(index => "{letter_in(yard, body, line, index) else '_'}").join("")
 }
 
-spec fn letter_in(yard: Yard, body: [Spot], line: Line, index: Int) -> Char? {
+pub spec fn letter_in(yard: Yard, body: [Spot], line: Line, index: Int) -> Char? {
   x = if line.heading == :across { line.start.x + index } else { line.start.x }
   y = if line.heading == :down { line.start.y + index } else { line.start.y }
   rows = yard.ground.rows
