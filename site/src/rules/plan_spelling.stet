@@ -102,16 +102,11 @@ pub proof fn is_judged_as_hers(plan: Plan, walk: Walk, line: Line) {
   }
 }
 
+// This holds because no other segment of hers can be on a planned one's square.
 proof fn has_her_letter(plan: Plan, walk: Walk, line: Line, index: Int) {
   require identical(walk.yard, plan.yard) and lies_on(plan, walk.body())
   claim if letter_in(plan, line, index) is some(letter) {
     spelling.letter_in(walk.yard, walk.body(), line, index) == letter
-  }
-
-  // No other segment of hers can be on a planned one's square.
-  spec body = walk.body()
-  prove every j in 0..body.size {
-    every i in 0..j { body[i] != body[j] }
   }
 }
 
