@@ -69,3 +69,13 @@ test "a held key chooses one part or switches ends once, but goes on drawing" {
   hold(tab, "d", 1)
   expect remark(tab) == "The plan grows toward her head. Her head is next."
 }
+
+test "holding Enter on a part chooses it, and doesn't go on to place it" {
+  tab = open_page("/?yard=1")
+  tab.press("p")
+  tab.focus("Her F, letter 4")
+  hold(tab, "enter", 2)
+  expect tab.attribute("Her F, letter 4", "aria-pressed") == "true" and tab.is_visible("Place")
+  tab.press("enter")
+  expect tab.is_visible("Switch ends")
+}

@@ -153,8 +153,8 @@ pub view Stage() {
       role="img"
       aria-label={@description}
       tabindex={if planning.is_on { "0" }}
-      on.keydown.enter={planning.place()}
-      on.keydown.space={planning.place()}
+      on.keydown.enter={if not event.repeat { planning.place() }}
+      on.keydown.space={if not event.repeat { planning.place() }}
       class.can-go={not @preview.is_empty()}
       on.pointerdown={press(event)}
       on.pointermove={move(event)}
