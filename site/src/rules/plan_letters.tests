@@ -1,0 +1,92 @@
+import ./choice { Choice }
+import ./grid { Direction }
+import ./helpers { every_pose, planned, route_of, start_of, walked }
+
+fn after(take walk: Walk, route: Str) -> Walk {
+  for direction in route_of(route) { expect walk.step(direction) }
+  walk
+}
+
+fn hint_for(walk: Walk) -> Hint? { Hint.of(walk, Plan(walk.yard), shows_way: false) }
+
+// Each letter in the yard with its column and row, in reading order.
+fn in_view(plan: Plan, walk: Walk, hint: Hint? = none) -> Text {
+  shown = walk.yard.ground.spots().filter_map(spot => {
+    in_yard(plan, walk, hint, spot).map(letter => "{letter}{spot.x + 1}{spot.y + 1}")
+  })
+
+  shown.join(" ")
+}
+
+// The words as the list has them, with the plan's letters in lower case.
+fn listed(plan: Plan, walk: Walk, hint: Hint? = none) -> List<Text> {
+  walk.yard.lines.map(
+    line => line.spots()
+      .map(spot => {
+        match in_words(plan, walk, hint, spot) {
+          some(letter) => "{letter}".lower_ascii()
+          none => "{letter_at(walk, spot) else hint?.faint_letter(walk, spot) else '_'}"
+        }
+      })
+      .join("")
+  )
+}
+
+test "an unfinished plan's letters show on their squares, in snow and gaps alike" {
+  walk = start_of(12)
+  plan = planned(walk.yard, 3, 3, 1, "RDDDR")
+  expect in_view(plan, walk) == "R31 E41 S42 I43 D44 E54"
+  expect listed(plan, walk) == ["FIr", "sNACK", "_IRE", "CIdeR"]
+  expect in_view(Plan(walk.yard), walk) == ""
+}
+
+test "any part of her hides a letter in the yard, but only her letters do in the words" {
+  plan = planned(start_of(2).yard, 2, 4, 3, "DD")
+  expect in_view(plan, after(start_of(2), "URR")) == "O43 N44 E45"
+  head_in_gap = after(start_of(2), "URRU")
+  expect in_view(plan, head_in_gap) == "O43 N44" and listed(plan, head_in_gap) == ["SNoW", "SLeD"]
+  further = after(head_in_gap, "U")
+  expect in_view(plan, further) == "O43" and listed(plan, further) == ["SNoW", "SLBD"]
+}
+
+test "a plan that she can never get to shows all the same" {
+  plan = planned(start_of(5).yard, 1, 3, 5, "ULDLU")
+  expect in_view(plan, start_of(5)) == "R14 N24 I34 E15 T25 W35"
+  expect listed(plan, after(start_of(5), "UU")) == ["SNOrW", "wAG"]
+}
+
+test "a hint's letter takes the place of the plan's" {
+  walk = start_of(6)
+  plan = planned(walk.yard, 1, 4, 5, "R")
+  expect in_view(plan, walk) == "P45 E55" and in_view(plan, walk, hint: hint_for(walk)) == "E55"
+}
+
+test "a planned head has no letter, and a win hides the rest" {
+  plan = planned(start_of(1).yard, 0, 5, 2, "RD")
+  expect in_view(plan, after(start_of(1), "URUU")) == "W62 O63"
+  expect in_view(plan, after(start_of(1), "URUUU")) == ""
+}
+
+fn chestnut_yard() -> Walk {
+  (Choice.parse("2028-08-09") else panic("there's no such yard")).open().puzzle.start()
+}
+
+test "a letter is held back just while it would make a rude word with hers, with a hint or without" {
+  near = after(chestnut_yard(), "URRRRUUURUUR")
+  hint = if each(false, true) { hint_for(near) } else { none }
+  plan = planned(near.yard, 2, 6, 4, "R")
+  expect listed(plan, near, hint: hint)[2].upper_ascii() == "EHAT"
+  there = after(near, "D")
+  expect listed(plan, there, hint: hint)[2] == "S_AT" and in_view(plan, there, hint: hint) == "E74"
+}
+
+test "where a hint's letter is held back, a polite one of the plan's shows" {
+  walk = after(chestnut_yard(), "URRRRUUURUURD")
+  expect listed(planned(walk.yard, 3, 6, 4, ""), walk, hint: hint_for(walk))[2] == "SeAT"
+}
+
+test "in no pose does a planned letter make a rude word, wherever it's put" {
+  start = walked("CHXS", "....... .__AT.. ....... @<<<<..", [])
+  plan = planned(start.yard, each(1..=4), each(2, 3), 2, "")
+  for walk in every_pose(start) { expect listed(plan, walk)[0].upper_ascii() != "SHAT" }
+}
