@@ -10,6 +10,7 @@
   --biscuit: #f1dfbb;
   --gold: #ffd45e;
   --chalk: #2456b3;
+  --pencil: #5f6673;
   --ink: #3a2a26;
   --radius: 12px;
   --font-sans: ui-rounded, "Trebuchet MS", system-ui, sans-serif;

@@ -4,6 +4,7 @@ import ./planning
 import ./rules/choice { Choice }
 import ./rules/grid { Direction, Spot }
 import ./rules/lines { Line }
+import ./rules/plan_letters
 import ./rules/plan_spelling
 import ./rules/spelling
 
@@ -26,6 +27,12 @@ pub fn letter_at(spot: Spot) -> Char? {
   } else {
     spelling.letter_at(game.walk, spot)
   }
+}
+
+// While planning, the plan's letters are the words' own, so none of them is faint.
+pub fn faint_plan_letter(spot: Spot) -> Char? {
+  if planning.is_on { return none }
+  plan_letters.in_words(planning.plan, game.walk, game.hint, spot)
 }
 
 pub fn letters_of(line: Line) -> Text {

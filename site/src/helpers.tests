@@ -96,6 +96,16 @@ pub fn put(tab: BrowserTab, part: Int, column: Int, row: Int) {
   tab.press("enter")
 }
 
+// Opens a yard, draws a plan toward her tail, and turns planning off again.
+pub fn open_with_plan(id: Str, part: Int, column: Int, row: Int, route: Str) -> BrowserTab {
+  tab = open_page("/?yard={id}")
+  tab.press("p")
+  put(tab, part, column, row)
+  steer(tab, route)
+  tab.press("p")
+  tab
+}
+
 pub fn heading(tab: BrowserTab) -> Text { tab.texts(css(".panel hgroup"))[0] }
 
 pub fn nose(tab: BrowserTab) -> Text {

@@ -73,6 +73,7 @@ li { margin: 0 }
 
 .words b.gap { border-style: dashed; background: none }
 .hinted { opacity: 0.45 }
+.planned { color: var(--pencil); font-style: italic; font-weight: 400 }
 .words .is-word b { border-style: solid; background: #ffe9a3 }
 
 .remark {

@@ -8,6 +8,7 @@ import ./progress
 import ./remarks { plan_wording, wording_of }
 import ./rules/grid { Direction }
 import ./rules/lines { Line }
+import ./rules/plan_spelling
 import ./rules/remark { remark_on }
 import ./rules/spelling { Verdict, spelling }
 import ./victory { Victory }
@@ -105,7 +106,7 @@ view Word(number: Int, line: Line) {
   <li
     class="is-{verdict.name}"
     style.color={paint_of_line(number).color}
-    aria-label="{controls.letters_of(line)}, {line.heading.name}, {description_of(verdict)}{spoken_hint(line)}"
+    aria-label="{controls.letters_of(line)}, {line.heading.name}, {description_of(verdict)}{spoken_hint(line)}{spoken_plan(line)}"
   >
     for i, spot in line.spots() key i {
       <b class.gap={game.walk.yard.ground.at(spot) == :gap}>
@@ -113,6 +114,8 @@ view Word(number: Int, line: Line) {
           "{letter}"
         } else if controls.hint?.faint_letter(game.walk, spot) is some(hinted) {
           <span class="hinted">"{hinted}"</span>
+        } else if controls.faint_plan_letter(spot) is some(planned) {
+          <span class="planned">"{planned}"</span>
         }
       </b>
     }
@@ -126,6 +129,11 @@ fn spoken_hint(line: Line) -> Text {
   hint = controls.hint else return ""
   is_shown = line.spots().any(spot => hint.faint_letter(game.walk, spot) is not none)
   if is_shown { ", hint: {spelling(hint.goal, line)}" } else { "" }
+}
+
+fn spoken_plan(line: Line) -> Text {
+  is_shown = line.spots().any(spot => controls.faint_plan_letter(spot) is not none)
+  if is_shown { ", plan: {plan_spelling.letters_of(planning.plan, line)}" } else { "" }
 }
 
 table description_of(verdict: Verdict) -> Str {

@@ -1,5 +1,5 @@
 import test_tabs { BrowserTab, css, role, wait }
-import ./helpers { Board, hold, open_page, remark, steer, steps, win }
+import ./helpers { Board, hold, open_page, open_with_plan, remark, steer, steps, win }
 
 with test_tabs
 
@@ -189,4 +189,65 @@ test "all along a walk, a word's name gives its hint exactly when it shows a fai
       expect tab.name_of(css(item)).cut_text(", hint: ").1 == if is_faint { hinted } else { none }
     }
   }
+}
+
+fn spoken(tab: BrowserTab, number: Int) -> Text {
+  tab.name_of(css(".words li:nth-child({number})"))
+}
+
+fn planned_letters(tab: BrowserTab) -> Text { tab.texts(css(".words .planned")).join("") }
+
+test "the list shows and speaks the plan's letters, which tick no word, even after a reload" {
+  set_time_limit(120s)
+  tab = open_with_plan("12", 3, 3, 1, "RDDDR")
+  for _ in 0..2 {
+    expect planned_letters(tab) == "RSDE" and tab.count(css(".is-word, .words svg, .in-gap")) == 0
+    expect [1, 2, 3, 4].map(number => spoken(tab, number)) == [
+      "FI_, across, unfinished, plan: FIR", "_NACK, across, unfinished, plan: SNACK",
+      "_IRE, down, unfinished", "CI__R, across, unfinished, plan: CIDER",
+    ]
+    tab.reload()
+  }
+
+  for key in ["p", "z"] { tab.press(key) }
+  expect planned_letters(tab) == "" and spoken(tab, 4) == "CID_R, across, unfinished"
+  tab.press("p")
+  expect planned_letters(tab) == "RSD"
+    and spoken(tab, 4) == "CI__R, across, unfinished, plan: CID_R"
+}
+
+test "in the list, a plan's letter gives way to a letter of hers, but not to her head" {
+  tab = open_with_plan("2", 2, 4, 3, "DD")
+  steer(tab, "URRU")
+  expect planned_letters(tab) == "OE" and spoken(tab, 2) == "SL_D, across, unfinished, plan: SLED"
+
+  // The plan fills every gap rightly, but she has won nothing.
+  expect tab.count(css(".is-word, #best")) == 0 and tab.stored(:local, "scores") is none
+  steer(tab, "U")
+  expect planned_letters(tab) == "O" and spoken(tab, 2) == "SLBD, across, not in her book"
+}
+
+test "a word can mix her letters with the plan's, and is still unfinished" {
+  tab = open_with_plan("5", 1, 3, 5, "ULDLU")
+  steer(tab, "UU")
+  expect tab.texts(css(".words li:first-child b")) == ["S", "N", "O", "R", "W"]
+  expect tab.texts(css(".words li:first-child .planned")) == ["R"]
+  expect spoken(tab, 1) == "SNO_W, down, unfinished, plan: SNORE"
+}
+
+test "in the list, a hint's letter takes the place of the plan's" {
+  tab = open_with_plan("6", 1, 4, 5, "R")
+  expect planned_letters(tab) == "P" and spoken(tab, 3) == "CA_, across, unfinished, plan: CAP"
+  tab.press("h")
+  expect planned_letters(tab) == "" and tab.texts(css(".words li:last-child .hinted")) == ["T"]
+  expect spoken(tab, 3) == "CA_, across, unfinished, hint: CAT"
+}
+
+test "in the list, a plan's letter doesn't make a rude word with hers" {
+  set_time_limit(120s)
+  tab = open_with_plan("2028-08-09", 2, 6, 4, "")
+  steer(tab, "URRRRUUURUURD")
+  expect planned_letters(tab) == "" and spoken(tab, 3) == "S_AT, down, unfinished"
+  tab.press("z")
+  expect planned_letters(tab) == "H" and spoken(tab, 3).ends_with(", plan: _HAT")
 }
