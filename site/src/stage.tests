@@ -299,7 +299,7 @@ test "while planning she's faded and still, and a plan that spells every word th
   expect before.has(true) and across_her_tail(board) == before
 }
 
-test "with planning off, a plan is a faint outline with no letters, and a flag at its tail end" {
+test "with planning off, a plan is a faint outline with no filling, and a flag at its tail end" {
   tab = open_page("/")
   board = Board(tab, 7, 5)
   tab.press("p")
@@ -310,7 +310,7 @@ test "with planning off, a plan is a faint outline with no letters, and a flag a
   expect board.color_at(3.5, 1.5).a > 200
   tab.press("p")
   wait(200ms)
-  expect [2.5, 3.5, 4.5].all(x => board.color_at(x, 1.5).a == 0)
+  expect [2.5, 3.5, 4.5].all(x => board.color_at(x, 1.77).a == 0)
   expect 60 < board.color_at(3.5, 1.15).a < 170 and 60 < board.color_at(3.5, 1.85).a < 170
   expect [2.5, 3.5, 4.5].map(x => board.color_at(x + 0.33, 1.05).a == 255) == [false, false, true]
 }

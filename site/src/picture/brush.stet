@@ -9,6 +9,8 @@ pub const snow_white = "#fdfeff"
 pub const gold = "#ffd45e"
 pub const cream = "#fff6e3"
 
+const typeface = "ui-rounded, 'Trebuchet MS', Verdana, 'DejaVu Sans', sans-serif"
+
 pub data Brush { pen: CanvasRenderingContext2D }
 
 // Wipes the canvas, and returns a brush that draws on it in the picture's units.
@@ -109,7 +111,22 @@ pub fn Brush.glow(self, rgb: Str, strength: F64, place: Point, radius: F64) {
 
 // Draws a capital that's centered on (0, 0).
 pub fn Brush.letter(self, color: Str, letter: Char, size: F64) {
-  @pen.font = "800 {size}px ui-rounded, 'Trebuchet MS', Verdana, 'DejaVu Sans', sans-serif"
+  @pen.font = "800 {size}px {typeface}"
   @pen.fill_style = color
   @pen.fill_text("{letter}", 0, size * 0.36)
+}
+
+// Draws a thin, slanted, gray capital, which is like no other letter in the yard. Its rim of snow
+// lets it be read even where her tail is lying.
+pub fn Brush.penciled(self, letter: Char, place: Point) {
+  size = 48.0
+  @at(place, () => {
+    @pen.transform(1, 0, -0.2, 1, 0, 0)
+    @pen.font = "400 {size}px {typeface}"
+    @pen.stroke_style = snow_white
+    @pen.line_width = 9.0
+    @faded(0.85, () => @pen.stroke_text("{letter}", 0, size * 0.36))
+    @pen.fill_style = "#5f6673"
+    @pen.fill_text("{letter}", 0, size * 0.36)
+  })
 }

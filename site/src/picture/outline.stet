@@ -1,5 +1,5 @@
-// The plan in the snow. It's bold and has its letters while it's being drawn, and is otherwise only
-// a faint outline.
+// The plan in the snow. It's bold while it's being drawn, and is otherwise a faint outline, in
+// which scene.stet pencils its letters.
 import browser
 import ../rules/grid { Spot }
 import ../rules/plan { Plan }
@@ -52,8 +52,8 @@ pub fn draw_outline(brush: Brush, plan: Plan) {
   brush.pen.line_width = 4.0
   brush.faded(0.45, () => brush.pen.stroke())
   brush.at(center_of(tail), () => {
-    brush.faded(0.7, () => brush.frame(chalk, 64.0, 32.0, 6.0))
-    brush.stroke(chalk, 5.0, "M24-22V-55")
+    brush.faded(0.7, () => brush.frame(chalk, 76.0, 38.0, 6.0))
+    brush.stroke(chalk, 5.0, "M24-30V-55")
     brush.shape(chalk, "M24-57L54-45L24-33Z")
   })
 }

@@ -3,6 +3,8 @@ import math { pi }
 import ../rules/grid { Direction, Spot }
 import ../rules/hint { Hint }
 import ../rules/plan { Plan }
+import ../rules/plan_letters
+import ../rules/reach { cut_short }
 import ../rules/spelling { Verdict }
 import ../rules/walk { Walk }
 import ./blocks { paint_at }
@@ -52,6 +54,7 @@ pub fn Scene.draw(self, brush: Brush, camera: Camera, motion: Motion) {
     marks.draw_preview(brush, @preview)
     draw_dog(brush, @walk.yard, spine, motion)
     outline.draw_outline(brush, @plan)
+    @draw_plan_letters(brush, motion)
   } else {
     brush.faded(0.2, () => draw_dog(brush, @walk.yard, spine, Motion(@walk), fills_gaps: false))
     marks.draw_preview(brush, @preview)
@@ -89,6 +92,21 @@ fn Scene.draw_gaps(self, brush: Brush) {
     is_empty = not @walk.pose().has(spot)
     hinted = if is_empty { @hint?.faint_letter(@walk, spot) } else { none }
     brush.at(center_of(spot), () => blocks.draw_gap(brush, paint_at(@walk.yard, spot), hinted))
+  }
+}
+
+// She's drawn a little behind the game, so a letter also keeps clear of the two poses that she's
+// gliding between.
+fn Scene.draw_plan_letters(self, brush: Brush, motion: Motion) {
+  if @plan.is_empty() { return }
+  steps = motion.nose - F64(@walk.yard.sweater.size)
+  as_drawn =
+    [steps.floor(), steps.ceil()].map(it => cut_short(@walk, it.to_int_clamped(0, @walk.steps())))
+  for spot in @plan.spots {
+    letter = plan_letters.in_yard(@plan, @walk, @hint, spot) else continue
+    if as_drawn.all(walk => plan_letters.in_yard(@plan, walk, @hint, spot) is not none) {
+      brush.penciled(letter, center_of(spot))
+    }
   }
 }
 

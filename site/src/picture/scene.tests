@@ -1,7 +1,8 @@
 // Reads the letters back from the canvas. Fonts differ from one machine to the next, so the tests
 // first learn each letter's shape from a toy block, and then look for those shapes elsewhere.
-import test_tabs { wait }
-import ../helpers { Board, open_page, put, steer }
+import test_tabs { BrowserTab, css, wait }
+import ../helpers { Board, open_page, open_with_plan, put, steer }
+import ../rules/ground { Ground }
 import ../rules/helpers as rules_helpers { route_of, walked }
 import ../rules/levels { levels }
 import ./point { Point }
@@ -17,7 +18,10 @@ fn shape_at(board: Board, middle: Point, font_size: F64) -> Shape {
   samples = List.filled_by(grid_side * grid_side, i => {
     offset = point(F64(i % grid_side), F64(i / grid_side)) / F64(grid_side - 1) - point(0.5, 0.5)
     place = (middle + offset * (font_size * 0.6)) / 100.0
-    F64(board.color_at(place.x, place.y).g)
+
+    // Where this canvas is clear, the backdrop's snow shows through.
+    color = board.color_at(place.x, place.y)
+    255.0 - F64((255 - color.g) * color.a) / 255.0
   })
 
   mean = samples.sum() / F64(samples.size)
@@ -113,4 +117,129 @@ test "the canvas shows the right letter on each segment, in each hinted gap and 
   expect gaps.map(gap => alphabet.read(board, center_of(gap), 48.0)).join("") == "RB????"
   on_snow = [Spot { x: 5, y: 1 }, Spot { x: 5, y: 2 }]
   expect on_snow.map(spot => alphabet.read(board, center_of(spot), 48.0)) == ["R", "E"]
+}
+
+// The squares that have a plan's gray ink across their middles, each as its column and row.
+fn penciled_squares(board: Board, width: Size, height: Size) -> Text {
+  inked = Ground.of_snow(width, height).spots().filter(spot => {
+    any i in 0..15 {
+      color = board.color_at(F64(spot.x) + 0.29 + F64(i) * 0.03, F64(spot.y) + 0.5)
+      (color.r - 0x5f).abs() + (color.g - 0x66).abs() + (color.b - 0x73).abs() < 30
+    }
+  })
+
+  inked.map(spot => "{spot.x + 1}{spot.y + 1}").join(" ")
+}
+
+// Waits for her to come to rest.
+fn seen_in(tab: BrowserTab, width: Size, height: Size) -> Text {
+  wait(1s)
+  penciled_squares(Board(tab, width, height), width, height)
+}
+
+fn middle_of(column: Int, row: Int) -> Point { center_of(Spot { x: column - 1, y: row - 1 }) }
+
+fn on_a_phone(tab: BrowserTab, width: Size, height: Size) -> Board {
+  tab.resize(320, 568, pixel_ratio: 2.5)
+  wait(200ms)
+  Board(tab, width, height)
+}
+
+// A plan's letters have shapes of their own, so these are learned from plans in two other yards.
+fn learn_penciled_alphabet() -> Alphabet {
+  var shapes = List<(Char, Shape)>()
+  for (id, part, row, letters) in [("10", 3, 2, "RDI"), ("9", 5, 5, "ENS")] {
+    board = on_a_phone(open_with_plan(id, part, 4, row, "RR"), 8, 7)
+    for i, letter in letters.chars.list() {
+      shapes.push((letter, shape_at(board, middle_of(4 + i, row), 48.0)))
+    }
+
+    board.tab.close()
+  }
+
+  Alphabet { shapes }
+}
+
+test "on the narrowest phone, a plan's letters can be read on their squares, even in the tail mark" {
+  set_time_limit(120s)
+  alphabet = learn_penciled_alphabet()
+  tab = open_with_plan("12", 3, 3, 1, "RDDDR")
+  board = on_a_phone(tab, 8, 7)
+  places = [(3, 1), (4, 1), (4, 2), (4, 3), (4, 4), (5, 4)].map(((x, y)) => middle_of(x, y))
+  expect places.map(place => alphabet.read(board, place, 48.0)).join("") == "RESIDE"
+
+  for key in ["p", "z", "p"] { tab.press(key) }
+  wait(200ms)
+  expect places[4..].map(place => alphabet.read(board, place, 48.0)) == ["D", "?"]
+}
+
+test "a plan's letters are on its squares alone, light no word, and are there after a reload" {
+  set_time_limit(120s)
+  tab = open_with_plan("12", 3, 3, 1, "RDDDR")
+  for _ in 0..2 {
+    expect seen_in(tab, 8, 7) == "31 41 42 43 44 54"
+
+    // This is the face of the F in FIR, which would be yellow if it were lit.
+    expect Board(tab, 8, 7).color_at(0.24, 0.66).b > 190
+    tab.reload()
+  }
+}
+
+test "she hides the plan's letters that she's lying on, until she leaves" {
+  set_time_limit(120s)
+  tab = open_with_plan("2", 2, 4, 3, "DD")
+  steer(tab, "URRU")
+  expect seen_in(tab, 7, 7) == "43 44"
+  steer(tab, "U")
+  expect seen_in(tab, 7, 7) == "43"
+  for _ in 0..2 { tab.press("z") }
+  expect seen_in(tab, 7, 7) == "43 44 45"
+}
+
+test "a letter comes back once she has slid off its square, and shows over her tail" {
+  set_time_limit(120s)
+  tab = open_with_plan("1", 1, 6, 5, "")
+  board = Board(tab, 7, 5)
+  tab.set_frame_rate(60)
+  wait(200ms)
+  steer(tab, "U")
+  wait(50ms)
+  expect penciled_squares(board, 7, 5) == ""
+  expect seen_in(tab, 7, 5) == "65"
+}
+
+test "a plan that she can never get to has all its letters on the canvas" {
+  set_time_limit(120s)
+  expect seen_in(open_with_plan("5", 1, 3, 5, "ULDLU"), 7, 6) == "14 24 34 15 25 35"
+}
+
+test "on the canvas, a hint's letter takes the place of the plan's, and looks different" {
+  set_time_limit(120s)
+  tab = open_with_plan("6", 1, 4, 5, "R")
+  expect seen_in(tab, 7, 6) == "45 55"
+  tab.press("h")
+  expect seen_in(tab, 7, 6) == "55"
+
+  // This is the stem of the hint's T.
+  expect Board(tab, 7, 6).color_at(3.5, 4.55).g < 190
+}
+
+test "a planned head has no letter, and while she has won there's only the outline" {
+  set_time_limit(120s)
+  tab = open_with_plan("1", 0, 5, 2, "RD")
+  expect seen_in(tab, 7, 5) == "62 63"
+  steer(tab, "URUUU")
+  expect seen_in(tab, 7, 5) == "" and tab.name_of(css(".victory .bones")) == "3 of 3 bones"
+  expect Board(tab, 7, 5).color_at(5.0, 1.15).a > 60
+  tab.press("z")
+  expect seen_in(tab, 7, 5) == "62 63"
+}
+
+test "on the canvas, a plan's letter doesn't make a rude word with hers" {
+  set_time_limit(120s)
+  tab = open_with_plan("2028-08-09", 2, 6, 4, "R")
+  steer(tab, "URRRRUUURUURD")
+  expect seen_in(tab, 8, 7) == "74"
+  tab.press("z")
+  expect seen_in(tab, 8, 7) == "64 74"
 }

@@ -1,5 +1,4 @@
 import ./choice { Choice }
-import ./grid { Direction }
 import ./helpers { every_pose, planned, route_of, start_of, walked }
 
 fn after(take walk: Walk, route: Str) -> Walk {
