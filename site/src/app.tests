@@ -97,7 +97,12 @@ test "on a phone, Next yard's focus ring is clear of the sentence above it" {
 test "the help explains planning, and lists its keys" {
   tab = open_page("/")
   tab.click("How to play")
-  for text in ["Press Plan to draw her pose", "Switch ends", "Plan, or stop planning"] {
+  for text in [
+    "Press Plan to draw her pose",
+    "Switch ends",
+    "Plan, or stop planning",
+    "The plan’s letters stay in view",
+  ] {
     expect tab.has_text(css("dialog"), text)
   }
 }

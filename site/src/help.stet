@@ -35,6 +35,10 @@ pub view Help(on.close) {
         "Press Plan again to walk it, and take her nose in at the flag on its tail end."
       </li>
       <li>
+        <strong>"The plan’s letters stay in view while she walks. "</strong>
+        "They’re gray and slanted, and only a reminder. It takes her own letters to complete a word."
+      </li>
+      <li>
         <strong>"Every yard can be won. "</strong>
         "Par is the fewest steps that will do it, and earns all three bones."
       </li>
