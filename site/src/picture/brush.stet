@@ -1,8 +1,9 @@
 // The few shapes that the whole picture is made of.
 import browser
 import math { tau }
+import ../rules/grid { Spot }
 import ./camera { Camera }
-import ./point { Point }
+import ./point { Point, center_of }
 
 pub const shadow = "rgb(50 75 140 / 0.2)"
 pub const snow_white = "#fdfeff"
@@ -118,9 +119,9 @@ pub fn Brush.letter(self, color: Str, letter: Char, size: F64) {
 
 // Draws a thin, slanted, gray capital, which is like no other letter in the yard. Its rim of snow
 // lets it be read even where her tail is lying.
-pub fn Brush.penciled(self, letter: Char, place: Point) {
+pub fn Brush.penciled(self, letter: Char, spot: Spot) {
   size = 48.0
-  @at(place, () => {
+  @at(center_of(spot), () => {
     @pen.transform(1, 0, -0.2, 1, 0, 0)
     @pen.font = "400 {size}px {typeface}"
     @pen.stroke_style = snow_white

@@ -98,6 +98,11 @@ fn Scene.draw_gaps(self, brush: Brush) {
 // She's drawn a little behind the game, so a letter also keeps clear of the two poses that she's
 // gliding between.
 fn Scene.draw_plan_letters(self, brush: Brush, motion: Motion) {
+  claim before Brush.penciled(_, drawn, square) {
+    plan_letters.is_planned(@plan, drawn, square)
+      and plan_letters.in_yard(@plan, @walk, @hint, square) == drawn
+  }
+
   if @plan.is_empty() { return }
   steps = motion.nose - F64(@walk.yard.sweater.size)
   as_drawn =
@@ -105,7 +110,7 @@ fn Scene.draw_plan_letters(self, brush: Brush, motion: Motion) {
   for spot in @plan.spots {
     letter = plan_letters.in_yard(@plan, @walk, @hint, spot) else continue
     if as_drawn.all(walk => plan_letters.in_yard(@plan, walk, @hint, spot) is not none) {
-      brush.penciled(letter, center_of(spot))
+      brush.penciled(letter, spot)
     }
   }
 }
