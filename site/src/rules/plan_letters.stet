@@ -66,7 +66,6 @@ fn would_be_rude(plan: Plan, walk: Walk, hint: Hint?, line: Line) -> Bool {
   claim result == any word in words.rude { would_spell(plan, walk, hint, line, word) }
 
   letters = List.filled_by(line.size, i => would_show(plan, walk, hint, line.spot(i)))
-  prove every i in 0..line.size { letters[i] == would_show(plan, walk, hint, line.spot(i)) }
   prove every word in words.rude {
     spells(letters, word) == would_spell(plan, walk, hint, line, word)
   }
@@ -119,8 +118,6 @@ proof fn a_letter_is_missing(walk: Walk, hint: Hint?, line: Line, word: [Char]) 
       letter_at(walk, line.spot(i)) != letter and hint?.faint_letter(walk, line.spot(i)) != letter
     })
 
-  prove not shows(walk, line, word)
-
   if hint is some(given) { hints_are_polite(given, walk, line) }
 }
 
@@ -130,9 +127,7 @@ proof fn all_are_held_back(plan: Plan, walk: Walk, hint: Hint?, line: Line, word
   claim every i in 0..line.size { in_words(plan, walk, hint, line.spot(i)) is none }
 
   prove every i, letter in word { would_show(plan, walk, hint, line.spot(i)) == letter }
-  prove would_spell(plan, walk, hint, line, word)
   prove every i in 0..line.size { in_words(plan, walk, hint, line.spot(i)) is none } by {
     prove line.spots()[i] == line.spot(i)
-    prove line.spots().has(line.spot(i))
   }
 }
