@@ -155,6 +155,13 @@ test "nor does any pose in a run of fresh yards" {
   }
 }
 
+test "the yards that had a listed word on the sweater or the blocks no longer do" {
+  (id, letters) =
+    each(("18", "GINGER"), ("long-17", "GINGER"), ("longest-7", "GINGER"), ("longest-377", "_RAPE"))
+
+  expect not portrait(id).contains(letters)
+}
+
 // These are the days on which a search of the first yard's every pose found a listed word.
 test "in 2027, only the days that could show a rude word have new yards and new keys" {
   set_time_limit(120s)
