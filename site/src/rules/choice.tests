@@ -162,6 +162,26 @@ test "the yards that had a listed word on the sweater or the blocks no longer do
   expect not portrait(id).contains(letters)
 }
 
+// Reads the sweater both ways, and each row and column of the yard, as plain text.
+fn listed_words_on(id: Str) -> List<Text> {
+  lines = portrait(id).lines()
+  (sweater, rows) = (lines[0].cut(' ').0.chars.list(), lines[1..].map(row => row.chars.list()))
+  columns = List.filled_by(rows[0].size, x => rows.map(row => row[x]))
+  printed = ([sweater, sweater.reversed()] + rows + columns).map(text_of).join(" ")
+  words.rude.map(text_of).filter(word => printed.contains(word))
+}
+
+fn text_of(letters: [Char]) -> Text { letters.map(letter => "{letter}").join("") }
+
+test "no numbered yard has a listed word on its sweater or its blocks" {
+  expect listed_words_on("{each(1..=18)}") == []
+}
+
+test "nor has a fresh yard of any size" (size: DogSize, seed: Seed) {
+  set_time_limit(120s)
+  expect listed_words_on(Choice.fresh(size, seed).id()) == []
+}
+
 // These are the days on which a search of the first yard's every pose found a listed word.
 test "in 2027, only the days that could show a rude word have new yards and new keys" {
   set_time_limit(120s)

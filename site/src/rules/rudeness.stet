@@ -1,4 +1,5 @@
 // Keeps rude words out of the yards, since her letters can spell anything as they slide by.
+import ./ground { Ground }
 import ./lines { Line, is_whole_run }
 import ./plan { Plan }
 import ./plan_spelling
@@ -7,8 +8,40 @@ import ./walk { Walk }
 import ./words
 import ./yard { Yard }
 
-// Whether no pose that she can reach, and no plan at all, makes any of the yard's words a rude one.
-pub spec fn is_polite(yard: Yard) -> Bool { walks_are_polite(yard) and plans_are_polite(yard) }
+// Whether there's no rude word on the sweater or the blocks, and no pose that she can reach, and no
+// plan at all, makes any of the yard's words a rude one.
+pub spec fn is_polite(yard: Yard) -> Bool {
+  sweater_is_polite(yard.sweater)
+    and blocks_are_polite(yard.ground)
+    and walks_are_polite(yard)
+    and plans_are_polite(yard)
+}
+
+// She can lie facing either way, so her letters are read from both ends.
+spec fn sweater_is_polite(sweater: [Char]) -> Bool {
+  every word in words.rude {
+    every at in 0..=sweater.size - word.size {
+      (any i, letter in word { sweater[at + i] != letter })
+        and (any i, letter in word { sweater[at + word.size - 1 - i] != letter })
+    }
+  }
+}
+
+// A word may begin on any square, even in the middle of a longer one.
+spec fn blocks_are_polite(ground: Ground) -> Bool {
+  every y, row in ground.rows {
+    every x in 0..row.size {
+      every word in words.rude {
+        (any i, letter in word { not has_block(ground, x + i, y, letter) })
+          and (any i, letter in word { not has_block(ground, x, y + i, letter) })
+      }
+    }
+  }
+}
+
+spec fn has_block(ground: Ground, x: Int, y: Int, letter: Char) -> Bool {
+  0 <= y < ground.rows.size and 0 <= x < ground.rows[y].size and ground.rows[y][x] == :block(letter)
+}
 
 spec fn walks_are_polite(yard: Yard) -> Bool {
   every walk: Walk {
