@@ -43,7 +43,7 @@ test "words from outside the everyday list win too" {
 test "fresh snow follows the last yard, and its link opens the same yard for a friend" {
   set_time_limit(120s)
   tab = open_page("/?yard=18")
-  win(tab, "UULUURUURRRDRRDDDLLLDLDRRRRRULUUUULUULLDL")
+  win(tab, "LUUURRRDRDDRRRUUUUULUULLLLDDLLLDDRRURDRD")
   tab.click("Next yard")
   expect tab.address().starts_with("/?yard=longest-") and tab.count(css(".words li")) == 4
   friend = open_page(tab.address())
@@ -54,7 +54,8 @@ test "in a browser too, a date and a link open the yards that they always have" 
   set_time_limit(120s)
   for (id, sweater, par, route) in [
     ("2027-01-09", "DOGHOUSE", "16", "UUUURRRDRRULUURD"),
-    ("longest-7", "GINGERSNAP", "24", "UURRRDRRURUUULLLDDDDRDLL"),
+    ("longest-1", "WONDERLAND", "15", "ULUURRRRURRDDLU"),
+    ("longest-7", "PEPPERMINT", "15", "LUURURURRDDDRDL"),
   ] {
     tab = open_page("/?yard={id}")
     expect tab.texts(css(".sweater li")).join("") == sweater and tab.texts(css("#par")) == [par]

@@ -1,6 +1,7 @@
 import json
 import test_tabs { BrowserTab, css }
 import ./helpers { open_page, put, remark, steer, steps, win }
+import ./rules/choice { Choice }
 import ./rules/scores { Score, Scores }
 
 with test_tabs
@@ -41,13 +42,18 @@ test "on a phone, either way up, the yard and the controls are all on the screen
   expect tab.bounding_box(css("#yard")) == yard
 }
 
+fn store_best_scores(tab: BrowserTab, ids: [Text]) {
+  keys = ids.map(id => (Choice.parse(id) else panic("there's no such yard")).edition().key())
+  scores = Scores { best: Map.of(keys, key => (key, Score { steps: 100, par: 5 })) }
+  tab.store(:local, "scores", json.encode(scores))
+}
+
 test "on any phone, every yard's panel fits, even with a best score beside its title" {
   set_time_limit(120s)
   (width, height) = each((320, 568), (344, 700), (360, 640), (568, 320))
   ids = List.filled_by(18, i => "{i + 1}") + ["2027-01-09", "longest-999999"]
-  scores = Scores { best: Map.of(ids, id => (id, Score { steps: 100, par: 5 })) }
   tab = open_page("/")
-  tab.store(:local, "scores", json.encode(scores))
+  store_best_scores(tab, ids)
   tab.resize(width, height)
   for id in ids {
     tab.visit("/?yard={id}")
@@ -68,9 +74,8 @@ test "on a desktop, a best score makes no title wrap, and the panel needs no scr
   set_time_limit(120s)
   (width, height) = each((1280, 800), (1366, 660))
   ids = List.filled_by(18, i => "{i + 1}") + ["2027-01-09", "longest-999999"]
-  scores = Scores { best: Map.of(ids, id => (id, Score { steps: 100, par: 5 })) }
   tab = open_page("/")
-  tab.store(:local, "scores", json.encode(scores))
+  store_best_scores(tab, ids)
   tab.resize(width, height)
   one_line = tab.bounding_box(css(".panel h2")).height
   for id in ids {

@@ -80,12 +80,12 @@ test "the first hint shows the letters, and the second shows the way" {
 test "each gap shows its own hinted letter, even after starting over" {
   set_time_limit(120s)
   tab = open_page("/?yard=18")
-  steer(tab, "U")
+  steer(tab, "L")
   tab.click("Hint")
   tab.click("Start over")
 
-  // ROB-IN, IG-LOO, E-LF, POLA-R and BE-D
-  expect tab.texts(css(".hinted")).join("") == "INIGERD"
+  // HA-RE, TO-Y, SNO-W, N-ORTH and E-LF
+  expect tab.texts(css(".hinted")).join("") == "REYWNE"
 }
 
 test "once she has won, the hint key gives nothing away" {

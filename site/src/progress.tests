@@ -1,6 +1,6 @@
 import json
 import test_tabs { BrowserTab, css, open_blank_tab, wait }
-import ./helpers { Board, choose, heading, open_page, steer, steps, win }
+import ./helpers { Board, choose, heading, nose, open_page, steer, steps, win }
 
 with test_tabs
 
@@ -192,4 +192,27 @@ test "nor does it put bones on the day's tile" {
   tab.visit("/")
   tab.click("Yards")
   expect tab.name_of(css(".endless .tile .bones")) == bones
+}
+
+test "nothing from the old yard 18 shows in the new one, and yard 17 keeps its score" {
+  set_time_limit(120s)
+  tab = open_blank_tab()
+  tab.store(:local, "scores", `{"best":{"17":{"steps":41,"par":41},"18":{"steps":41,"par":41}}}`)
+
+  // This walk and this plan would be legal in either yard.
+  tab.store(:local, "walks", `{"yard":"18","route":"LU"}`)
+  tab.store(:local, "plans", `{"yard":"18","route":"1,4,7,R"}`)
+  tab.visit("/?yard=18")
+  expect steps(tab) == "0" and nose(tab) == "column 3, row 8." and tab.count(css("#best")) == 0
+  tab.click("Yards")
+  expect tab.texts(css(".done .title")) == ["Nearly Home"]
+  expect tab.texts(css("#total")) == ["3 of 54 bones"]
+  tab.visit("/?yard=17")
+  expect tab.texts(css("#best")) == ["41"]
+
+  tab.visit("/?yard=18")
+  steer(tab, "LUUURRRDRDDRRRUUUUULUULLLLDDLLLDDRRURDRD")
+  tab.reload()
+  tab.click("Yards")
+  expect tab.texts(css("#best")) == ["40"] and tab.texts(css("#total")) == ["6 of 54 bones"]
 }

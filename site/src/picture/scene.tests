@@ -2,6 +2,7 @@
 // first learn each letter's shape from a toy block, and then look for those shapes elsewhere.
 import test_tabs { BrowserTab, css, wait }
 import ../helpers { Board, open_page, open_with_plan, put, steer }
+import ../rules/choice { Choice }
 import ../rules/ground { Ground }
 import ../rules/helpers as rules_helpers { route_of, walked }
 import ../rules/levels { levels }
@@ -51,9 +52,12 @@ fn walk_in(number: Int, route: Str) -> Walk {
   walked(levels[number - 1].sweater, levels[number - 1].sketch, route_of(route))
 }
 
-fn open_yard(number: Int) -> Board {
-  ground = walk_in(number, "").yard.ground
-  tab = open_page("/?yard={number}")
+fn ground_of(id: Str) -> Ground {
+  (Choice.parse(id) else panic("there's no such yard")).open().puzzle.start().yard.ground
+}
+
+fn open_yard(id: Str) -> Board {
+  (ground, tab) = (ground_of(id), open_page("/?yard={id}"))
 
   // Letters are placed by whole pixels, so small pixels keep the shapes lined up.
   tab.resize(1280, 800, pixel_ratio: 2.5)
@@ -66,8 +70,8 @@ fn block_face(spot: Spot) -> Point { center_of(spot) - point(0.0, 6.0) }
 // The blocks of these three yards have all the letters of the last yard, and a few more.
 fn learn_alphabet() -> Alphabet {
   var shapes = List<(Char, Shape)>()
-  for number in [5, 8, 18] {
-    (board, ground) = (open_yard(number), walk_in(number, "").yard.ground)
+  for id in ["8", "18", "2027-01-09"] {
+    (board, ground) = (open_yard(id), ground_of(id))
     for spot in ground.spots() {
       if ground.at(spot) is :block(letter) and not shapes.any(known => known.0 == letter) {
         shapes.push((letter, shape_at(board, block_face(spot), 52.0)))
@@ -89,34 +93,33 @@ fn Alphabet.read_sweater(self, board: Board, walk: Walk) -> Text {
 test "the canvas shows the right letter on each segment, in each hinted gap and on each block" {
   set_time_limit(120s)
   alphabet = learn_alphabet()
-  board = open_yard(18)
+  board = open_yard("18")
   start = walk_in(18, "")
-  expect alphabet.read_sweater(board, start) == "GINGERBREAD"
+  expect alphabet.read_sweater(board, start) == "WINTERBERRY"
 
   ground = start.yard.ground
   blocks = ground.spots().filter(spot => ground.at(spot) is :block(_))
-  expect blocks.map(spot => alphabet.read(board, block_face(spot), 52.0)).join("")
-    == "ROBLFLPOLAOBE"
+  expect blocks.map(spot => alphabet.read(board, block_face(spot), 52.0)).join("") == "HTAOSNORTHLF"
 
   gaps = ground.spots().filter(spot => ground.at(spot) == :gap)
   board.tab.click("Hint")
   wait(200ms)
-  expect gaps.map(gap => alphabet.read(board, center_of(gap), 52.0)).join("") == "INGERD"
+  expect gaps.map(gap => alphabet.read(board, center_of(gap), 52.0)).join("") == "RYENEW"
 
   // Six of her letters are now lying in gaps, where they're drawn in another way.
-  route = "UULUURUURRRDRRDDDLLLDLDRRRRRULUUUULUULLDL"
+  route = "LUUURRRDRDDRRRUUUUULUULLLLDDLLLDDRRURDRD"
   steer(board.tab, route)
   wait(3s)
-  expect alphabet.read_sweater(board, walk_in(18, route)) == "GINGERBREAD"
+  expect alphabet.read_sweater(board, walk_in(18, route)) == "WINTERBERRY"
 
   // While planning, the gaps lose her letters and the hint's, and show only the plan's.
   for key in ["z", "p"] { board.tab.press(key) }
-  put(board.tab, 6, 5, 1)
-  steer(board.tab, "RDD")
+  put(board.tab, 6, 3, 3)
+  steer(board.tab, "DDR")
   wait(200ms)
-  expect gaps.map(gap => alphabet.read(board, center_of(gap), 48.0)).join("") == "RB????"
-  on_snow = [Spot { x: 5, y: 1 }, Spot { x: 5, y: 2 }]
-  expect on_snow.map(spot => alphabet.read(board, center_of(spot), 48.0)) == ["R", "E"]
+  expect gaps.map(gap => alphabet.read(board, center_of(gap), 48.0)).join("") == "?R??E?"
+  on_snow = [Spot { x: 2, y: 3 }, Spot { x: 3, y: 4 }]
+  expect on_snow.map(spot => alphabet.read(board, center_of(spot), 48.0)) == ["B", "R"]
 }
 
 // The squares that have a plan's gray ink across their middles, each as its column and row.

@@ -16,6 +16,7 @@ pub table DogSize | label: Str | width: Size | height: Size | words: Int | scene
   longest         | "Longest"  | 9           | 8            | 4          | 7
 }
 
+// GINGER and GINGERSNAP are always passed over as rude. Taking them out would change other yards.
 table sweaters(size: DogSize) -> Str {
   :long    => "WADDLE COOKIE PEANUT NOODLE MITTEN WINTER FROSTY PICKLE TOASTY GINGER WAFFLE BUTTON"
   :longer  => "SNOWBALL DOGHOUSE SAUSAGES BISCUITS CARDIGAN FIRESIDE MARZIPAN CHESTNUT PULLOVER"

@@ -53,14 +53,18 @@ pub fn Choice.open(self) -> Opened {
   Opened { edition: Edition { choice: self, passed_over }, puzzle }
 }
 
-// A numbered yard is never replaced, so it needn't be solved just to look up its score.
+// A numbered yard is replaced by hand, so it needn't be solved just to look up its score.
 pub fn Choice.edition(self) -> Edition {
-  if self is :numbered(_) { Edition { choice: self, passed_over: 0 } } else { @open().edition }
+  :numbered(number) = self else return @open().edition
+  Edition { choice: self, passed_over: levels[number - 1].replaces }
 }
 
 fn Choice.build(self) -> Built {
   match self {
-    :numbered(number) => Built { puzzle: levels[number - 1].puzzle(), passed_over: 0 }
+    :numbered(number) => {
+      level = levels[number - 1]
+      Built { puzzle: level.puzzle(), passed_over: level.replaces }
+    }
     // The days' seeds lie above the others, so that no fresh yard gives away a day's.
     :daily(date) => builder.build(:longer, seed_count * 10 + date.day_number())
     :fresh(size, seed) => builder.build(size, seed)

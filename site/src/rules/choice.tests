@@ -90,12 +90,16 @@ fn fingerprint(ids: [Text]) -> Text {
   codec.hex(sha256.sha256(ids.map(id => portrait(id)).join("\n"))[..6])
 }
 
-// These two of the sample were replaced, and their new yards are pinned further down.
-const were_rude: List<Text> = ["2027-08-24", "longer-65536"]
+// These of the sample were replaced, and their new yards are pinned further down.
+const were_rude: List<Text> = [
+  "2027-08-24", "longer-65536", "long-500000", "longest-0", "longest-3", "longest-4821",
+]
 
 test "so do the numbered yards, and a spread of dates and seeds" {
   set_time_limit(120s)
-  expect fingerprint(List.filled_by(18, i => "{i + 1}")) == "26d3bd14044f"
+  expect fingerprint(List.filled_by(17, i => "{i + 1}")) == "b7694e891ea3"
+  expect portrait("long-7").starts_with("PICKLE in 11\n")
+  expect portrait("2027-07-21").starts_with("CHESTNUT in 20\n")
 
   new_year = Date.parse("2027-01-01") else panic("not a date")
   dates = List.filled_by(24, i => "{new_year.plus_days(i * 47) else panic("out of range")}")
@@ -106,7 +110,7 @@ test "so do the numbered yards, and a spread of dates and seeds" {
   seeds = [0, 1, 2, 3, 255, 4821, 65_536, 123_456, 500_000, 999_999]
   links = DogSize.all.map(size => seeds.map(seed => "{size.name}-{seed}"))
   expect links.map(ids => fingerprint(ids.filter(id => not were_rude.has(id))))
-    == ["9679e6731f10", "1644e5550f63", "68bb4b5692a8"]
+    == ["6a5a044b309d", "1644e5550f63", "67cfe4cd7245"]
 }
 
 // Each of these routes once showed its word.
@@ -128,13 +132,31 @@ test "the routes that showed rude words no longer do" {
   expect not walk.yard.lines.map(line => spelling(walk, line)).has(word)
 }
 
+// These had a listed word on the sweater or the blocks. Each has the edition that it opens now.
+const printed_on: List<(Text, Int)> = [
+  ("18", 1), ("2027-08-24", 2), ("2027-09-06", 1), ("long-17", 1), ("long-500000", 1),
+  ("longest-0", 3), ("longest-3", 1), ("longest-7", 1), ("longest-377", 1), ("longest-4821", 2),
+]
+
+fn key_of(id: Str) -> Text {
+  (Choice.parse(id) else panic("there's no such yard")).edition().key()
+}
+
 test "a replaced yard has the same size, and is the same for everyone" {
-  ids = rude_routes.map(((id, _, _)) => id) + were_rude
-  expect fingerprint(ids) == "0c4b22a6ace8"
-  for id in ids {
+  set_time_limit(120s)
+  for_a_pose = rude_routes.map(((id, _, _)) => id) + ["longer-65536"]
+  expect fingerprint(for_a_pose) == "d1af78c2a2cd"
+  expect printed_on.map(((id, _)) => key_of(id)) == printed_on.map(((id, count)) => "{id}/{count}")
+  expect fingerprint(printed_on.map(((id, _)) => id)) == "7d0a6009b28b"
+  for id in for_a_pose + printed_on.map(((id, _)) => id) {
     yard = (Choice.parse(id) else panic("there's no such yard")).open().puzzle.start().yard
     size = (yard.ground.width(), yard.ground.height(), yard.lines.size)
-    expect size == if id.starts_with("longest") { (9, 8, 4) } else { (8, 7, 3) }
+    expect size == match id.cut('-').0 {
+      "18" => (9, 8, 5)
+      "longest" => (9, 8, 4)
+      "long" => (7, 6, 2)
+      else => (8, 7, 3)
+    }
   }
 }
 
@@ -182,15 +204,24 @@ test "nor has a fresh yard of any size" (size: DogSize, seed: Seed) {
   expect listed_words_on(Choice.fresh(size, seed).id()) == []
 }
 
-// These are the days on which a search of the first yard's every pose found a listed word.
+// These are the days on which a search of the first yard's every pose found a listed word, and
+// September 6, whose blocks had one.
 test "in 2027, only the days that could show a rude word have new yards and new keys" {
   set_time_limit(120s)
   new_year = Date.parse("2027-01-01") else panic("not a date")
   days = List.filled_by(365, i => Choice.daily(new_year.plus_days(i) else panic("out of range")))
   replaced = days.filter(day => day.edition().key() != day.id())
   expect replaced.map(day => day.id().replace("2027-", "")).join(" ")
-    == "01-05 03-13 03-19 03-21 03-30 04-02 05-17 05-25 07-05 07-23 08-11 08-24 10-06 10-08 10-25 "
-      + "11-12 12-03 12-05"
+    == "01-05 03-13 03-19 03-21 03-30 04-02 05-17 05-25 07-05 07-23 08-11 08-24 09-06 10-06 10-08 "
+      + "10-25 11-12 12-03 12-05"
+}
+
+test "checking the sweaters and the blocks changed just two of 2027's days" {
+  set_time_limit(120s)
+  new_year = Date.parse("2027-01-01") else panic("not a date")
+  days = List.filled_by(365, i => "{new_year.plus_days(i) else panic("out of range")}")
+  expect fingerprint(days.filter(day => day != "2027-08-24" and day != "2027-09-06"))
+    == "c7488166417c"
 }
 
 test "a yard's scores are looked up under the edition that it opens with" {

@@ -3,7 +3,9 @@ import ./puzzle { Puzzle }
 import ./rudeness { is_polite, might_be_rude }
 import ./sketch { read_yard }
 
-pub data Level { title: Text, tip: Text? = none, sweater: Text, sketch: Text }
+// `replaces` counts the yards that had this number before. Add one whenever the sweater or the
+// sketch changes, so that what was saved in the old yard doesn't show in the new one.
+pub data Level { title: Text, tip: Text? = none, sweater: Text, sketch: Text, replaces: Int = 0 }
 
 // The tests open every level, so a mistake in one is caught before anybody plays it.
 pub fn Level.puzzle(self) -> Puzzle {
@@ -240,16 +242,17 @@ pub const levels: List<Level> = [
   },
   Level {
     title: "The North Pole",
-    sweater: "GINGERBREAD",
+    sweater: "WINTERBERRY",
     sketch: """
-      .ROB__...
-      ...._._LF
-      .#..L...v
-      ...POLA_v
-      8.#.O.8.v
-      ........v
-      #....BE_v
+      H.T......
+      A.O.S8..#
+      _._.N...v
+      _.._ORTHv
+      .._._..#v
+      ..L8...#v
+      ..F.8..#v
       ..@<<<<<<
       """,
+    replaces: 1,
   },
 ]

@@ -1,6 +1,7 @@
 // Keeps rude words out of the yards, since her letters can spell anything as they slide by.
+import ./grid { Spot }
 import ./ground { Ground }
-import ./lines { Line, is_whole_run }
+import ./lines { Heading, Line, is_whole_run }
 import ./plan { Plan }
 import ./plan_spelling
 import ./spelling { letter_at }
@@ -99,7 +100,38 @@ pub fn might_be_rude(yard: Yard) -> Bool {
     could_spell_what_is_planned(plan, line, word)
   }
 
-  yard.lines.any(line => words.rude.any(word => could_spell(yard, line, word)))
+  is_rude_sweater(yard.sweater)
+    or has_rude_blocks(yard.ground)
+    or yard.lines.any(line => words.rude.any(word => could_spell(yard, line, word)))
+}
+
+fn is_rude_sweater(sweater: [Char]) -> Bool {
+  claim result == not sweater_is_polite(sweater)
+
+  words.rude.any(word => {
+    any at in 0..=sweater.size - word.size {
+      letters = sweater[at..at + word.size]
+      letters == word or letters.reversed() == word
+    }
+  })
+}
+
+fn has_rude_blocks(ground: Ground) -> Bool {
+  claim result == not blocks_are_polite(ground)
+
+  any y, row in ground.rows {
+    any x in 0..row.size {
+      words.rude.any(word => {
+        blocks_spell(ground, Spot { x, y }, :across, word)
+          or blocks_spell(ground, Spot { x, y }, :down, word)
+      })
+    }
+  }
+}
+
+fn blocks_spell(ground: Ground, start: Spot, heading: Heading, word: [Char]) -> Bool {
+  line = Line { start, heading, size: word.size }
+  every i, letter in word { ground.at(line.spot(i)) == :block(letter) }
 }
 
 // The blocks have to match, and each two gaps need segments that could lie in them together.

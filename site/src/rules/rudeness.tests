@@ -10,7 +10,7 @@ test "a yard is suspect if her letters would spell a listed word, across or down
   expect might_be_rude(read_yard("XC", "_.. R.. A.. P.. @<<"))
 }
 
-test "a listed word is no matter as part of a longer one" {
+test "a listed word that her letters finish is no matter as part of a longer one" {
   expect not is_suspect("XXCXX", "S_RAP") and not is_suspect("XXSXX", "BAS_")
 }
 
@@ -28,4 +28,18 @@ test "a yard is suspect even if only a plan that she can't reach would spell the
   yard = read_yard("XC", "_RAP #### .@<<")
   expect plan_spelling.letters_of(planned(yard, 2, 1, 1, ""), yard.lines[0]) == "CRAP"
   expect might_be_rude(yard)
+}
+
+test "a yard is suspect if a listed word is anywhere in its sweater, read either way" {
+  for sweater in ["NIGXX", "XNIGX", "XXNIG", "GINXX", "XXGIN", "WHORE", "EROHW"] {
+    expect (sweater, is_suspect(sweater, "D_Z")) == (sweater, true)
+  }
+
+  expect not is_suspect("NIXGX", "D_Z") and not is_suspect("IGXXN", "D_Z")
+}
+
+test "so it is if one is in an unbroken run of its blocks, across or down" {
+  expect ["_RAPE", "B_ASS", "ABO__", "_LASSO"].all(word => is_suspect("XXXXX", word))
+  expect might_be_rude(read_yard("XX", "..._ ...A ...S @<<S"))
+  expect not is_suspect("XXXXX", "AS_S") and not is_suspect("XXXXX", "_SSA")
 }
