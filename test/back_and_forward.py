@@ -1,7 +1,11 @@
 #!/usr/bin/env -S python3 -B
 """Back and Forward, in a browser that keeps the pages it has left just as they were."""
+import random
+
 from support.chromium import open_browser
 
+HAS_WON = "!document.querySelector('.words li:not(.is-word)')"
+NOSE = "document.querySelector('#yard').ariaLabel.split('.')[1]"
 STEPS = "document.querySelector('#steps').textContent"
 PLAN = "document.querySelector('#yard').ariaLabel.split('tail end is in ')[1] ?? 'no plan'"
 
@@ -42,6 +46,52 @@ def back_twice_to_the_same_yard(browser):
     tab.expect(f"[{STEPS}, {PLAN}]", ["8", "column 1, row 3."])
 
 
+def view_of(tab):
+    yard, steps, nose, plan = tab.run(f"[location.search, {STEPS}, {NOSE}, {PLAN}]")
+    return yard, {"walk": (steps, nose), "plan": plan}
+
+
+def any_history(browser, seed):
+    """However two tabs wander, Back and Forward show what was last done in that yard."""
+    rng = random.Random(seed)
+    tabs = [browser.open_tab("/?yard=1"), browser.open_tab("/?yard=3")]
+    last_saved = dict(view_of(tab) for tab in tabs)
+    starts = {yard: view["walk"] for yard, view in last_saved.items()}
+    for turn in range(60):
+        tab = rng.choices(tabs, weights=[3, 1])[0]
+        distances = tab.distances_in_history()
+        move = rng.choices(["load", "list", "history"], weights=[1, 1, 3 if distances else 0])[0]
+        stored = tab.run("({ ...localStorage })")
+        if move == "load":
+            tab.visit(rng.choice(["/?yard=1", "/?yard=3"]))
+        elif move == "list":
+            tab.click("[aria-label=Yards]")
+            tab.click(f".tile:nth-child({3 if view_of(tab)[0] == '?yard=1' else 1})")
+        else:
+            tab.go(rng.choice(distances))
+
+        yard, before = view_of(tab)
+        assert before == last_saved[yard], (seed, turn, move, yard, before, last_saved[yard])
+        assert tab.run("({ ...localStorage })") == stored, (seed, turn, move)
+
+        keys = rng.choices("wasdzr", weights=[6, 3, 3, 4, 2, 1], k=2)
+        for presses in [keys[:1], ["p", "Enter", "p"], ["p", keys[1], "p"], keys[1:]]:
+            if tab.run(HAS_WON):
+                break
+            tab.press(*presses)
+            _, after = view_of(tab)
+            last_saved[yard].update({part: after[part] for part in after if after[part] != before[part]})
+            before = after
+
+        # A yard that's left won opens at its start.
+        if tab.run(HAS_WON):
+            last_saved[yard]["walk"] = starts[yard]
+
+
 for test in [the_bare_address_twice, back_twice_to_the_same_yard]:
     with open_browser() as browser:
         test(browser)
+
+for seed in range(2):
+    with open_browser() as browser:
+        any_history(browser, seed)

@@ -192,3 +192,27 @@ test "a reload or another yard forgets the dropped walk" {
   tab.press("z")
   expect steps(tab) == "0"
 }
+
+test "Back within one page brings up what was last saved, even if this page never heard of it" {
+  set_time_limit(120s)
+  is_heard = each(true, false)
+  tab = open_page("/?yard=3")
+  steer(tab, "UR")
+  choose(tab, "Two at Once")
+
+  // A page that's frozen doesn't hear what another saves.
+  tab.store(:local, "walks", `{"yard":"3","route":"URRRUU"}`, is_heard: is_heard)
+  tab.store(:local, "plans", `{"yard":"3","route":"0,2,2,LL"}`, is_heard: is_heard)
+  tab.back()
+  expect place(tab) == "{after_six} The plan’s tail end is in column 1, row 3."
+}
+
+test "if the browser can't save, Back still brings up the walk that this page had" {
+  tab = open_page("/?yard=3")
+  steer(tab, "UR")
+  tab.set_storage_full(true)
+  steer(tab, "RRUU")
+  choose(tab, "Two at Once")
+  tab.back()
+  expect place(tab) == after_six
+}

@@ -126,6 +126,13 @@ class Tab:
         self.expect("!window.wasLeft && !!document.querySelector('#steps') && location.search != ''")
         self.settle()
 
+    def distances_in_history(self):
+        """The distances that `go` can take, up to three pages away."""
+        history = self.send("Page.getNavigationHistory")
+        found = [i - history["currentIndex"] for i, entry in enumerate(history["entries"])
+                 if entry["url"] != "about:blank"]
+        return [distance for distance in found if 1 <= abs(distance) <= 3]
+
     def go(self, distance):
         """Goes Back, by a negative distance, or Forward."""
         history = self.send("Page.getNavigationHistory")
@@ -133,6 +140,10 @@ class Tab:
         left = self.run("navigation.currentEntry.key")
         self.send("Page.navigateToHistoryEntry", entryId=entry["id"])
         self.expect(f"navigation.currentEntry.key != '{left}' && !!document.querySelector('#steps')")
+        self.settle()
+
+    def click(self, selector):
+        self.run(f"document.querySelector({selector!r}).click()")
         self.settle()
 
     def press(self, *keys):
