@@ -1,4 +1,5 @@
 // The address says which yard is open, so that Back, a reload and a shared link all work.
+import browser
 import router
 import widgets/toasts
 import ./controls
@@ -20,6 +21,13 @@ pub task follow_address {
   if id is not none { toasts.show("There’s no such yard, so here’s another.") }
   controls.open(progress.first_unfinished())
   router.replace("?yard={game.choice.id()}")
+}
+
+// Back and Forward may stay in one yard, or bring back a page that the browser kept just as it was
+// left. Either way, another page may have saved a newer walk or plan meanwhile.
+pub fn follow_history() {
+  window.on_popstate(_ => controls.resume())
+  window.on_pageshow(event => if event.persisted { controls.resume() })
 }
 
 pub fn go_to(choice: Choice) {

@@ -2,6 +2,7 @@ import browser
 import icons { Icon }
 import widgets/toasts
 import widgets/tooltips
+import ./address
 import ./clicks
 import ./game
 import ./help { Help }
@@ -29,7 +30,14 @@ type Popup = yards | help
 var popup: Popup? = none
 
 view Page() {
-  <div class="page" on.mount={clicks.drop_strays(element)} on.keydown={keys.press(event)}>
+  <div
+    class="page"
+    on.mount={
+      clicks.drop_strays(element)
+      address.follow_history()
+    }
+    on.keydown={keys.press(event)}
+  >
     <Banner/>
     <main><Stage/><Panel/></main>
     if @popup == :yards { <YardList on.close={@popup = none}/> }

@@ -1,6 +1,7 @@
 // The controls steer her, or while planning they draw instead. The words follow suit.
 import ./game
 import ./planning
+import ./progress
 import ./rules/choice { Choice }
 import ./rules/grid { Direction, Spot }
 import ./rules/lines { Line }
@@ -46,7 +47,15 @@ pub fn letters_of(line: Line) -> Text {
 // Choosing the yard that's already open leaves everything as it is.
 pub fn open(chosen: Choice) {
   if chosen == game.choice { return }
+  progress.read_again()
   game.open(chosen)
+  planning.open()
+}
+
+// Takes up the open yard as it was last saved, just as a reload would.
+pub fn resume() {
+  progress.read_again()
+  game.resume()
   planning.open()
 }
 

@@ -36,6 +36,10 @@ pub live score = Score { steps: @walk.steps(), par: @puzzle.par() }
 
 pub fn open(chosen: Choice) {
   @opened = chosen.open()
+  resume()
+}
+
+pub fn resume() {
   @walk = progress.walk_in(@opened)
   @dropped = none
   @hint = none

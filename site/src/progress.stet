@@ -23,6 +23,13 @@ live saved_plans =
 pub live numbered_yards = List.filled_by(levels.size, i => Choice.numbered(LevelNumber(i + 1)))
 pub live total_bones = @numbered_yards.sum(choice => bones_in(choice.edition()))
 
+// A page that was frozen hears of other pages' saves late, or not at all.
+pub fn read_again() {
+  @saved.read_again()
+  @saved_walks.read_again()
+  @saved_plans.read_again()
+}
+
 pub fn best_in(edition: Edition) -> Score? { @saved.value.best.get(edition.key()) }
 pub fn bones_in(edition: Edition) -> Int { @saved.value.bones_in(edition.key()) }
 
