@@ -251,3 +251,33 @@ test "in the list, a plan's letter doesn't make a rude word with hers" {
   tab.press("z")
   expect planned_letters(tab) == "H" and spoken(tab, 3).ends_with(", plan: _HAT")
 }
+
+test "the first hint names its words, even when her wrong letters fill the gaps" {
+  tab = open_page("/?yard=1")
+  steer(tab, "URUU")
+  expect remark(tab) == "Every gap is full, but DWG isn’t a word that she knows."
+  tab.press("h")
+  expect remark(tab) == "Hint: DOG. Take another hint to see the way."
+  tab.press("h")
+  expect remark(tab) == "Follow the paw prints."
+
+  tab.visit("/?yard=2")
+  steer(tab, "URRUUUU")
+  tab.press("h")
+  expect remark(tab) == "Hint: SNOW, SLED. Take another hint to see the way."
+}
+
+test "so it does in a dead end, and beside a plan that she can never get to" {
+  set_time_limit(120s)
+  tab = open_page("/?yard=1")
+  tab.press("h")
+  steer(tab, "URRRDRUR")
+  expect remark(tab) == "Hint: DOG. Take another hint to see the way."
+  tab.press("h")
+  expect remark(tab) == "She can’t win from here. Undo 1 step."
+
+  planned = open_with_plan("5", 1, 3, 5, "ULDLU")
+  steer(planned, "UU")
+  planned.press("h")
+  expect remark(planned) == "Hint: SNORE, WAG. Take another hint to see the way."
+}
