@@ -33,6 +33,11 @@ pub fn remark_on(walk: Walk, obstacle: Obstacle?, hint: Hint?) -> Remark? {
       and not can_win_on(given.plan, given.goal.yard, walk.trail[..walk.trail.size - steps + 1])
   }
 
+  // A hint is never passed over in silence. Only a win, or her being stopped, comes before it.
+  claim if hint is not none and obstacle is none and not is_won(walk) and not walk.is_stuck() {
+    result is :dead_end(_) | :off_plan(_) | :follow_prints | :faint_letters
+  }
+
   if is_won(walk) { return :won }
   if hint is some(given) {
     steps = given.steps_to_undo(walk)
