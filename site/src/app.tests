@@ -141,3 +141,13 @@ fn expect_buttons_to_fit(tab: BrowserTab, width: Int, height: Int) {
     expect box.width >= 24.0 and box.height >= 24.0
   }
 }
+
+test "on the narrowest phone, the hint with the most words fits above the buttons" {
+  (width, height) = each((320, 568), (568, 320))
+  tab = open_page("/?yard=18")
+  tab.resize(width, height)
+  tab.press("h")
+  expect remark(tab) == "Hint: HARE, TOY, SNOW, NORTH, ELF. Take another hint to see the way."
+  expect not tab.bounding_box(css(".remark")).overlaps(tab.bounding_box(css(".controls")))
+  expect_buttons_to_fit(tab, width, height)
+}

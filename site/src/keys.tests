@@ -43,7 +43,7 @@ test "holding Enter or Space on the Hint button gives one hint too" {
   tab = open_page("/?yard=1")
   tab.focus("Hint")
   hold(tab, each("enter", "space"), 3)
-  expect tab.is_visible("The faint letters would do. Take another hint to see the way.")
+  expect tab.is_visible("Hint: DOG. Take another hint to see the way.")
 }
 
 test "a held undo key stops at step 0, and a fresh press brings back the dropped walk" {

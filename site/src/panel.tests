@@ -64,13 +64,13 @@ test "the first hint shows the letters, and the second shows the way" {
   board = Board(tab, 7, 7)
   tab.click("Hint")
   wait(200ms)
-  expect tab.texts(css(".hinted")) == ["O", "E"] and remark(tab).starts_with("The faint letters")
+  expect tab.texts(css(".hinted")) == ["O", "E"] and remark(tab).starts_with("Hint: SNOW, SLED.")
   expect board.color_at(1.5, 5.7).a == 0
   tab.press("h")
   wait(200ms)
   expect remark(tab) == "Follow the paw prints." and board.color_at(1.5, 5.7).a == 255
   steer(tab, "URRU")
-  expect remark(tab).starts_with("The faint letters")
+  expect remark(tab).starts_with("Hint: SNOW, SLED.")
   win(tab, "UUUU")
   tab.click("Next yard")
   expect tab.count(css(".hinted")) == 0
@@ -116,7 +116,7 @@ test "a hint in a dead end says how far to undo" {
   tab.click("Undo")
   expect remark(tab) == "She can’t win from here. Undo 1 step."
   tab.click("Undo")
-  expect remark(tab).starts_with("The faint letters")
+  expect remark(tab).starts_with("Hint: DOG.")
 }
 
 test "one tap too many does nothing, and undoing a win at once brings no victory card" {
@@ -164,7 +164,7 @@ test "holding H gives one hint, and pressing it again gives the next" {
   board = Board(tab, 7, 5)
   hold(tab, "h", 3)
   wait(200ms)
-  expect tab.texts(css(".hinted")) == ["O"] and remark(tab).starts_with("The faint letters")
+  expect tab.texts(css(".hinted")) == ["O"] and remark(tab).starts_with("Hint: DOG.")
   expect board.color_at(1.5, 3.7).a == 0
   tab.press("h")
   wait(200ms)

@@ -13,8 +13,8 @@ pub fn wording_of(remark: Remark) -> Text {
     :boxed_in => "She’s boxed in! Undo a step, or start over."
     :blocked(obstacle) => complaint_about(obstacle)
     :follow_prints => "Follow the paw prints."
+    :hinted_words(words) => "Hint: {words.join(", ")}. Take another hint to see the way."
     :unknown_word(letters) => "Every gap is full, but {letters} isn’t a word that she knows."
-    :faint_letters => "The faint letters would do. Take another hint to see the way."
   }
 }
 

@@ -3,6 +3,7 @@ import ./hint { Hint }
 import ./solver { can_win_on }
 import ./spelling { can_win, is_won, spelling, verdict }
 import ./walk { Obstacle, Walk, stuck_is_the_end }
+import ./words { is_built_in }
 
 pub type Remark =
   | won
@@ -11,8 +12,8 @@ pub type Remark =
   | boxed_in
   | blocked(Obstacle)
   | follow_prints
+  | hinted_words(List<Text>)
   | unknown_word(Text)
-  | faint_letters
 
 // Returns none if there's nothing to remark on.
 pub fn remark_on(walk: Walk, obstacle: Obstacle?, hint: Hint?) -> Remark? {
@@ -35,7 +36,16 @@ pub fn remark_on(walk: Walk, obstacle: Obstacle?, hint: Hint?) -> Remark? {
 
   // A hint is never passed over in silence. Only a win, or her being stopped, comes before it.
   claim if hint is not none and obstacle is none and not is_won(walk) and not walk.is_stuck() {
-    result is :dead_end(_) | :off_plan(_) | :follow_prints | :faint_letters
+    result is :dead_end(_) | :off_plan(_) | :follow_prints | :hinted_words(_)
+  }
+
+  // It names the words of the hint's win, in the yard's order, and they're all in her book.
+  claim if result is :hinted_words(named) {
+    hint is some(given)
+      and named.size == given.goal.yard.lines.size
+      and (every i, line in given.goal.yard.lines {
+        named[i] == spelling(given.goal, line) and is_built_in(named[i])
+      })
   }
 
   if is_won(walk) { return :won }
@@ -57,9 +67,12 @@ pub fn remark_on(walk: Walk, obstacle: Obstacle?, hint: Hint?) -> Remark? {
   }
 
   if obstacle is some(thing) { return :blocked(thing) }
-  if hint is some(given) and not given.prints(walk).is_empty() { return :follow_prints }
-  if unknown_word(walk) is some(letters) { return :unknown_word(letters) }
-  if hint is none { none } else { :faint_letters }
+  if hint is some(given) {
+    if not given.prints(walk).is_empty() { return :follow_prints }
+    return :hinted_words(given.goal.yard.lines.map(line => spelling(given.goal, line)))
+  }
+
+  :unknown_word(try unknown_word(walk))
 }
 
 // Until every gap is full she's still on her way, and the letters sliding by aren't worth a remark.
