@@ -1,6 +1,6 @@
 import json
-import test_tabs { BrowserTab, css }
-import ./helpers { open_page, put, remark, steer, steps, win }
+import test_tabs { BrowserTab, css, wait }
+import ./helpers { Board, open_page, put, remark, steer, steps, win }
 import ./rules/choice { Choice }
 import ./rules/scores { Score, Scores }
 
@@ -150,4 +150,25 @@ test "on the narrowest phone, the hint with the most words fits above the button
   expect remark(tab) == "Hint: HARE, TOY, SNOW, NORTH, ELF. Take another hint to see the way."
   expect not tab.bounding_box(css(".remark")).overlaps(tab.bounding_box(css(".controls")))
   expect_buttons_to_fit(tab, width, height)
+}
+
+test "in a small, wide window, the yard can be seen, and won with the arrows" {
+  set_time_limit(120s)
+  (width, height) = each((360, 330), (412, 380), (480, 320), (320, 200))
+  tab = open_page("/")
+  tab.resize(width, height)
+  for (id, columns, rows) in [("18", 9, 8), ("1", 7, 5)] {
+    tab.visit("/?yard={id}")
+    board = Board(tab, columns, rows)
+    expect board.pixel(1.0, 0.0).x - board.pixel(0.0, 0.0).x >= 18.0
+    expect not tab.overflows_horizontally(css("html, .panel"))
+  }
+
+  for direction in ["up", "right", "up", "up", "up"] {
+    tab.click("Step {direction}")
+    wait(700ms)
+  }
+
+  tab.click("Next yard")
+  expect tab.address() == "/?yard=2"
 }
