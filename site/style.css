@@ -4,6 +4,7 @@
 
 :root {
   color-scheme: light;
+  background: var(--cream);
   --cream: #fff6e3;
   --cranberry: #b92b3a;
   --pine: #1f6f5c;
@@ -17,10 +18,12 @@
   --font-heading: Rockwell, "Roboto Slab", Georgia, "DejaVu Serif", serif;
 }
 
-body { margin: 0; color: var(--ink); background: var(--cream) }
+body { margin: 0; color: var(--ink) }
 
 .page { display: grid; grid-template: auto minmax(0, 1fr) / minmax(0, 1fr); height: 100dvh }
-.page > main { display: grid; grid-template: minmax(0, 1fr) / minmax(0, 1fr) 360px }
+
+/* In 176 pixels each way, the largest yard has squares of 18. */
+.page > main { display: grid; grid-template: minmax(176px, 1fr) / minmax(176px, 1fr) minmax(0, 360px) }
 
 .banner {
   display: flex;
@@ -37,15 +40,23 @@ body { margin: 0; color: var(--ink); background: var(--cream) }
   .page > main { grid-template: minmax(240px, 1fr) auto / minmax(0, 1fr) }
 }
 
+/* The panel goes under the yard here too. A finger on the yard steers her, so the margins are for
+   scrolling by. */
+@media (orientation: landscape) and (width < 480px) {
+  .page > main { grid-template: max(176px, 100dvh - 170px) auto / minmax(0, 1fr) }
+  .stage { margin-inline: 24px }
+}
+
 @media (max-width: 620px), (max-height: 620px) {
   .banner { gap: 0; padding: 2px 6px 14px 14px }
-  .banner h1 { font-size: clamp(0.9rem, 4.2vw, 1.2rem); white-space: nowrap }
+  .banner h1 { font-size: clamp(0.9rem, 4.2vw, 1.2rem); white-space: nowrap; overflow: hidden; text-overflow: ellipsis }
   .banner button { padding-inline: 9px }
 }
 
+/* This leaves room for a scroll bar. */
 @media (max-width: 340px) {
-  .banner { padding-left: 10px }
-  .banner button { padding-inline: 7px }
+  .banner { padding-inline: 8px 2px }
+  .banner button { padding-inline: 6px }
 }
 
 .stage { position: relative; background: #47609a }

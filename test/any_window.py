@@ -11,7 +11,7 @@ SQUARE = """(box => Math.min(box.width / 9.76, box.height / 9.67))(
 # Lists what scrolls sideways, what's cut off, and what can't be brought into view.
 FAULTS = """(() => {
   const faults = [], page = document.documentElement
-  const name = it => it.ariaLabel ?? (it.className || it.textContent || it.tagName)
+  const name = it => it.ariaLabel ?? (it.matches('button') ? it.textContent : it.className || it.tagName)
   const top = document.querySelector('dialog[open]') ?? document.body
   for (const it of [page, top, ...top.querySelectorAll('.panel, .remark, .victory, button')]) {
     if (it.scrollWidth > it.clientWidth) faults.push(`${name(it)} is too wide`)

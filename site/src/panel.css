@@ -139,12 +139,18 @@ li { margin: 0 }
 }
 
 /* The height is fixed, or the yard would change size under a finger whenever the remark did. */
-@media (orientation: portrait) {
+@media (orientation: portrait), (width < 480px) {
   .panel { box-sizing: border-box; height: 270px; padding-inline: max(14px, 50% - 260px) }
 }
 
-/* On the narrowest phones, Undo and Hint have to go on sharing a row, and a title has to keep to one. */
-@media (max-width: 340px) {
+/* There's no room for all of the panel, so the buttons and the remark are kept next to the yard. */
+@media (orientation: landscape) and (width < 480px) {
+  header, .sweater { order: 2 }
+  .remark { order: 1 }
+}
+
+/* In the narrowest panels, Undo and Hint have to go on sharing a row, and a title has to keep to one. */
+@media (max-width: 340px), (orientation: landscape) and (480px <= width < 536px) {
   .panel { padding-inline: 10px }
   .arrows { grid-template-columns: 44px 44px 44px }
   .count { gap: 8px }
