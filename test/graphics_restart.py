@@ -51,5 +51,33 @@ def by_her_next_step(browser):
     expect_alike(picture_in(tab), before, "yard 12")
 
 
-with open_browser(*ACCELERATED) as browser:
-    by_her_next_step(browser)
+def whatever_is_showing(browser):
+    """One page goes through restart after restart, and each leaves the picture as it was."""
+    tab = open_yard(browser, "/?yard=1")
+    scenes = {
+        "a hint": lambda: tab.press("h", "h"),
+        "planning": lambda: tab.press("p", "Enter", "ArrowUp"),
+        "a new size": lambda: tab.resize(390, 700),
+        "another yard": lambda: (tab.click("[aria-label=Yards]"), tab.click(".tile:nth-child(18)")),
+    }
+    for scene, set_up in scenes.items():
+        set_up()
+        before = picture_in(tab)
+        restart_graphics(tab)
+        expect_alike(picture_in(tab), before, scene)
+
+
+def while_the_page_is_left(browser):
+    tab = open_yard(browser, "/?yard=12")
+    before = picture_in(tab)
+    tab.run("window.restored = false")
+    tab.visit("/?yard=1")
+    browser.send("Browser.crashGpuProcess")
+    tab.go(-1)
+    tab.expect("restored")
+    expect_alike(picture_in(tab), before, "after Back")
+
+
+for test in [by_her_next_step, whatever_is_showing, while_the_page_is_left]:
+    with open_browser(*ACCELERATED) as browser:
+        test(browser)
