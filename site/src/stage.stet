@@ -125,7 +125,12 @@ task paint_backdrop {
 
   await next_draw()
   canvas = document.element("canvas#backdrop")
-  if Brush.on(canvas, @camera) is some(brush) { draw_backdrop(brush, @camera, @yard.ground) }
+  loop {
+    if Brush.on(canvas, @camera) is some(brush) { draw_backdrop(brush, @camera, @yard.ground) }
+
+    // When the browser's graphics restart, it hands the canvas back blank.
+    _ = await canvas.next_contextrestored()
+  }
 }
 
 task animate {
