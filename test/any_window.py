@@ -47,7 +47,7 @@ SIZES += [(rng.randint(320, 900), rng.randint(200, 700)) for _ in range(40)]
 ROOMY = [(320, 568), (520, 320), (535, 340), (568, 320), (1280, 800)]
 
 
-def check_every_size(tab, scene, fits_without_scrolling=True):
+def check_every_size(tab, scene):
     for size in SIZES + ROOMY:
         tab.resize(*size)
         tab.expect("[innerWidth, innerHeight]", list(size))
@@ -55,8 +55,7 @@ def check_every_size(tab, scene, fits_without_scrolling=True):
         assert square >= 18, f"{scene} at {size}: the squares are {square} pixels wide"
         assert not faults, f"{scene} at {size}: {faults}"
         assert leaves_room or not scrolls, f"{scene} at {size}: a finger can't scroll the page"
-        if fits_without_scrolling and size in ROOMY:
-            assert not scrolls, f"{scene} at {size}: it needs scrolling"
+        assert size not in ROOMY or not scrolls, f"{scene} at {size}: it needs scrolling"
 
 
 with open_browser() as browser:

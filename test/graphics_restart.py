@@ -32,7 +32,7 @@ def expect_alike(seen, wanted, scene):
 def open_yard(browser, address):
     tab = browser.open_tab(address)
     tab.resize(800, 500)
-    tab.run("addEventListener('contextrestored', it => window.restored = it.target.id == 'yard' || restored, true)")
+    tab.run("addEventListener('contextrestored', it => restored ||= it.target.id == 'yard', true)")
     return tab
 
 
