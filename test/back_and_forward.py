@@ -7,6 +7,7 @@ from support.chromium import open_browser
 HAS_WON = "!document.querySelector('.words li:not(.is-word)')"
 NOSE = "document.querySelector('#yard').ariaLabel.split('.')[1]"
 STEPS = "document.querySelector('#steps').textContent"
+STORAGE = "({ ...localStorage })"
 PLAN = "document.querySelector('#yard').ariaLabel.split('tail end is in ')[1] ?? 'no plan'"
 
 
@@ -57,11 +58,14 @@ def any_history(browser, seed):
     tabs = [browser.open_tab("/?yard=1"), browser.open_tab("/?yard=3")]
     last_saved = dict(view_of(tab) for tab in tabs)
     starts = {yard: view["walk"] for yard, view in last_saved.items()}
+    stored = {}
     for turn in range(60):
         tab = rng.choices(tabs, weights=[3, 1])[0]
         distances = tab.distances_in_history()
         move = rng.choices(["load", "list", "history"], weights=[1, 1, 3 if distances else 0])[0]
-        stored = tab.run("({ ...localStorage })")
+
+        # One tab's save takes a moment to reach the other's process.
+        tab.expect(STORAGE, stored)
         if move == "load":
             tab.visit(rng.choice(["/?yard=1", "/?yard=3"]))
         elif move == "list":
@@ -72,7 +76,7 @@ def any_history(browser, seed):
 
         yard, before = view_of(tab)
         assert before == last_saved[yard], (seed, turn, move, yard, before, last_saved[yard])
-        assert tab.run("({ ...localStorage })") == stored, (seed, turn, move)
+        assert tab.run(STORAGE) == stored, (seed, turn, move)
 
         keys = rng.choices("wasdzr", weights=[6, 3, 3, 4, 2, 1], k=2)
         for presses in [keys[:1], ["p", "Enter", "p"], ["p", keys[1], "p"], keys[1:]]:
@@ -86,6 +90,8 @@ def any_history(browser, seed):
         # A yard that's left won opens at its start.
         if tab.run(HAS_WON):
             last_saved[yard]["walk"] = starts[yard]
+
+        stored = tab.run(STORAGE)
 
 
 for test in [the_bare_address_twice, back_twice_to_the_same_yard]:
