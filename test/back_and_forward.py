@@ -4,7 +4,9 @@ import random
 
 from support.chromium import open_browser
 
+HAS_HINT = "!!document.querySelector('.hinted')"
 HAS_WON = "!document.querySelector('.words li:not(.is-word)')"
+IS_PLANNING = "!!document.querySelector('.planning-frame')"
 NOSE = "document.querySelector('#yard').ariaLabel.split('.')[1]"
 STEPS = "document.querySelector('#steps').textContent"
 STORAGE = "({ ...localStorage })"
@@ -45,6 +47,25 @@ def back_twice_to_the_same_yard(browser):
     tab.steer("R")
     tab.reload()
     tab.expect(f"[{STEPS}, {PLAN}]", ["8", "column 1, row 3."])
+
+
+def back_forgets_what_a_reload_would(browser):
+    tab = browser.open_tab("/?yard=3")
+    tab.run("window.isFirstPage = true")
+    tab.steer("UR")
+    tab.press("r")
+    tab.steer("U")
+    tab.press("h", "p")
+    tab.expect(IS_PLANNING)
+    tab.visit("/?yard=5")
+    tab.go(-1)
+    tab.expect("window.isFirstPage")
+    tab.expect(f"[{STEPS}, {IS_PLANNING}, {HAS_HINT}]", ["1", False, False])
+
+    # The second press would bring back the dropped walk, if it hadn't been forgotten.
+    tab.press("z", "z")
+    tab.settle()
+    tab.expect(STEPS, "0")
 
 
 def view_of(tab):
@@ -94,7 +115,7 @@ def any_history(browser, seed):
         stored = tab.run(STORAGE)
 
 
-for test in [the_bare_address_twice, back_twice_to_the_same_yard]:
+for test in [the_bare_address_twice, back_twice_to_the_same_yard, back_forgets_what_a_reload_would]:
     with open_browser() as browser:
         test(browser)
 

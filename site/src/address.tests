@@ -1,6 +1,6 @@
 import random { Rng }
 import test_tabs { BrowserTab, css, wait }
-import ./helpers { heading, open_page, steer, steps, win }
+import ./helpers { heading, open_page, remark, steer, steps, win }
 
 with test_tabs
 
@@ -73,6 +73,16 @@ test "after a daily or a fresh yard comes another of the same size" {
     tab.click("Next yard")
     expect tab.address().starts_with("/?yard=longer-") and steps(tab) == "0"
   }
+}
+
+test "a fresh yard has its own heading and tip, and leads on to another of its size" {
+  tab = open_page("/?yard=long-7")
+  expect heading(tab) == "Long dog, no. 7 Fresh Snow"
+  expect remark(tab) == "Bend her so that her letters complete all the words at once."
+  win(tab, "ULUULUURRRD")
+  expect tab.texts(css(".victory p")) == ["11 steps. There’s no shorter way."]
+  tab.click("Next yard")
+  expect tab.address().starts_with("/?yard=long-") and steps(tab) == "0"
 }
 
 test "a link to no yard says so, and opens a real one" {

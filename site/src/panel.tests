@@ -281,3 +281,12 @@ test "so it does in a dead end, and beside a plan that she can never get to" {
   planned.press("h")
   expect remark(planned) == "Hint: SNORE, WAG. Take another hint to see the way."
 }
+
+test "a bump comes before a hint in the remark, until her next step" {
+  tab = open_page("/?yard=1")
+  tab.press("h")
+  steer(tab, "LUUUU")
+  expect steps(tab) == "4" and remark(tab) == "There’s a tree in the way."
+  steer(tab, "R")
+  expect remark(tab) == "Hint: DOG. Take another hint to see the way."
+}

@@ -118,6 +118,46 @@ test "a plan begins with her head, and grows toward her tail, whatever the last 
   expect remark(tab) == "The plan grows toward her tail. Her W is next."
 }
 
+test "an empty plan's remark names the chosen part, and N goes round all of them" {
+  tab = planning_in("1")
+  for part in ["head", "W", "O", "O", "F", "head"] {
+    expect remark(tab)
+      == "Begin with her {part}, or choose another part. Then click a square, or use the arrows and Place."
+    tab.press("n")
+  }
+}
+
+test "the marker passes over blocks and stops at the fence, and places nothing on a tree" {
+  tab = planning_in("1")
+  steer(tab, "UUUUU")
+  expect nose(tab).ends_with("The marker is in column 2, row 1.")
+  steer(tab, "L")
+  tab.press("enter")
+  expect remark(tab) == "There’s a tree in the way." and tail_end(tab) == "no plan"
+}
+
+test "the remark says when all of her is planned, or when the growing end has no part left" {
+  tab = planning_in("1")
+  tab.press("enter")
+  steer(tab, "URRR")
+  expect remark(tab) == "All of her is planned, but a gap has no letter."
+  for key in ["z", "e"] { tab.press(key) }
+  expect remark(tab) == "The plan has reached her head. Switch ends to add more."
+}
+
+test "undoing a plan's only part leaves it chosen, and Start over goes back to her head" {
+  tab = planning_in("1")
+  tab.press("n")
+  steer(tab, "RUU")
+  tab.press("enter")
+  expect words(tab) == ["DWG"]
+  tab.press("z")
+  expect remark(tab).starts_with("Begin with her W")
+  expect nose(tab).ends_with("The marker is in column 3, row 3.")
+  tab.press("r")
+  expect remark(tab).starts_with("Begin with her head")
+}
+
 test "the buttons alone can draw a plan" {
   set_time_limit(120s)
   tab = open_page("/?yard=1")

@@ -50,6 +50,16 @@ test "a reload keeps the bones, and starts at the first unfinished yard" {
   expect tab.name_of(css(".tile:first-child.done .bones")) == "2 of 3 bones"
 }
 
+test "the bare address opens yard 18 if only its old yard was won, and yard 1 once all are won" {
+  (last_key, opened) = each(("18", "/?yard=18"), ("18/1", "/?yard=1"))
+  keys = List.filled_by(17, i => "{i + 1}") + [last_key]
+  scores = Scores { best: Map.of(keys, key => (key, Score { steps: 50, par: 5 })) }
+  tab = open_blank_tab()
+  tab.store(:local, "scores", json.encode(scores))
+  tab.visit("/")
+  expect tab.address() == opened
+}
+
 test "a win in a daily or fresh yard is saved, for that yard and no other" {
   set_time_limit(120s)
   (id, route, neighbors) = each(
