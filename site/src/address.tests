@@ -1,6 +1,7 @@
 import random { Rng }
 import test_tabs { BrowserTab, css, wait }
-import ./helpers { heading, open_page, remark, steer, steps, win }
+import ./helpers { choose, heading, open_page, remark, steer, steps, win }
+import ./rules/helpers as rules_helpers { winning_route }
 
 with test_tabs
 
@@ -43,7 +44,7 @@ test "words from outside the everyday list win too" {
 test "fresh snow follows the last yard, and its link opens the same yard for a friend" {
   set_time_limit(120s)
   tab = open_page("/?yard=18")
-  win(tab, "LUUURRRDRDDRRRUUUUULUULLLLDDLLLDDRRURDRD")
+  win(tab, winning_route("18"))
   tab.click("Next yard")
   expect tab.address().starts_with("/?yard=longest-") and tab.count(css(".words li")) == 4
   friend = open_page(tab.address())
@@ -52,24 +53,22 @@ test "fresh snow follows the last yard, and its link opens the same yard for a f
 
 test "in a browser too, a date and a link open the yards that they always have" {
   set_time_limit(120s)
-  for (id, sweater, par, route) in [
-    ("2027-01-09", "DOGHOUSE", "16", "UUUURRRDRRULUURD"),
-    ("longest-1", "WONDERLAND", "15", "ULUURRRRURRDDLU"),
-    ("longest-7", "PEPPERMINT", "15", "LUURURURRDDDRDL"),
+  for (id, sweater, par) in [
+    ("2027-01-09", "DOGHOUSE", "16"),
+    ("longest-1", "WONDERLAND", "15"),
+    ("longest-7", "PEPPERMINT", "15"),
   ] {
     tab = open_page("/?yard={id}")
     expect tab.texts(css(".sweater li")).join("") == sweater and tab.texts(css("#par")) == [par]
-    win(tab, route)
+    win(tab, winning_route(id))
   }
 }
 
 test "after a daily or a fresh yard comes another of the same size" {
   set_time_limit(120s)
-  for (id, route) in [
-    ("2027-01-09", "UUUURRRDRRULUURD"), ("longer-4821", "LURRRRDRRUUULLDDLLUUU"),
-  ] {
+  for id in ["2027-01-09", "longer-4821"] {
     tab = open_page("/?yard={id}")
-    win(tab, route)
+    win(tab, winning_route(id))
     tab.click("Next yard")
     expect tab.address().starts_with("/?yard=longer-") and steps(tab) == "0"
   }
@@ -114,11 +113,6 @@ fn make_move(tab: BrowserTab, move: Move, edit rng: Rng) {
       tab.back()
     }
   }
-}
-
-fn choose(tab: BrowserTab, target: Str) {
-  tab.click("Yards")
-  tab.click(target)
 }
 
 test "however a player got to a yard, the address opens that yard for a stranger" {

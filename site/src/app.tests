@@ -1,7 +1,7 @@
 import json
 import test_tabs { BrowserTab, css, wait }
 import ./helpers { Board, open_page, put, remark, steer, steps, win }
-import ./rules/choice { Choice }
+import ./rules/helpers as rules_helpers { choice_of, numbered_ids }
 import ./rules/scores { Score, Scores }
 
 with test_tabs
@@ -43,7 +43,7 @@ test "on a phone, either way up, the yard and the controls are all on the screen
 }
 
 fn store_best_scores(tab: BrowserTab, ids: [Text]) {
-  keys = ids.map(id => (Choice.parse(id) else panic("there's no such yard")).edition().key())
+  keys = ids.map(id => choice_of(id).edition().key())
   scores = Scores { best: Map.of(keys, key => (key, Score { steps: 100, par: 5 })) }
   tab.store(:local, "scores", json.encode(scores))
 }
@@ -51,7 +51,7 @@ fn store_best_scores(tab: BrowserTab, ids: [Text]) {
 test "on any phone, every yard's panel fits, even with a best score beside its title" {
   set_time_limit(120s)
   (width, height) = each((320, 568), (344, 700), (360, 640), (568, 320))
-  ids = List.filled_by(18, i => "{i + 1}") + ["2027-01-09", "longest-999999"]
+  ids = numbered_ids() + ["2027-01-09", "longest-999999"]
   tab = open_page("/")
   store_best_scores(tab, ids)
   tab.resize(width, height)
@@ -73,7 +73,7 @@ test "nothing that's clicked or pressed at random breaks the page" {
 test "on a desktop, a best score makes no title wrap, and the panel needs no scrolling" {
   set_time_limit(120s)
   (width, height) = each((1280, 800), (1366, 660))
-  ids = List.filled_by(18, i => "{i + 1}") + ["2027-01-09", "longest-999999"]
+  ids = numbered_ids() + ["2027-01-09", "longest-999999"]
   tab = open_page("/")
   store_best_scores(tab, ids)
   tab.resize(width, height)

@@ -1,5 +1,5 @@
-import test_tabs { BrowserTab, css, open_blank_tab, role, wait }
-import ./helpers { Board, choose, nose, open_page, steer, steps, win }
+import test_tabs { BrowserTab, css, open_blank_tab, wait }
+import ./helpers { Board, choose, nose, open_page, steer, steps, tile, win }
 
 with test_tabs
 
@@ -16,7 +16,7 @@ test "a walk outlasts a reload and another yard, and can be undone, but a won ya
   tab.press("h")
   tab.reload()
   expect place(tab) == after_six and tab.count(css(".hinted")) == 0
-  choose(tab, "Two at Once")
+  choose(tab, tile("Two at Once"))
   expect steps(tab) == "0"
   tab.back()
   expect place(tab) == after_six
@@ -25,7 +25,7 @@ test "a walk outlasts a reload and another yard, and can be undone, but a won ya
   tab.reload()
   expect place(tab) == "5 steps, column 4, row 4."
 
-  choose(tab, "First Snow")
+  choose(tab, tile("First Snow"))
   steer(tab, "URUUU")
   tab.reload()
   expect steps(tab) == "0" and tab.texts(css("#best")) == ["5"]
@@ -39,7 +39,7 @@ test "a walk comes back by the bare address, the list and Next yard, however it 
   tab.click("Step up")
   tab.visit("/")
   expect place(tab) == "1 steps, column 2, row 4."
-  choose(tab, "Two at Once")
+  choose(tab, tile("Two at Once"))
   expect place(tab) == "3 steps, column 4, row 6."
   tab.back()
   win(tab, "RUUU")
@@ -183,7 +183,7 @@ test "a reload or another yard forgets the dropped walk" {
   if is_reload {
     tab.reload()
   } else {
-    choose(tab, "Two at Once")
+    choose(tab, tile("Two at Once"))
     expect tab.is_disabled("Undo")
     tab.back()
   }
@@ -198,7 +198,7 @@ test "Back within one page brings up what was last saved, even if this page neve
   is_heard = each(true, false)
   tab = open_page("/?yard=3")
   steer(tab, "UR")
-  choose(tab, "Two at Once")
+  choose(tab, tile("Two at Once"))
 
   // A page that's frozen doesn't hear what another saves.
   tab.store(:local, "walks", `{"yard":"3","route":"URRRUU"}`, is_heard: is_heard)
@@ -212,7 +212,7 @@ test "if the browser can't save, Back still brings up the walk that this page ha
   steer(tab, "UR")
   tab.set_storage_full(true)
   steer(tab, "RRUU")
-  choose(tab, "Two at Once")
+  choose(tab, tile("Two at Once"))
   tab.back()
   expect place(tab) == after_six
 }

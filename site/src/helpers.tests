@@ -112,7 +112,10 @@ pub fn nose(tab: BrowserTab) -> Text {
   tab.name_of(css("#yard")).replace("The yard. Her nose is in ", "")
 }
 
-pub fn choose(tab: BrowserTab, title: Str) {
+// Opens the list of yards, and clicks one of its buttons.
+pub fn choose(tab: BrowserTab, target: Str) {
   tab.click("Yards")
-  tab.click(css(".tile", showing: title))
+  tab.click(target)
 }
+
+pub fn tile(title: Str) -> Text { css(".tile", showing: title) }

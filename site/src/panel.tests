@@ -1,5 +1,6 @@
-import test_tabs { BrowserTab, css, role, wait }
+import test_tabs { BrowserTab, css, wait }
 import ./helpers { Board, hold, open_page, open_with_plan, remark, steer, steps, win }
+import ./rules/helpers as rules_helpers { winning_route }
 
 with test_tabs
 
@@ -181,7 +182,7 @@ test "all along a walk, a word's name gives its hint exactly when it shows a fai
   set_time_limit(120s)
   tab = open_page("/?yard=2027-01-09")
   tab.press("h")
-  for initial in "UUUURRRDRRULUURD".chars {
+  for initial in winning_route("2027-01-09").chars {
     steer(tab, "{initial}")
     for i, hinted in ["BODY", "GOES", "EWE"] {
       item = ".words li:nth-child({i + 1})"

@@ -1,6 +1,6 @@
 import test_tabs { BrowserTab, css, open_blank_tab, wait }
 import ./helpers {
-  Board, choose, hold, is_planning, nose, open_page, put, remark, steer, steps, win, words,
+  Board, choose, hold, is_planning, nose, open_page, put, remark, steer, steps, tile, win, words,
 }
 import ./picture/point { point }
 
@@ -198,7 +198,7 @@ test "planning is off when a yard opens, and unavailable while she has won" {
   tab = planning_in("2")
   put(tab, 0, 1, 2)
   tab.press("r")
-  choose(tab, "First Snow")
+  choose(tab, tile("First Snow"))
   expect not is_planning(tab)
   steer(tab, "URUUU")
   tab.press("p")
@@ -370,7 +370,7 @@ test "tabs that are open together keep each other's plans, and drawing goes on i
     second.press(key)
   }
 
-  choose(first, "Two at Once")
+  choose(first, tile("Two at Once"))
   expect tail_end(first) == "column 3, row 6."
   first.back()
   expect tail_end(first) == "column 3, row 4."

@@ -1,6 +1,7 @@
 import json
 import test_tabs { BrowserTab, css, open_blank_tab, wait }
-import ./helpers { Board, choose, heading, nose, open_page, steer, steps, win }
+import ./helpers { Board, choose, heading, nose, open_page, steer, steps, tile, win }
+import ./rules/helpers as rules_helpers { winning_route }
 
 with test_tabs
 
@@ -40,7 +41,7 @@ test "hints, bumps and undone steps cost nothing" {
 test "a reload keeps the bones, and starts at the first unfinished yard" {
   tab = open_page("/")
   steer(tab, in_seven)
-  choose(tab, "Round the Corner")
+  choose(tab, tile("Round the Corner"))
   steer(tab, "ULUUURUL")
   tab.visit("/")
   expect heading(tab) == "Yard 2 of 18 Two at Once"
@@ -62,12 +63,12 @@ test "the bare address opens yard 18 if only its old yard was won, and yard 1 on
 
 test "a win in a daily or fresh yard is saved, for that yard and no other" {
   set_time_limit(120s)
-  (id, route, neighbors) = each(
-    ("2027-01-09", "UUUURRRDRRULUURD", ["2027-01-10", "2028-01-09"]),
-    ("longer-4821", "LURRRRDRRUUULLDDLLUUU", ["longer-4822", "long-4821"]),
+  (id, neighbors) = each(
+    ("2027-01-09", ["2027-01-10", "2028-01-09"]),
+    ("longer-4821", ["longer-4822", "long-4821"]),
   )
 
-  tab = open_page("/?yard={id}")
+  (tab, route) = (open_page("/?yard={id}"), winning_route(id))
   steer(tab, route)
   tab.reload()
   expect steps(tab) == "0" and tab.texts(css("#best")) == ["{route.size}"]
@@ -83,7 +84,7 @@ test "a win in a daily or fresh yard is saved, for that yard and no other" {
 
 test "the day's bones show on its tile" {
   tab = open_page("/")
-  choose(tab, "Yard of the Day")
+  choose(tab, tile("Yard of the Day"))
   expect tab.address() == "/?yard=2027-03-01"
   steer(tab, "UUUURRURDRDDLDD")
   tab.reload()
@@ -128,7 +129,7 @@ test "opening the list, or choosing the yard that's open, leaves her where she i
   tab.click("Yards")
   steer(tab, "U")
   tab.press("escape")
-  choose(tab, "First Snow")
+  choose(tab, tile("First Snow"))
   expect steps(tab) == "2" and tab.count(css("dialog")) == 0
   steer(tab, "U")
   expect steps(tab) == "3"
@@ -140,18 +141,16 @@ test "the day's yard goes by the player's own date" {
   // The tests' clock says 9:00 on March 1 in UTC.
   tab.set_time_zone("Pacific/Honolulu")
   tab.visit("/")
-  choose(tab, "Yard of the Day")
+  choose(tab, tile("Yard of the Day"))
   expect tab.address() == "/?yard=2027-02-28" and tab.count(css(".words li")) == 3
 }
 
 test "fresh snow comes in the size that was asked for, and is new each time" {
   tab = open_page("/")
-  tab.click("Yards")
-  tab.click("Long")
+  choose(tab, "Long")
   first = tab.address()
   expect tab.count(css(".sweater li")) == 6 and tab.count(css(".words li")) == 2
-  tab.click("Yards")
-  tab.click("Long")
+  choose(tab, "Long")
   expect tab.address() != first
 }
 
@@ -221,7 +220,7 @@ test "nothing from the old yard 18 shows in the new one, and yard 17 keeps its s
   expect tab.texts(css("#best")) == ["41"]
 
   tab.visit("/?yard=18")
-  steer(tab, "LUUURRRDRDDRRRUUUUULUULLLLDDLLLDDRRURDRD")
+  steer(tab, winning_route("18"))
   tab.reload()
   tab.click("Yards")
   expect tab.texts(css("#best")) == ["40"] and tab.texts(css("#total")) == ["6 of 54 bones"]

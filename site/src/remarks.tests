@@ -1,5 +1,5 @@
 import ./rules/grid { Direction }
-import ./rules/helpers { start_of }
+import ./rules/helpers { hint_for, start_of }
 import ./rules/hint { Hint }
 import ./rules/remark { remark_on }
 import ./rules/spelling { is_won, spelling }
@@ -23,7 +23,7 @@ test "wherever she is, a first hint changes the remark, and then names its words
   set_time_limit(120s)
   var walk = start_of(yard)
   wander(edit walk, before)
-  hint = Hint.of(walk, Plan(walk.yard), shows_way: false) else panic("the yard can't be won")
+  hint = hint_for(walk, shows_way: false)
   expect is_won(walk) or said(walk, hint) != said(walk, none)
 
   wander(edit walk, after)

@@ -1,5 +1,5 @@
 import test_tabs { BrowserTab, css, open_blank_tab, wait }
-import ./helpers { Board, nose, open_page, put, remark, steer, steps, win, words }
+import ./helpers { Board, choose, nose, open_page, put, remark, steer, steps, tile, win, words }
 
 with test_tabs
 
@@ -191,12 +191,7 @@ test "however the squares shift under a resting mouse, it shows what it would if
   shift = each(Shift.all)
   mouse = each(point(250.0, 400.0), point(320.0, 440.0), point(560.0, 440.0))
   tab = open_page("/?yard=2")
-  if shift == :another_yard {
-    tab.click("Yards")
-    tab.click(css(".tile", showing: "First Snow"))
-  } else {
-    tab.resize(1280, 600)
-  }
+  if shift == :another_yard { choose(tab, tile("First Snow")) } else { tab.resize(1280, 600) }
 
   wait(200ms)
   tab.point_at(css("#yard"), mouse.x, mouse.y)

@@ -2,10 +2,8 @@
 // first learn each letter's shape from a toy block, and then look for those shapes elsewhere.
 import test_tabs { BrowserTab, css, wait }
 import ../helpers { Board, open_page, open_with_plan, put, steer }
-import ../rules/choice { Choice }
 import ../rules/ground { Ground }
-import ../rules/helpers as rules_helpers { route_of, walked }
-import ../rules/levels { levels }
+import ../rules/helpers as rules_helpers { after, start_in, start_of, winning_route }
 import ./point { Point }
 
 with test_tabs
@@ -48,13 +46,7 @@ fn Alphabet.read(self, board: Board, middle: Point, font_size: F64) -> Text {
   "{best.0}"
 }
 
-fn walk_in(number: Int, route: Str) -> Walk {
-  walked(levels[number - 1].sweater, levels[number - 1].sketch, route_of(route))
-}
-
-fn ground_of(id: Str) -> Ground {
-  (Choice.parse(id) else panic("there's no such yard")).open().puzzle.start().yard.ground
-}
+fn ground_of(id: Str) -> Ground { start_in(id).yard.ground }
 
 fn open_yard(id: Str) -> Board {
   (ground, tab) = (ground_of(id), open_page("/?yard={id}"))
@@ -94,7 +86,7 @@ test "the canvas shows the right letter on each segment, in each hinted gap and 
   set_time_limit(120s)
   alphabet = learn_alphabet()
   board = open_yard("18")
-  start = walk_in(18, "")
+  start = start_of(18)
   expect alphabet.read_sweater(board, start) == "WINTERBERRY"
 
   ground = start.yard.ground
@@ -107,10 +99,10 @@ test "the canvas shows the right letter on each segment, in each hinted gap and 
   expect gaps.map(gap => alphabet.read(board, center_of(gap), 52.0)).join("") == "RYENEW"
 
   // Six of her letters are now lying in gaps, where they're drawn in another way.
-  route = "LUUURRRDRDDRRRUUUUULUULLLLDDLLLDDRRURDRD"
+  route = winning_route("18")
   steer(board.tab, route)
   wait(3s)
-  expect alphabet.read_sweater(board, walk_in(18, route)) == "WINTERBERRY"
+  expect alphabet.read_sweater(board, after(start, route)) == "WINTERBERRY"
 
   // While planning, the gaps lose her letters and the hint's, and show only the plan's.
   for key in ["z", "p"] { board.tab.press(key) }

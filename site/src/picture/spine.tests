@@ -1,4 +1,4 @@
-import ../rules/helpers { walked }
+import ../rules/helpers { sketched }
 import ./point { point }
 
 // Two steps to the right, and then two down.
@@ -26,6 +26,6 @@ test "her body doesn't jump when the game takes a step that she hasn't been draw
 }
 
 test "her tail starts straight out behind her, or to the side if something's there" {
-  expect Spine(walked("AT", "C_T. @<<.", []), 2.0).behind == Spot { x: 3, y: 1 }
-  expect Spine(walked("AT", "C_T. @<<# ....", []), 2.0).behind == Spot { x: 2, y: 2 }
+  expect Spine(sketched("AT", "C_T. @<<."), 2.0).behind == Spot { x: 3, y: 1 }
+  expect Spine(sketched("AT", "C_T. @<<# ...."), 2.0).behind == Spot { x: 2, y: 2 }
 }

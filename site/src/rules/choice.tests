@@ -1,7 +1,7 @@
 import codec
 import sha256
 import ./grid { Spot }
-import ./helpers { every_spelling, route_of }
+import ./helpers { choice_of, every_spelling, numbered_ids, route_of, start_in }
 import ./spelling { spelling }
 import ./words
 import ./yard { Yard }
@@ -18,7 +18,7 @@ test "an id that names no yard is refused" {
   }
 }
 
-fn day(text: Str) -> Puzzle { (Choice.parse(text) else panic("not a date")).open().puzzle }
+fn day(text: Str) -> Puzzle { choice_of(text).open().puzzle }
 
 test "each day has its own yard" {
   expect day("2027-01-09") == day("2027-01-09") and day("2027-01-09") != day("2027-01-10")
@@ -37,7 +37,7 @@ test "ids are spelled as they were when scores were first saved" {
 
 // Gives the sweater, the par, and the yard in the marks of sketch.stet.
 fn portrait(id: Str) -> Text {
-  puzzle = (Choice.parse(id) else panic("there's no such yard")).open().puzzle
+  puzzle = choice_of(id).open().puzzle
   yard = puzzle.start().yard
   rows = List.filled_by(yard.ground.height(), y => {
     List.filled_by(yard.ground.width(), x => mark_at(yard, Spot { x, y })).join("")
@@ -127,7 +127,7 @@ const rude_routes: List<(Text, Text, Text)> = [
 
 test "the routes that showed rude words no longer do" {
   (id, route, word) = each(rude_routes)
-  var walk = (Choice.parse(id) else panic("there's no such yard")).open().puzzle.start()
+  var walk = start_in(id)
   for direction in route_of(route) { _ = walk.step(direction) }
   expect not walk.yard.lines.map(line => spelling(walk, line)).has(word)
 }
@@ -138,9 +138,7 @@ const printed_on: List<(Text, Int)> = [
   ("longest-0", 3), ("longest-3", 1), ("longest-7", 1), ("longest-377", 1), ("longest-4821", 2),
 ]
 
-fn key_of(id: Str) -> Text {
-  (Choice.parse(id) else panic("there's no such yard")).edition().key()
-}
+fn key_of(id: Str) -> Text { choice_of(id).edition().key() }
 
 test "a replaced yard has the same size, and is the same for everyone" {
   set_time_limit(120s)
@@ -149,7 +147,7 @@ test "a replaced yard has the same size, and is the same for everyone" {
   expect printed_on.map(((id, _)) => key_of(id)) == printed_on.map(((id, count)) => "{id}/{count}")
   expect fingerprint(printed_on.map(((id, _)) => id)) == "7d0a6009b28b"
   for id in for_a_pose + printed_on.map(((id, _)) => id) {
-    yard = (Choice.parse(id) else panic("there's no such yard")).open().puzzle.start().yard
+    yard = start_in(id).yard
     size = (yard.ground.width(), yard.ground.height(), yard.lines.size)
     expect size == match id.cut('-').0 {
       "18" => (9, 8, 5)
@@ -166,8 +164,8 @@ fn rude_words_in(choice: Choice) -> List<Text> {
 
 test "no pose shows a rude word in those yards, or in a numbered one" {
   set_time_limit(120s)
-  id = each(rude_routes.map(((id, _, _)) => id) + List.filled_by(18, i => "{i + 1}"))
-  expect rude_words_in(Choice.parse(id) else panic("there's no such yard")) == []
+  id = each(rude_routes.map(((id, _, _)) => id) + numbered_ids())
+  expect rude_words_in(choice_of(id)) == []
 }
 
 test "nor does any pose in a run of fresh yards" {
@@ -226,7 +224,7 @@ test "checking the sweaters and the blocks changed just two of 2027's days" {
 
 test "a yard's scores are looked up under the edition that it opens with" {
   for id in ["1", "18", "2027-01-09", "2027-12-03", "longest-738832"] {
-    choice = Choice.parse(id) else panic("there's no such yard")
+    choice = choice_of(id)
     expect choice.edition() == choice.open().edition
   }
 }

@@ -1,4 +1,6 @@
+import ./choice { Choice }
 import ./grid { Direction, Spot }
+import ./hint { Hint }
 import ./levels { levels }
 import ./plan { Plan }
 import ./sketch { read_yard }
@@ -6,14 +8,37 @@ import ./spelling { spelling }
 import ./walk { Walk }
 import ./yard { Yard }
 
-pub fn walked(sweater: Str, sketch: Str, route: [Direction]) -> Walk {
-  var walk = Walk(read_yard(sweater, sketch))
-  for direction in route { expect walk.step(direction) }
+pub fn choice_of(id: Str) -> Choice { Choice.parse(id) else panic("there's no yard {id}") }
+
+pub fn numbered_ids() -> List<Text> { List.filled_by(levels.size, i => "{i + 1}") }
+
+// Each of these wins its yard at par.
+pub table winning_route(id: Str) -> Str {
+  "18"          => "LUUURRRDRDDRRRUUUUULUULLLLDDLLLDDRRURDRD"
+  "2027-01-09"  => "UUUURRRDRRULUURD"
+  "longer-4821" => "LURRRRDRRUUULLDDLLUUU"
+  "longest-1"   => "ULUURRRRURRDDLU"
+  "longest-7"   => "LUURURURRDDDRDL"
+  else          => panic("no route is listed for yard {id}")
+}
+
+// The next three give her as she starts out: in a sketch, in a numbered yard, and in any yard.
+pub fn sketched(sweater: Str, sketch: Str) -> Walk { Walk(read_yard(sweater, sketch)) }
+
+pub fn start_of(number: Int) -> Walk {
+  sketched(levels[number - 1].sweater, levels[number - 1].sketch)
+}
+
+pub fn start_in(id: Str) -> Walk { choice_of(id).open().puzzle.start() }
+
+// Takes each step of the route, none of which may be blocked.
+pub fn after(take walk: Walk, route: Str) -> Walk {
+  for direction in route_of(route) { expect walk.step(direction) }
   walk
 }
 
-pub fn start_of(number: Int) -> Walk {
-  walked(levels[number - 1].sweater, levels[number - 1].sketch, [])
+pub fn hint_for(walk: Walk, plan: Plan? = none, shows_way: Bool = true) -> Hint {
+  Hint.of(walk, plan else Plan(walk.yard), shows_way: shows_way) else panic("the yard can't be won")
 }
 
 // Puts a part on a square, which is counted from 1, and grows the plan toward her tail.

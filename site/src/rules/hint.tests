@@ -1,7 +1,8 @@
 import random
-import ./choice { Choice }
 import ./grid { Direction }
-import ./helpers { every_pose, planned, route_of, start_of, walked }
+import ./helpers {
+  after, choice_of, every_pose, hint_for, numbered_ids, planned, route_of, sketched, start_of,
+}
 import ./leash
 import ./levels
 import ./puzzle { Puzzle }
@@ -14,29 +15,27 @@ const lanes = """
   @<<<..
   """
 
-fn hint_for(walk: Walk, shows_way: Bool = true) -> Hint {
-  Hint.of(walk, Plan(walk.yard), shows_way: shows_way) else panic("the yard can't be won")
-}
+fn start() -> Walk { sketched("WOF", lanes) }
 
-fn prints(hint: Hint, route: [Direction]) -> List<(Int, Int)> {
-  hint.prints(walked("WOF", lanes, route)).map(spot => (spot.x, spot.y))
+fn prints(hint: Hint, route: Str) -> List<(Int, Int)> {
+  hint.prints(after(start(), route)).map(spot => (spot.x, spot.y))
 }
 
 test "the prints are her next four squares, and go as she follows them or strays" {
-  hint = hint_for(walked("WOF", lanes, []))
-  expect prints(hint, []) == [(0, 2), (1, 2), (1, 1), (1, 0)]
-  expect prints(hint, [:up, :right]) == [(1, 1), (1, 0)]
-  expect prints(hint, [:up, :right, :up, :up]) == []
-  expect prints(hint, [:up, :right, :right]) == []
-  expect prints(hint_for(walked("WOF", lanes, []), shows_way: false), []) == []
+  hint = hint_for(start())
+  expect prints(hint, "") == [(0, 2), (1, 2), (1, 1), (1, 0)]
+  expect prints(hint, "UR") == [(1, 1), (1, 0)]
+  expect prints(hint, "URUU") == []
+  expect prints(hint, "URR") == []
+  expect prints(hint_for(start(), shows_way: false), "") == []
 }
 
 test "starting over doesn't lead her back along her own wandering" {
-  expect prints(hint_for(walked("WOF", lanes, [:up, :right, :right])), []) == []
+  expect prints(hint_for(after(start(), "URR")), "") == []
 }
 
 test "in a dead end, it counts down the steps to undo" {
-  var walk = walked("WOF", lanes, [:up, :right, :right, :right, :down, :right, :right, :up])
+  var walk = after(start(), "URRRDRRU")
   hint = hint_for(walk)
   for expected in [3, 2, 1] {
     expect hint.steps_to_undo(walk) == expected and hint.prints(walk) == []
@@ -50,7 +49,7 @@ test "in a dead end, it counts down the steps to undo" {
 fn follow_hints(edit walk: Walk, plan: Plan? = none) {
   aim = plan else Plan(walk.yard)
   for _ in 0..20 {
-    hint = Hint.of(walk, aim, shows_way: true) else panic("the yard can't be won")
+    hint = hint_for(walk, plan: aim)
     for _ in 0..hint.steps_to_undo(walk) { walk.undo() }
     for spot in hint.prints(walk) {
       expect walk.step(walk.nose().direction_to(spot) else panic("the prints have a hole"))
@@ -71,9 +70,8 @@ test "doing as the hints say wins from anywhere" (level: EarlyLevel, wandering: 
 }
 
 fn hinted_yard() -> Puzzle {
-  numbered = List.filled_by(levels.levels.size, i => "{i + 1}")
-  id = each(numbered + ["2027-01-09", "long-1", "longer-1", "longest-1"])
-  (Choice.parse(id) else panic("there's no such yard")).open().puzzle
+  id = each(numbered_ids() + ["2027-01-09", "long-1", "longer-1", "longest-1"])
+  choice_of(id).open().puzzle
 }
 
 test "in every numbered yard, and each kind of built one, the hints win at par from the start" {
@@ -94,11 +92,11 @@ test "in the same yards, they win after she has blundered about until she's stuc
 test "however long she has walked, a hint keeps every step that it can" {
   laps = each(0, 20, 200)
   wandering = "URR" + "RDLLUR".repeat(laps)
-  walk = walked("WOF", lanes, route_of(wandering))
+  walk = after(start(), wandering)
   hint = hint_for(walk)
   expect hint.steps_to_undo(walk) == 0 and not hint.prints(walk).is_empty()
 
-  cornered = walked("WOF", lanes, route_of(wandering + "RDRRU"))
+  cornered = after(start(), wandering + "RDRRU")
   expect hint_for(cornered).steps_to_undo(cornered) == 3
 }
 
@@ -122,5 +120,5 @@ test "a plan that's unfinished, or that she can't get to, makes no difference to
   var walk = start_of(5)
   for direction in route_of(each("", "URRUULDLDRRDL", "URRRRRUU")) { _ = walk.step(direction) }
   plan = planned(walk.yard, 1, 3, 5, each("ULDLU", "LDL"))
-  expect Hint.of(walk, plan, shows_way: true) == hint_for(walk)
+  expect hint_for(walk, plan: plan) == hint_for(walk)
 }

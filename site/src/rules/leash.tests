@@ -1,14 +1,14 @@
-import ./helpers { planned, walked }
+import ./helpers { planned, sketched }
 
 fn steps_to(x: Int, y: Int) -> List<Direction> {
-  steps_toward(walked("WAG", "..C_T ..... .#... .@<<<", []), Spot { x, y })
+  steps_toward(sketched("WAG", "..C_T ..... .#... .@<<<"), Spot { x, y })
 }
 
 expect steps_to(0, 3) == [:left]
 expect steps_to(0, 1) == [:left, :up, :up]
 
 test "she takes the other way round a corner if the first is blocked" {
-  walk = walked("WAG", "..C_T ..... @<<<.", [])
+  walk = sketched("WAG", "..C_T ..... @<<<.")
   expect steps_toward(walk, Spot { x: 2, y: 1 }) == [:up, :right, :right]
 }
 
@@ -37,7 +37,7 @@ fn plain_route(from: Walk, target: Spot, goes_across_first: Bool) -> List<Direct
 test "a click gets her to any square that's one turn away, and to no other" (
   wandering: List<Direction>,
 ) {
-  var walk = walked("WAG", "...... .C_T.. ...... .#..8. ...... .@<<<.", [])
+  var walk = sketched("WAG", "...... .C_T.. ...... .#..8. ...... .@<<<.")
   for direction in wandering { _ = walk.step(direction) }
   for y in -1..=6 {
     for x in -1..=6 {
@@ -50,7 +50,7 @@ test "a click gets her to any square that's one turn away, and to no other" (
 
 // Clicks with a plan that has her W in the second row, and gives its squares and any refusal.
 fn drawn_to(end: End, x: Int, y: Int) -> (List<(Int, Int)>, Refusal?) {
-  var plan = planned(walked("WAGS", "..C_T ..... .#... @<<<<", []).yard, 1, 2, 2, "")
+  var plan = planned(sketched("WAGS", "..C_T ..... .#... @<<<<").yard, 1, 2, 2, "")
   refusal = draw_toward(edit plan, end, Spot { x, y })
   (plan.spots.map(spot => (spot.x, spot.y)), refusal)
 }
@@ -59,7 +59,7 @@ test "a click grows a plan straight there or with one turn, whichever way is cle
   expect drawn_to(:tail, 3, 0) == ([(1, 1), (2, 1), (3, 1), (3, 0)], none)
   expect drawn_to(:head, 0, 1) == ([(0, 1), (1, 1)], none)
 
-  var plan = planned(walked("WAGS", "..C_T ..... .#... @<<<<", []).yard, 0, 1, 3, "")
+  var plan = planned(sketched("WAGS", "..C_T ..... .#... @<<<<").yard, 0, 1, 3, "")
   expect draw_toward(edit plan, :tail, Spot { x: 2, y: 1 }) is none
   expect plan.part(1) == Spot { x: 0, y: 1 } and plan.part(3) == Spot { x: 2, y: 1 }
 }

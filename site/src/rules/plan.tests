@@ -1,6 +1,6 @@
-import ./helpers { planned, walked }
+import ./helpers { planned, sketched }
 
-fn yard() -> Yard { walked("WAG", "..C_T ..... .#... .@<<<", []).yard }
+fn yard() -> Yard { sketched("WAG", "..C_T ..... .#... .@<<<").yard }
 fn squares(plan: Plan) -> List<(Int, Int)> { plan.spots.map(spot => (spot.x, spot.y)) }
 
 test "a plan begins with any part, on any snow or gap, even under her" {

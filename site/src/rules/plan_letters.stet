@@ -4,7 +4,7 @@ import ./grid { Spot }
 import ./hint { Hint, hints_are_polite }
 import ./lines { Line }
 import ./plan { Plan }
-import ./rudeness { is_polite, shows }
+import ./rudeness { is_polite }
 import ./spelling { is_won, letter_at }
 import ./walk { Walk }
 import ./words

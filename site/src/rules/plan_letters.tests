@@ -1,12 +1,4 @@
-import ./choice { Choice }
-import ./helpers { every_pose, planned, route_of, start_of, walked }
-
-fn after(take walk: Walk, route: Str) -> Walk {
-  for direction in route_of(route) { expect walk.step(direction) }
-  walk
-}
-
-fn hint_for(walk: Walk) -> Hint? { Hint.of(walk, Plan(walk.yard), shows_way: false) }
+import ./helpers { after, every_pose, hint_for, planned, sketched, start_in, start_of }
 
 // Each letter in the yard with its column and row, in reading order.
 fn in_view(plan: Plan, walk: Walk, hint: Hint? = none) -> Text {
@@ -57,7 +49,8 @@ test "a plan that she can never get to shows all the same" {
 test "a hint's letter takes the place of the plan's" {
   walk = start_of(6)
   plan = planned(walk.yard, 1, 4, 5, "R")
-  expect in_view(plan, walk) == "P45 E55" and in_view(plan, walk, hint: hint_for(walk)) == "E55"
+  expect in_view(plan, walk) == "P45 E55"
+    and in_view(plan, walk, hint: hint_for(walk, shows_way: false)) == "E55"
 }
 
 test "a planned head has no letter, and a win hides the rest" {
@@ -66,13 +59,11 @@ test "a planned head has no letter, and a win hides the rest" {
   expect in_view(plan, after(start_of(1), "URUUU")) == ""
 }
 
-fn chestnut_yard() -> Walk {
-  (Choice.parse("2028-08-09") else panic("there's no such yard")).open().puzzle.start()
-}
+fn chestnut_yard() -> Walk { start_in("2028-08-09") }
 
 test "a letter is held back just while it would make a rude word with hers, with a hint or without" {
   near = after(chestnut_yard(), "URRRRUUURUUR")
-  hint = if each(false, true) { hint_for(near) } else { none }
+  hint = if each(false, true) { hint_for(near, shows_way: false) } else { none }
   plan = planned(near.yard, 2, 6, 4, "R")
   expect listed(plan, near, hint: hint)[2].upper_ascii() == "EHAT"
   there = after(near, "D")
@@ -81,11 +72,12 @@ test "a letter is held back just while it would make a rude word with hers, with
 
 test "where a hint's letter is held back, a polite one of the plan's shows" {
   walk = after(chestnut_yard(), "URRRRUUURUURD")
-  expect listed(planned(walk.yard, 3, 6, 4, ""), walk, hint: hint_for(walk))[2] == "SeAT"
+  expect listed(planned(walk.yard, 3, 6, 4, ""), walk, hint: hint_for(walk, shows_way: false))[2]
+    == "SeAT"
 }
 
 test "in no pose does a planned letter make a rude word, wherever it's put" {
-  start = walked("CHXS", "....... .__AT.. ....... @<<<<..", [])
+  start = sketched("CHXS", "....... .__AT.. ....... @<<<<..")
   plan = planned(start.yard, each(1..=4), each(2, 3), 2, "")
   for walk in every_pose(start) { expect listed(plan, walk)[0].upper_ascii() != "SHAT" }
 }

@@ -1,12 +1,5 @@
 import ./grid { Direction }
-import ./helpers { every_pose, planned, route_of, start_of }
-import ./sketch { read_yard }
-
-fn after(number: Int, route: Str) -> Walk {
-  var walk = start_of(number)
-  for direction in route_of(route) { expect walk.step(direction) }
-  walk
-}
+import ./helpers { after, every_pose, planned, sketched, start_of }
 
 test "nothing is said of a plan until it completes every word" {
   expect reach_of(start_of(12), planned(start_of(12).yard, 3, 3, 1, "RDDDR")) is none
@@ -16,9 +9,9 @@ test "nothing is said of a plan until it completes every word" {
 test "she can get there now, or after undoing the fewest steps, or never" {
   fireside = planned(start_of(12).yard, 1, 3, 3, "UURDDDR")
   expect reach_of(start_of(12), fireside) == :from_here
-  expect reach_of(after(12, "UULDD"), fireside) == :after_undoing(2)
+  expect reach_of(after(start_of(12), "UULDD"), fireside) == :after_undoing(2)
 
-  (bedtime, late) = (start_of(5), after(5, "URRUULDLDRRDL"))
+  (bedtime, late) = (start_of(5), after(start_of(5), "URRUULDLDRRDL"))
   expect reach_of(bedtime, planned(bedtime.yard, 1, 3, 5, "ULDLU")) == :out_of_reach
   expect reach_of(late, planned(bedtime.yard, 1, 3, 5, "ULDLU")) == :out_of_reach
   expect reach_of(late, planned(bedtime.yard, 1, 3, 5, "LDLUU")) == :after_undoing(1)
@@ -47,7 +40,7 @@ test "it agrees with the obvious search, for any plan and from wherever she has 
   growth: List<(Bool, Direction)>,
   has_second_vowel: Bool,
 ) {
-  var walk = Walk(read_yard("AXOX", "...#. C_T.. ...#. .#... @<<<<"))
+  var walk = sketched("AXOX", "...#. C_T.. ...#. .#... @<<<<")
   for direction in wandering { _ = walk.step(direction) }
   var plan = planned(walk.yard, if has_second_vowel { 3 } else { 1 }, 2, 2, "")
   for (is_head, direction) in growth {

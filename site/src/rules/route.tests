@@ -1,13 +1,13 @@
-import ./helpers { planned, route_of, start_of, walked }
+import ./helpers { after, planned, sketched, start_of }
 
 // URUUU wins it.
 const first_snow = "....... ....... .D_G... ....... .@<<<<."
 
-fn retraced(route: Str) -> Walk? { retrace(walked("WOOF", first_snow, []).yard, route) }
+fn retraced(route: Str) -> Walk? { retrace(sketched("WOOF", first_snow).yard, route) }
 
 test "a route has an initial for each step" {
   for route in ["", "U", "LURRRRUULLLLDD"] {
-    walk = walked("WOOF", first_snow, route_of(route))
+    walk = after(sketched("WOOF", first_snow), route)
     expect write_route(walk) == route and retraced(route) == walk
   }
 }
@@ -24,7 +24,7 @@ test "so is one that wins, or that carries on past a win" {
 }
 
 test "any walk that she hasn't won comes back" (wandering: List<Direction>) {
-  var walk = walked("WOOF", first_snow, [])
+  var walk = sketched("WOOF", first_snow)
   for direction in wandering {
     _ = walk.step(direction)
     if is_won(walk) { walk.undo() }

@@ -1,3 +1,4 @@
+import ./helpers { sketched }
 import ./sketch { read_yard }
 import ./yard { Yard }
 
@@ -18,7 +19,7 @@ fn plain_steps_to_win(from: Walk) -> Int? {
 }
 
 fn steps_to_win(sweater: Str, sketch: Str) -> Int? {
-  solve(Walk(read_yard(sweater, sketch))).map(finished => finished.steps())
+  solve(sketched(sweater, sketch)).map(finished => finished.steps())
 }
 
 expect steps_to_win("WAG", "..... D_M.. .@<<<") == 3

@@ -1,6 +1,4 @@
-import ./grid { Direction }
-import ./helpers { route_of, walked }
-import ./levels { levels }
+import ./helpers { after, sketched, start_of }
 
 // She can go up through both gaps, with one segment between them.
 const ladder = """
@@ -15,7 +13,7 @@ const ladder = """
   """
 
 fn climbed(sweater: Str, steps: Size) -> Walk {
-  walked(sweater, ladder, List.filled(steps, Direction.up))
+  after(sketched(sweater, ladder), "U".repeat(steps))
 }
 
 fn readings(walk: Walk) -> List<(Text, Verdict)> {
@@ -46,22 +44,20 @@ test "any built-in words win" {
 }
 
 test "rare words win too, though no yard is built from them" {
-  lost_property = levels[8]
-  walk = walked(lost_property.sweater, lost_property.sketch, route_of("UURRRRRRDDLLLLLULLURURU"))
+  walk = after(start_of(9), "UURRRRRRDDLLLLLULLURURU")
   expect readings(walk) == [("MITE", :word), ("MOCK", :word), ("SOUSE", :word)]
   expect is_won(walk)
 }
 
 test "a word doesn't count backward, or as part of a longer run" {
-  expect readings(walked("A", "..... .C_T. ..@<.", [:up, :up])) == [("CAT", :word)]
-  expect readings(walked("A", "..... .T_C. ..@<.", [:up, :up])) == [("TAC", :nonsense)]
-  expect readings(walked("A", "..... .C_TX ..@<.", [:up, :up])) == [("CATX", :nonsense)]
+  expect readings(after(sketched("A", "..... .C_T. ..@<."), "UU")) == [("CAT", :word)]
+  expect readings(after(sketched("A", "..... .T_C. ..@<."), "UU")) == [("TAC", :nonsense)]
+  expect readings(after(sketched("A", "..... .C_TX ..@<."), "UU")) == [("CATX", :nonsense)]
 }
 
 test "a shared gap has to suit both its row and its column, which is read downward" {
   corner = "..@<< .._AT ..U.. ..B.."
-  route: List<Direction> = [:down, :left]
-  expect readings(walked("CX", corner, route)) == [("CAT", :word), ("CUB", :word)]
-  expect readings(walked("MX", corner, route)) == [("MAT", :word), ("MUB", :nonsense)]
-  expect not is_won(walked("MX", corner, route))
+  expect readings(after(sketched("CX", corner), "DL")) == [("CAT", :word), ("CUB", :word)]
+  expect readings(after(sketched("MX", corner), "DL")) == [("MAT", :word), ("MUB", :nonsense)]
+  expect not is_won(after(sketched("MX", corner), "DL"))
 }
