@@ -79,3 +79,30 @@ pub fn every_pose(start: Walk) -> List<Walk> {
 pub fn every_spelling(start: Walk) -> Set<Text> {
   Set.of(every_pose(start).flat_map(walk => walk.yard.lines.map(line => spelling(walk, line))))
 }
+
+// Gives the sweater, the par, and the yard in the marks of sketch.stet.
+pub fn portrait(id: Str) -> Text {
+  puzzle = choice_of(id).open().puzzle
+  yard = puzzle.start().yard
+  rows = List.filled_by(yard.ground.height(), y => {
+    List.filled_by(yard.ground.width(), x => mark_at(yard, Spot { x, y })).join("")
+  })
+
+  "{yard.sweater.map(letter => "{letter}").join("")} in {puzzle.par()}\n{rows.join("\n")}"
+}
+
+fn mark_at(yard: Yard, spot: Spot) -> Text {
+  if yard.start.find(spot) is some(i) {
+    ahead = yard.start.get(i + 1) else return "@"
+    return "{Char("^v<>"[Int(spot.direction_to(ahead) else panic("she's in pieces"))])}"
+  }
+
+  match yard.ground.at(spot) {
+    :snow => "."
+    :gap => "_"
+    :block(letter) => "{letter}"
+    :tree => "#"
+    :snowman => "8"
+    :fence => "|"
+  }
+}

@@ -20,8 +20,8 @@ test "the built-in words are just those in the two lists" {
 
 fn fingerprint(words: [Text]) -> Text { codec.hex(sha256.sha256(words.join(" "))[..6]) }
 
-// Any word can change which yard a link opens, even where the samples in choice.tests miss it. If
-// this fails, give the built yards new ids, and don't just paste in the new answers.
+// Any word can change which yard a link opens, even where the samples in pinned_yards.tests miss
+// it. If this fails, give the built yards new ids, and don't just paste in the new answers.
 test "the words are the ones that links and best scores were made with" {
   expect fingerprint(everyday) == "52d8eac7b8d4"
   expect fingerprint(words_in(others_text).sorted()) == "61c9ad8a4101"
