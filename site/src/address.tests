@@ -34,7 +34,7 @@ test "different words can win the same yard" {
   }
 }
 
-test "words from outside the everyday list win too" {
+test "words from outside the everyday list can win" {
   set_time_limit(120s)
   tab = open_page("/?yard=9")
   win(tab, "UURRRRRRDDLLLLLULLURURU")
@@ -51,7 +51,7 @@ test "fresh snow follows the last yard, and its link opens the same yard for a f
   expect friend.screen() == tab.screen()
 }
 
-test "in a browser too, a date and a link open the yards that they always have" {
+test "the page opens the pinned yard for a date or a link" {
   set_time_limit(120s)
   for (id, sweater, par) in [
     ("2027-01-09", "DOGHOUSE", "16"),

@@ -153,7 +153,7 @@ test "Undo at the start brings back the walk that Start over dropped, once" {
   expect steps(tab) == "0"
 }
 
-test "it's the last Start over's walk that comes back, and it's then saved again" {
+test "Undo brings back the last Start over's walk, which is then saved again" {
   tab = open_page("/?yard=3")
   for route in ["UR", six_steps] {
     steer(tab, route)

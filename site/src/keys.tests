@@ -39,7 +39,7 @@ test "a held key repeats if it steers or undoes, and otherwise acts once" {
   expect tab.is_visible("Follow the paw prints.")
 }
 
-test "holding Enter or Space on the Hint button gives one hint too" {
+test "holding Enter or Space on the Hint button gives one hint" {
   tab = open_page("/?yard=1")
   tab.focus("Hint")
   hold(tab, each("enter", "space"), 3)

@@ -268,7 +268,7 @@ test "the first hint names its words, even when her wrong letters fill the gaps"
   expect remark(tab) == "Hint: SNOW, SLED. Take another hint to see the way."
 }
 
-test "so it does in a dead end, and beside a plan that she can never get to" {
+test "a hint names its words in a dead end that it hasn't found, and beside a plan that's out of reach" {
   set_time_limit(120s)
   tab = open_page("/?yard=1")
   tab.press("h")

@@ -123,7 +123,7 @@ test "two tabs that are open together keep each other's wins" {
   expect second.texts(css("#total")) == ["6 of 54 bones"]
 }
 
-test "opening the list, or choosing the yard that's open, leaves her where she is" {
+test "opening the list of yards, or choosing the yard that's open, leaves her where she is" {
   tab = open_page("/")
   steer(tab, "UR")
   tab.click("Yards")
@@ -190,7 +190,7 @@ test "a score from a replaced yard doesn't count in its replacement, and the oth
   expect tab.texts(css("#best")) == ["16"]
 }
 
-test "nor does it put bones on the day's tile" {
+test "a score from a replaced day's yard puts no bones on the day's tile" {
   (key, bones) = each(("2027-03-13", "0 of 3 bones"), ("2027-03-13/1", "3 of 3 bones"))
   tab = open_blank_tab()
   tab.store(:local, "scores", json.encode(Scores {

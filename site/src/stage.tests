@@ -104,7 +104,7 @@ test "a second finger doesn't steer her, and an interrupted touch doesn't block 
   expect nose(tab) == "column 3, row 4."
 }
 
-test "the arrow buttons steer her too" {
+test "the arrow buttons steer her" {
   tab = open_page("/")
   for direction in ["left", "up", "right", "right", "right", "down"] {
     tab.click("Step {direction}")

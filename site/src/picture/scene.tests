@@ -191,7 +191,7 @@ test "she hides the plan's letters that she's lying on, until she leaves" {
   expect seen_in(tab, 7, 7) == "43 44 45"
 }
 
-test "a letter comes back once she has slid off its square, and shows over her tail" {
+test "a plan's letter comes back once she has slid off its square, and shows over her tail" {
   set_time_limit(120s)
   tab = open_with_plan("1", 1, 6, 5, "")
   board = Board(tab, 7, 5)

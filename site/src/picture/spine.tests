@@ -12,7 +12,7 @@ const corner: List<Spot> = [
 
 const behind = Spot { x: -1, y: 0 }
 
-test "it runs through the middles of straight squares, and cuts a corner a little" {
+test "her spine runs through the middles of straight squares, and cuts a corner a little" {
   spine = Spine { trail: corner, nose: 4.0, behind }
   expect spine.at(1.0) == point(150.0, 50.0) and spine.at(4.0) == point(250.0, 250.0)
   expect spine.at(2.0) == point(237.5, 62.5)

@@ -30,11 +30,11 @@ test "the prints are her next four squares, and go as she follows them or strays
   expect prints(hint_for(start(), shows_way: false), "") == []
 }
 
-test "starting over doesn't lead her back along her own wandering" {
+test "after Start over, the prints don't lead her back along her own wandering" {
   expect prints(hint_for(after(start(), "URR")), "") == []
 }
 
-test "in a dead end, it counts down the steps to undo" {
+test "in a dead end, a hint counts down the steps to undo" {
   var walk = after(start(), "URRRDRRU")
   hint = hint_for(walk)
   for expected in [3, 2, 1] {
@@ -82,7 +82,7 @@ test "in every numbered yard, and each kind of built one, the hints win at par f
   expect walk.steps() == puzzle.par()
 }
 
-test "in the same yards, they win after she has blundered about until she's stuck" {
+test "in every numbered yard, and each kind of built one, the hints win after she has got stuck" {
   set_time_limit(120s)
   var walk = hinted_yard().start(), rng = random.new(1)
   while not walk.is_stuck() and not is_won(walk) { _ = walk.step(Direction.all[rng.below(4)]) }

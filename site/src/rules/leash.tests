@@ -12,7 +12,7 @@ test "she takes the other way round a corner if the first is blocked" {
   expect steps_toward(walk, Spot { x: 2, y: 1 }) == [:up, :right, :right]
 }
 
-test "she stays put for her own nose, her back, a block, the woods or a square behind a tree" {
+test "she stays put for a click on her nose, her back, a block, the woods or a square behind a tree" {
   for (x, y) in [(1, 3), (3, 3), (2, 0), (-1, 3), (900, 900), (1, 1)] {
     expect steps_to(x, y) == []
   }

@@ -11,7 +11,7 @@ test "a plan begins with any part, on any snow or gap, even under her" {
   expect plan.part(2) == Spot { x: 2, y: 3 } and plan.part(1) is none and plan.part(3) is none
 }
 
-test "it grows at either end, until no part is left there" {
+test "a plan grows at either end, until no part is left there" {
   var plan = planned(yard(), 2, 4, 1, "D")
   expect plan.grow(:tail, :down) == :no_part_left
   expect plan.grow(:head, :down) == :planned
@@ -24,7 +24,7 @@ test "it grows at either end, until no part is left there" {
   expect plan.first == 0 and squares(plan) == [(3, 0), (3, 1), (2, 1), (2, 2)]
 }
 
-test "rubbing out takes the part at that end" {
+test "rubbing out takes the part at the chosen end of a plan" {
   var plan = planned(yard(), 0, 1, 1, "DRR")
   plan.rub_out(:head)
   plan.rub_out(:tail)

@@ -40,7 +40,7 @@ test "any part of her hides a letter in the yard, but only her letters do in the
   expect in_view(plan, further) == "O43" and listed(plan, further) == ["SNoW", "SLBD"]
 }
 
-test "a plan that she can never get to shows all the same" {
+test "a plan that she can never get to still shows its letters" {
   plan = planned(start_of(5).yard, 1, 3, 5, "ULDLU")
   expect in_view(plan, start_of(5)) == "R14 N24 I34 E15 T25 W35"
   expect listed(plan, after(start_of(5), "UU")) == ["SNOrW", "wAG"]
@@ -61,7 +61,7 @@ test "a planned head has no letter, and a win hides the rest" {
 
 fn chestnut_yard() -> Walk { start_in("2028-08-09") }
 
-test "a letter is held back just while it would make a rude word with hers, with a hint or without" {
+test "a plan's letter is held back just while it would be rude with hers, with a hint or without" {
   near = after(chestnut_yard(), "URRRRUUURUUR")
   hint = if each(false, true) { hint_for(near, shows_way: false) } else { none }
   plan = planned(near.yard, 2, 6, 4, "R")

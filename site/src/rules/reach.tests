@@ -6,7 +6,7 @@ test "nothing is said of a plan until it completes every word" {
   expect reach_of(start_of(12), Plan(start_of(12).yard)) is none
 }
 
-test "she can get there now, or after undoing the fewest steps, or never" {
+test "she can get to a plan now, or after undoing the fewest steps, or never" {
   fireside = planned(start_of(12).yard, 1, 3, 3, "UURDDDR")
   expect reach_of(start_of(12), fireside) == :from_here
   expect reach_of(after(start_of(12), "UULDD"), fireside) == :after_undoing(2)
@@ -17,7 +17,7 @@ test "she can get there now, or after undoing the fewest steps, or never" {
   expect reach_of(late, planned(bedtime.yard, 1, 3, 5, "LDLUU")) == :after_undoing(1)
 }
 
-test "another win on the way is ignored" {
+test "another win on the way to a plan doesn't put it out of reach" {
   expect reach_of(start_of(4), planned(start_of(4).yard, 4, 2, 2, "")) == :from_here
 }
 
@@ -35,7 +35,7 @@ fn plain_reach(from: Walk, plan: Plan) -> Reach {
   :out_of_reach
 }
 
-test "it agrees with the obvious search, for any plan and from wherever she has wandered" (
+test "whether she can get to a plan agrees with the obvious search, wherever she has wandered" (
   wandering: List<Direction>,
   growth: List<(Bool, Direction)>,
   has_second_vowel: Bool,

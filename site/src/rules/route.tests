@@ -18,7 +18,7 @@ test "a route is refused whole if any part is damaged, or is blocked" {
   }
 }
 
-test "so is one that wins, or that carries on past a win" {
+test "a route is refused if it wins, or carries on past a win" {
   expect retraced("URUU") is not none
   expect retraced("URUUU") is none and retraced("URUUURR") is none
 }

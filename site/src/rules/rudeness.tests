@@ -14,11 +14,11 @@ test "a listed word that her letters finish is no matter as part of a longer one
   expect not is_suspect("XXCXX", "S_RAP") and not is_suspect("XXSXX", "BAS_")
 }
 
-test "a segment can't lie in two gaps" {
+test "a yard isn't suspect if one segment would have to lie in two gaps" {
   expect is_suspect("XSSXX", "PI__") and not is_suspect("XSXXX", "PI__")
 }
 
-test "two letters have to be able to lie as far apart as their gaps" {
+test "a yard is suspect only if two letters can lie as far apart as their gaps" {
   expect ["CRXXX", "RCXXX", "CXXRX"].all(sweater => is_suspect(sweater, "__AP"))
   expect not is_suspect("CXRXX", "__AP")
   expect is_suspect("CXXPX", "_RA_") and not is_suspect("CPXXX", "_RA_")
@@ -38,7 +38,7 @@ test "a yard is suspect if a listed word is anywhere in its sweater, read either
   expect not is_suspect("NIXGX", "D_Z") and not is_suspect("IGXXN", "D_Z")
 }
 
-test "so it is if one is in an unbroken run of its blocks, across or down" {
+test "a yard is suspect if a listed word is in an unbroken run of its blocks, across or down" {
   expect ["_RAPE", "B_ASS", "ABO__", "_LASSO"].all(word => is_suspect("XXXXX", word))
   expect might_be_rude(read_yard("XX", "..._ ...A ...S @<<S"))
   expect not is_suspect("XXXXX", "AS_S") and not is_suspect("XXXXX", "_SSA")

@@ -35,7 +35,7 @@ test "a winning pose is no use if she can't get into it" {
   expect steps_to_win("AXX", "#... #.#. C_T. #.#. >>>@") == 9
 }
 
-test "it finds a route however long that is" {
+test "the search finds a route however long that is" {
   (wall, lane) = ("#".repeat(300), ".".repeat(300))
   expect steps_to_win("A", "##{wall}C# >@{lane}_. ##{wall}T#") == 302
 }
@@ -43,7 +43,7 @@ test "it finds a route however long that is" {
 type Column = Int where 0 <= it < 6
 type Row = Int where 0 <= it < 4
 
-test "it takes as many steps as the obvious search, from wherever she has wandered" (
+test "the search takes as many steps as the obvious one, from wherever she has wandered" (
   trees: List<(Column, Row)>,
   wandering: List<Direction>,
   has_hard_sweater: Bool,

@@ -43,7 +43,7 @@ test "any built-in words win" {
   expect is_won(climbed("OUIU", 4)) and is_won(climbed("OUIU", 5))
 }
 
-test "rare words win too, though no yard is built from them" {
+test "rare words win, though no yard is built from them" {
   walk = after(start_of(9), "UURRRRRRDDLLLLLULLURURU")
   expect readings(walk) == [("MITE", :word), ("MOCK", :word), ("SOUSE", :word)]
   expect is_won(walk)
