@@ -30,17 +30,15 @@ pub fn read_again() {
   @saved_plans.read_again()
 }
 
-pub fn best_in(edition: Edition) -> Score? { @saved.value.best.get(edition.key()) }
-pub fn bones_in(edition: Edition) -> Int { @saved.value.bones_in(edition.key()) }
+pub fn best_in(edition: Edition) -> Score? { @saved.value.best_in(edition) }
+pub fn bones_in(edition: Edition) -> Int { @saved.value.bones_in(edition) }
 
 // Where someone who comes back would want to start.
 pub fn first_unfinished() -> Choice {
   @numbered_yards.first_where(choice => bones_in(choice.edition()) == 0) else :numbered(1)
 }
 
-pub fn record(edition: Edition, score: Score) {
-  @saved.change(it => it.record(edition.key(), score))
-}
+pub fn record(edition: Edition, score: Score) { @saved.change(it => it.record(edition, score)) }
 
 // How she was left in this yard, or else its start.
 pub fn walk_in(opened: Opened) -> Walk {

@@ -31,9 +31,9 @@ type Draft {
   pose: List<Spot>,
 }
 
-// A seed gives a series of yards, and the first polite one is kept. `passed_over` says which that
-// is, and goes on naming the same yard whatever is added to the rude words.
-pub data Built { puzzle: Puzzle, passed_over: Int }
+// A seed gives a series of yards, and the first polite one is kept. `replaces` counts the rude ones
+// before it, and so goes on naming the same yard whatever is added to the rude words.
+pub data Built { puzzle: Puzzle, replaces: Int }
 
 // The same size and seed always give the same yard, so that a link can share it.
 pub fn build(size: DogSize, seed: Int) -> Built {
@@ -42,13 +42,13 @@ pub fn build(size: DogSize, seed: Int) -> Built {
   claim result.puzzle.par() >= solution.yard.sweater.size + 4
   claim every line in solution.yard.lines { words.everyday.has(spelling(solution, line)) }
 
-  var rng = random.new(seed), passed_over = 0
+  var rng = random.new(seed), replaces = 0
   loop {
     yard = propose(size, edit rng) else continue
     puzzle = Puzzle.of(yard) else continue
     if not is_worth_playing(puzzle) { continue }
-    if not might_be_rude(puzzle.solution.yard) { return Built { puzzle, passed_over } }
-    passed_over += 1
+    if not might_be_rude(puzzle.solution.yard) { return Built { puzzle, replaces } }
+    replaces += 1
   }
 }
 

@@ -1,4 +1,4 @@
-// Names a yard, so that it can go in the page's address and among the saved scores.
+// Names a yard: by an id in the page's address, and by its edition in what's saved.
 import time { Date }
 import ./builder { Built, DogSize }
 import ./levels { levels }
@@ -31,13 +31,14 @@ pub fn Choice.parse(id: Str) -> Choice? {
 // So no two yards share a link.
 pub proof fn id_names_its_yard(choice: Choice) { claim Choice.parse(choice.id()) == choice }
 
-// One of the yards that a choice has opened, since a rude one gets replaced. What's saved for a
-// yard goes under its edition's key, so that it never shows in another.
-pub type Edition { pub readonly choice: Choice, passed_over: Int }
+// One of the yards that a choice has opened, since a rude one gets replaced. `replaces` counts
+// those that came before it. Whatever is saved for a yard is looked up by its edition, and never by
+// its id, so that it can't show in another.
+pub type Edition { pub readonly choice: Choice, replaces: Int }
 
 // Gives "2027-01-09" for a first edition, as scores were first saved, and then "2027-01-09/1".
 pub fn Edition.key(self) -> Text {
-  if @passed_over == 0 { @choice.id() } else { "{@choice.id()}/{@passed_over}" }
+  if @replaces == 0 { @choice.id() } else { "{@choice.id()}/{@replaces}" }
 }
 
 pub proof fn key_names_its_yard(one: Edition, other: Edition) {
@@ -49,26 +50,28 @@ pub data Opened { edition: Edition, puzzle: Puzzle }
 pub fn Choice.open(self) -> Opened {
   claim is_polite(result.puzzle.solution.yard)
 
-  Built { puzzle, passed_over } = @build()
-  Opened { edition: Edition { choice: self, passed_over }, puzzle }
+  match self {
+    :numbered(number) => {
+      Opened { edition: numbered_edition(number), puzzle: levels[number - 1].puzzle() }
+    }
+    // The days' seeds lie above the others, so that no fresh yard gives away a day's.
+    :daily(date) => @build(:longer, seed_count * 10 + date.day_number())
+    :fresh(size, seed) => @build(size, seed)
+  }
+}
+
+pub fn Choice.edition(self) -> Edition {
+  if self is :numbered(number) { numbered_edition(number) } else { @open().edition }
 }
 
 // A numbered yard is replaced by hand, so it needn't be solved just to look up its score.
-pub fn Choice.edition(self) -> Edition {
-  :numbered(number) = self else return @open().edition
-  Edition { choice: self, passed_over: levels[number - 1].replaces }
+fn numbered_edition(number: LevelNumber) -> Edition {
+  Edition { choice: :numbered(number), replaces: levels[number - 1].replaces }
 }
 
-fn Choice.build(self) -> Built {
-  match self {
-    :numbered(number) => {
-      level = levels[number - 1]
-      Built { puzzle: level.puzzle(), passed_over: level.replaces }
-    }
-    // The days' seeds lie above the others, so that no fresh yard gives away a day's.
-    :daily(date) => builder.build(:longer, seed_count * 10 + date.day_number())
-    :fresh(size, seed) => builder.build(size, seed)
-  }
+fn Choice.build(self, size: DogSize, seed: Int) -> Opened {
+  Built { puzzle, replaces } = builder.build(size, seed)
+  Opened { edition: Edition { choice: self, replaces }, puzzle }
 }
 
 pub fn Choice.caption(self) -> Text {

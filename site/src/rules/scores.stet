@@ -1,5 +1,6 @@
 // What the player has earned in each yard.
 import json { Json }
+import ./choice { Edition }
 
 // Saved scores may have been edited, so these have to cope with any numbers.
 must not panic
@@ -22,23 +23,26 @@ pub fn Score.bones(self) -> Int {
   if @steps <= @par { 3 } else if @steps <= near_par(@par) { 2 } else { 1 }
 }
 
-pub fn Scores.bones_in(self, id: Str) -> Int {
-  claim (result > 0) == @best.has(id)
+pub fn Scores.best_in(self, edition: Edition) -> Score? { @best.get(edition.key()) }
 
-  @best.get(id)?.bones() else 0
+pub fn Scores.bones_in(self, edition: Edition) -> Int {
+  claim (result > 0) == @best.has(edition.key())
+
+  @best_in(edition)?.bones() else 0
 }
 
-pub fn Scores.record(edit self, id: Str, score: Score) {
-  claim @best.has(id) and @best[id].steps <= score.steps
-  claim @best.get(id) == score or @best.get(id) == (old @best).get(id)
+pub fn Scores.record(edit self, edition: Edition, score: Score) {
+  spec key = edition.key()
+  claim @best.has(key) and @best[key].steps <= score.steps
+  claim @best.get(key) == score or @best.get(key) == (old @best).get(key)
 
   // Playing again never loses a yard or worsens its best, and no other yard is touched.
   claim every each, before in old @best {
-    @best.has(each) and @best[each].steps <= before.steps and (each == id or @best[each] == before)
+    @best.has(each) and @best[each].steps <= before.steps and (each == key or @best[each] == before)
   }
 
-  claim every each, _ in @best { each == id or (old @best).has(each) }
+  claim every each, _ in @best { each == key or (old @best).has(each) }
 
-  if @best.get(id) is some(before) and before.steps <= score.steps { return }
-  @best[id] = score
+  if @best_in(edition) is some(before) and before.steps <= score.steps { return }
+  @best[edition.key()] = score
 }
