@@ -3,11 +3,11 @@ import storage
 import ./rules/choice { Choice, Edition, LevelNumber, Opened }
 import ./rules/levels { levels }
 import ./rules/plan { Plan }
+import ./rules/recent { Recent, from_lines, to_lines }
 import ./rules/route { read_plan, retrace, write_plan, write_route }
 import ./rules/scores { Score, Scores }
 import ./rules/spelling { is_won }
 import ./rules/walk { Walk }
-import ./rules/walks { Walks, from_lines, to_lines }
 import ./rules/yard { Yard }
 
 live saved = storage.slot("scores", Scores {})
@@ -15,10 +15,10 @@ live saved = storage.slot("scores", Scores {})
 // These are kept apart, so that no damage to them can cost anything else. They're saved at every
 // step, which is too often to say that the browser can't.
 live saved_walks =
-  storage.slot("walks", Walks {}, from_text: from_lines, to_text: to_lines, shows_notice: false)
+  storage.slot("walks", Recent {}, from_text: from_lines, to_text: to_lines, shows_notice: false)
 
 live saved_plans =
-  storage.slot("plans", Walks {}, from_text: from_lines, to_text: to_lines, shows_notice: false)
+  storage.slot("plans", Recent {}, from_text: from_lines, to_text: to_lines, shows_notice: false)
 
 pub live numbered_yards = List.filled_by(levels.size, i => Choice.numbered(LevelNumber(i + 1)))
 pub live total_bones = @numbered_yards.sum(choice => bones_in(choice.edition()))
@@ -45,15 +45,15 @@ pub fn walk_in(opened: Opened) -> Walk {
   claim identical(result.yard, opened.puzzle.solution.yard)
 
   start = opened.puzzle.start()
-  route = @saved_walks.value.route_in(opened.edition.key()) else return start
+  route = @saved_walks.value.text_for(opened.edition) else return start
   retrace(start.yard, route) else start
 }
 
 pub fn keep_walk(edition: Edition, walk: Walk) {
   if walk.steps() == 0 or is_won(walk) {
-    @saved_walks.change(it => it.forget(edition.key()))
+    @saved_walks.change(it => it.forget(edition))
   } else {
-    @saved_walks.change(it => it.keep(edition.key(), write_route(walk)))
+    @saved_walks.change(it => it.keep(edition, write_route(walk)))
   }
 }
 
@@ -61,14 +61,14 @@ pub fn keep_walk(edition: Edition, walk: Walk) {
 pub fn plan_in(edition: Edition, yard: Yard) -> Plan {
   claim identical(result.yard, yard)
 
-  text = @saved_plans.value.route_in(edition.key()) else return Plan(yard)
+  text = @saved_plans.value.text_for(edition) else return Plan(yard)
   read_plan(yard, text) else Plan(yard)
 }
 
 pub fn keep_plan(edition: Edition, plan: Plan) {
   if plan.is_empty() {
-    @saved_plans.change(it => it.forget(edition.key()))
+    @saved_plans.change(it => it.forget(edition))
   } else {
-    @saved_plans.change(it => it.keep(edition.key(), write_plan(plan)))
+    @saved_plans.change(it => it.keep(edition, write_plan(plan)))
   }
 }
