@@ -1,8 +1,7 @@
-import json
 import test_tabs { BrowserTab, css, wait }
-import ./helpers { Board, open_page, put, remark, steer, steps, win }
+import ./helpers { Board, open_page, put, remark, steer, steps, store_scores, win }
 import ./rules/helpers as rules_helpers { choice_of, numbered_ids }
-import ./rules/scores { Score, Scores }
+import ./rules/scores { Score }
 
 with test_tabs
 
@@ -43,9 +42,7 @@ test "on a phone, either way up, the yard and the controls are all on the screen
 }
 
 fn store_best_scores(tab: BrowserTab, ids: [Text]) {
-  keys = ids.map(id => choice_of(id).edition().key())
-  scores = Scores { best: Map.of(keys, key => (key, Score { steps: 100, par: 5 })) }
-  tab.store(:local, "scores", json.encode(scores))
+  store_scores(tab, ids.map(id => choice_of(id).edition().key()), Score { steps: 100, par: 5 })
 }
 
 test "on any phone, every yard's panel fits, even with a best score beside its title" {

@@ -1,7 +1,10 @@
+import json
 import test_tabs { BrowserTab, TestColor, css, open_blank_tab, wait }
 import ./picture/camera { Camera }
 import ./picture/point { Point, point }
+import ./rules/edition_key { EditionKey }
 import ./rules/ground { Ground }
+import ./rules/scores { Score, Scores }
 
 // Opens the page with few frames a second, which makes waiting quick. It's calm unless a test asks,
 // so that no snowflake lands on a pixel that's being read.
@@ -119,3 +122,7 @@ pub fn choose(tab: BrowserTab, target: Str) {
 }
 
 pub fn tile(title: Str) -> Text { css(".tile", showing: title) }
+
+pub fn store_scores(tab: BrowserTab, keys: [EditionKey], score: Score) {
+  tab.store(:local, "scores", json.encode(Scores { best: Map.of(keys, key => (key, score)) }))
+}

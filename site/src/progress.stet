@@ -30,30 +30,32 @@ pub fn read_again() {
   @saved_plans.read_again()
 }
 
-pub fn best_in(edition: Edition) -> Score? { @saved.value.best_in(edition) }
-pub fn bones_in(edition: Edition) -> Int { @saved.value.bones_in(edition) }
+pub fn best_in(edition: Edition) -> Score? { @saved.value.best.get(edition.key()) }
+pub fn bones_in(edition: Edition) -> Int { @saved.value.bones_in(edition.key()) }
 
 // Where someone who comes back would want to start.
 pub fn first_unfinished() -> Choice {
   @numbered_yards.first_where(choice => bones_in(choice.edition()) == 0) else :numbered(1)
 }
 
-pub fn record(edition: Edition, score: Score) { @saved.change(it => it.record(edition, score)) }
+pub fn record(edition: Edition, score: Score) {
+  @saved.change(it => it.record(edition.key(), score))
+}
 
 // How she was left in this yard, or else its start.
 pub fn walk_in(opened: Opened) -> Walk {
   claim identical(result.yard, opened.puzzle.solution.yard)
 
   start = opened.puzzle.start()
-  route = @saved_walks.value.text_for(opened.edition) else return start
+  route = @saved_walks.value.text_for(opened.edition.key()) else return start
   retrace(start.yard, route) else start
 }
 
 pub fn keep_walk(edition: Edition, walk: Walk) {
   if walk.steps() == 0 or is_won(walk) {
-    @saved_walks.change(it => it.forget(edition))
+    @saved_walks.change(it => it.forget(edition.key()))
   } else {
-    @saved_walks.change(it => it.keep(edition, write_route(walk)))
+    @saved_walks.change(it => it.keep(edition.key(), write_route(walk)))
   }
 }
 
@@ -61,14 +63,14 @@ pub fn keep_walk(edition: Edition, walk: Walk) {
 pub fn plan_in(edition: Edition, yard: Yard) -> Plan {
   claim identical(result.yard, yard)
 
-  text = @saved_plans.value.text_for(edition) else return Plan(yard)
+  text = @saved_plans.value.text_for(edition.key()) else return Plan(yard)
   read_plan(yard, text) else Plan(yard)
 }
 
 pub fn keep_plan(edition: Edition, plan: Plan) {
   if plan.is_empty() {
-    @saved_plans.change(it => it.forget(edition))
+    @saved_plans.change(it => it.forget(edition.key()))
   } else {
-    @saved_plans.change(it => it.keep(edition, write_plan(plan)))
+    @saved_plans.change(it => it.keep(edition.key(), write_plan(plan)))
   }
 }

@@ -1,6 +1,6 @@
-import json
 import test_tabs { BrowserTab, css, open_blank_tab, wait }
-import ./helpers { Board, choose, heading, nose, open_page, steer, steps, tile, win }
+import ./helpers { Board, choose, heading, nose, open_page, steer, steps, store_scores, tile, win }
+import ./rules/edition_key { EditionKey }
 import ./rules/helpers as rules_helpers { winning_route }
 
 with test_tabs
@@ -54,9 +54,8 @@ test "a reload keeps the bones, and starts at the first unfinished yard" {
 test "the bare address opens yard 18 if only its old yard was won, and yard 1 once all are won" {
   (last_key, opened) = each(("18", "/?yard=18"), ("18/1", "/?yard=1"))
   keys = List.filled_by(17, i => "{i + 1}") + [last_key]
-  scores = Scores { best: Map.of(keys, key => (key, Score { steps: 50, par: 5 })) }
   tab = open_blank_tab()
-  tab.store(:local, "scores", json.encode(scores))
+  store_scores(tab, keys.map(key => EditionKey(key)), Score { steps: 50, par: 5 })
   tab.visit("/")
   expect tab.address() == opened
 }
@@ -193,10 +192,7 @@ test "a score from a replaced yard doesn't count in its replacement, and the oth
 test "a score from a replaced day's yard puts no bones on the day's tile" {
   (key, bones) = each(("2027-03-13", "0 of 3 bones"), ("2027-03-13/1", "3 of 3 bones"))
   tab = open_blank_tab()
-  tab.store(:local, "scores", json.encode(Scores {
-    best: Map.of([key], it => (it, Score { steps: 17, par: 17 })),
-  }))
-
+  store_scores(tab, [EditionKey(key)], Score { steps: 17, par: 17 })
   wait(24h * 12)
   tab.visit("/")
   tab.click("Yards")

@@ -1,6 +1,7 @@
 // Names a yard: by an id in the page's address, and by its edition in what's saved.
 import time { Date }
 import ./builder { Built, DogSize }
+import ./edition_key { EditionKey }
 import ./levels { levels }
 import ./puzzle { Puzzle }
 import ./rudeness { is_polite }
@@ -32,13 +33,13 @@ pub fn Choice.parse(id: Str) -> Choice? {
 pub proof fn id_names_its_yard(choice: Choice) { claim Choice.parse(choice.id()) == choice }
 
 // One of the yards that a choice has opened, since a rude one gets replaced. `replaces` counts
-// those that came before it. Whatever is saved for a yard is looked up by its edition, and never by
-// its id, so that it can't show in another.
+// those that came before it. What's saved for a yard goes under its edition's key, so that it never
+// shows in another.
 pub type Edition { pub readonly choice: Choice, replaces: Int }
 
 // Gives "2027-01-09" for a first edition, as scores were first saved, and then "2027-01-09/1".
-pub fn Edition.key(self) -> Text {
-  if @replaces == 0 { @choice.id() } else { "{@choice.id()}/{@replaces}" }
+pub fn Edition.key(self) -> EditionKey {
+  EditionKey(if @replaces == 0 { @choice.id() } else { "{@choice.id()}/{@replaces}" })
 }
 
 pub proof fn key_names_its_yard(one: Edition, other: Edition) {

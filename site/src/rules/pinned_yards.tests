@@ -35,6 +35,8 @@ pub fn replaced_ids() -> List<Text> { replaced.map(((id, _, _)) => id) }
 
 fn never_replaced(ids: [Text]) -> List<Text> { ids.filter(id => not replaced_ids().has(id)) }
 
+fn key_of(id: Str) -> Text { Text(choice_of(id).edition().key()) }
+
 fn fingerprint(ids: [Text]) -> Text {
   codec.hex(sha256.sha256(ids.map(id => portrait(id)).join("\n"))[..6])
 }
@@ -93,7 +95,7 @@ test "the numbered yards, and a spread of dates and links, open the yards that t
 test "a replaced yard has the same size and a key of its own, and is the same for everyone" {
   set_time_limit(120s)
   for (id, count, pinned) in replaced {
-    expect (choice_of(id).edition().key(), fingerprint([id])) == ("{id}/{count}", pinned)
+    expect (key_of(id), fingerprint([id])) == ("{id}/{count}", pinned)
     yard = start_in(id).yard
     size = (yard.ground.width(), yard.ground.height(), yard.lines.size)
     expect size == match id.cut('-').0 {
@@ -113,7 +115,7 @@ test "every day of 2027 opens the yard that's pinned for it" {
 // A separate search found a listed word in the first yard of each of these days.
 test "in 2027, only the days that could show a rude word have new yards and new keys" {
   set_time_limit(120s)
-  rekeyed = days(365, 1).filter(id => choice_of(id).edition().key() != id)
+  rekeyed = days(365, 1).filter(id => key_of(id) != id)
   expect rekeyed.map(id => id.replace("2027-", "")).join(" ")
     == "01-05 03-13 03-19 03-21 03-30 04-02 05-17 05-25 07-05 07-23 08-11 08-24 09-06 10-06 10-08 "
       + "10-25 11-12 12-03 12-05"

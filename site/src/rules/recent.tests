@@ -1,6 +1,4 @@
-import ./helpers { choice_of }
-
-fn long(seed: Int) -> Edition { choice_of("long-{seed}").edition() }
+fn long(seed: Int) -> EditionKey { EditionKey("long-{seed}") }
 
 test "the fifty yards that were changed most recently keep their entries" {
   var recent = Recent {}
@@ -21,6 +19,6 @@ test "an entry that's cut short or damaged is left out, and the others stay" {
   damaged = List.filled_by(whole.size, size => Text(whole[..size])) + [`{"yard":"3","route":7}`]
   for line in damaged {
     text = [`{"yard":"1","route":"U"}`, line, `{"yard":"2","route":"L"}`].join("\n")
-    expect from_lines(text)?.entries.map(entry => entry.edition_key) == ["1", "2"]
+    expect from_lines(text)?.entries.map(entry => entry.key) == ["1", "2"]
   }
 }

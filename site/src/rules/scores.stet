@@ -1,6 +1,6 @@
 // What the player has earned in each yard.
 import json { Json }
-import ./choice { Edition }
+import ./edition_key { EditionKey }
 
 // Saved scores may have been edited, so these have to cope with any numbers.
 must not panic
@@ -8,8 +8,7 @@ must not panic
 pub data Score { steps: Int, par: Int }
 Score is Json
 
-// Keyed by each yard's `Edition.key`.
-pub data Scores { best: Map<Text, Score> = Map() }
+pub data Scores { best: Map<EditionKey, Score> = Map() }
 Scores is Json
 
 // The most steps that still earn two bones, which is half as many again as par.
@@ -23,16 +22,13 @@ pub fn Score.bones(self) -> Int {
   if @steps <= @par { 3 } else if @steps <= near_par(@par) { 2 } else { 1 }
 }
 
-pub fn Scores.best_in(self, edition: Edition) -> Score? { @best.get(edition.key()) }
+pub fn Scores.bones_in(self, key: EditionKey) -> Int {
+  claim (result > 0) == @best.has(key)
 
-pub fn Scores.bones_in(self, edition: Edition) -> Int {
-  claim (result > 0) == @best.has(edition.key())
-
-  @best_in(edition)?.bones() else 0
+  @best.get(key)?.bones() else 0
 }
 
-pub fn Scores.record(edit self, edition: Edition, score: Score) {
-  spec key = edition.key()
+pub fn Scores.record(edit self, key: EditionKey, score: Score) {
   claim @best.has(key) and @best[key].steps <= score.steps
   claim @best.get(key) == score or @best.get(key) == (old @best).get(key)
 
@@ -43,6 +39,6 @@ pub fn Scores.record(edit self, edition: Edition, score: Score) {
 
   claim every each, _ in @best { each == key or (old @best).has(each) }
 
-  if @best_in(edition) is some(before) and before.steps <= score.steps { return }
-  @best[edition.key()] = score
+  if @best.get(key) is some(before) and before.steps <= score.steps { return }
+  @best[key] = score
 }
