@@ -6,7 +6,6 @@ import ./rules/choice { Choice }
 import ./rules/grid { Direction, Spot }
 import ./rules/lines { Line }
 import ./rules/plan_letters
-import ./rules/plan_spelling
 import ./rules/spelling
 
 // Whether there's no step, or no part of a plan, to take back.
@@ -24,9 +23,9 @@ pub live hint = if planning.is_on { none } else { game.hint }
 
 pub fn letter_at(spot: Spot) -> Char? {
   if planning.is_on {
-    plan_spelling.letter_at(planning.plan, spot)
+    spelling.letter_at(:planned(planning.plan), spot)
   } else {
-    spelling.letter_at(game.walk, spot)
+    spelling.letter_at(:walked(game.walk), spot)
   }
 }
 
@@ -38,9 +37,9 @@ pub fn faint_plan_letter(spot: Spot) -> Char? {
 
 pub fn letters_of(line: Line) -> Text {
   if planning.is_on {
-    plan_spelling.letters_of(planning.plan, line)
+    spelling.spelling(:planned(planning.plan), line)
   } else {
-    spelling.spelling(game.walk, line)
+    spelling.spelling(:walked(game.walk), line)
   }
 }
 

@@ -28,7 +28,7 @@ pub var hint: Hint? = none
 // The way that she's pushing against an obstacle, for a moment after a blocked step.
 pub var pushing: Direction? = none
 
-pub live verdicts = @walk.yard.lines.map(line => spelling.verdict(@walk, line))
+pub live verdicts = spelling.verdicts_of(:walked(@walk))
 live complete_words = @verdicts.count(verdict => verdict == :word)
 pub live is_won = spelling.is_won(@walk)
 pub live can_undo = @walk.steps() > 0 or @dropped is not none

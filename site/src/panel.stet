@@ -8,7 +8,6 @@ import ./progress
 import ./remarks { plan_wording, wording_of }
 import ./rules/grid { Direction }
 import ./rules/lines { Line }
-import ./rules/plan_spelling
 import ./rules/remark { remark_on }
 import ./rules/spelling { Verdict, spelling }
 import ./victory { Victory }
@@ -77,7 +76,7 @@ view Parts() {
 
   <ol class="sweater parts" aria-label="Her parts, from nose to tail">
     for number in 0..plan.yard.dog_length() {
-      letter = plan.yard.sweater.get(number - 1)
+      letter = plan.yard.letter_of_part(number)
       spot = plan.part(number)
       <li
         class.unplanned={spot is none and not plan.is_empty()}
@@ -128,12 +127,12 @@ view Word(number: Int, line: Line) {
 fn spoken_hint(line: Line) -> Text {
   hint = controls.hint else return ""
   is_shown = line.spots().any(spot => hint.faint_letter(game.walk, spot) is not none)
-  if is_shown { ", hint: {spelling(hint.goal, line)}" } else { "" }
+  if is_shown { ", hint: {spelling(:walked(hint.goal), line)}" } else { "" }
 }
 
 fn spoken_plan(line: Line) -> Text {
   is_shown = line.spots().any(spot => controls.faint_plan_letter(spot) is not none)
-  if is_shown { ", plan: {plan_spelling.letters_of(planning.plan, line)}" } else { "" }
+  if is_shown { ", plan: {spelling(:planned(planning.plan), line)}" } else { "" }
 }
 
 table description_of(verdict: Verdict) -> Str {

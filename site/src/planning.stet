@@ -4,8 +4,8 @@ import ./progress
 import ./rules/grid { Direction, Spot }
 import ./rules/leash
 import ./rules/plan { End, Plan, Refusal }
-import ./rules/plan_spelling
 import ./rules/reach { reach_of }
+import ./rules/spelling { verdicts_of }
 import ./sound
 
 pub var is_on = false
@@ -23,7 +23,7 @@ pub var refusal: Refusal? = none
 var rubbed_out: (Plan, End)? = none
 
 pub live is_choosing = @is_on and @plan.is_empty()
-pub live verdicts = @plan.yard.lines.map(line => plan_spelling.verdict(@plan, line))
+pub live verdicts = verdicts_of(:planned(@plan))
 live complete_words = @verdicts.count(verdict => verdict == :word)
 pub live can_undo = not @plan.is_empty() or @rubbed_out is not none
 

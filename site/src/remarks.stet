@@ -1,8 +1,8 @@
 // The sentence beside the yard that says how things stand.
 import ./rules/plan { End, Plan, Refusal }
-import ./rules/plan_spelling
 import ./rules/reach { Reach }
 import ./rules/remark { Remark }
+import ./rules/spelling { unknown_word }
 import ./rules/walk { Obstacle }
 
 pub fn wording_of(remark: Remark) -> Text {
@@ -31,7 +31,7 @@ table complaint_about(obstacle: Obstacle) -> Str {
 pub fn plan_wording(plan: Plan, end: End, chosen: Int, refusal: Refusal?, reach: Reach?) -> Text {
   news = [refusal.map(reason_for), reach.map(news_of)].filter_map(it => it)
   if not news.is_empty() { return news.join(" ") }
-  if plan_spelling.unknown_word(plan) is some(word) { return wording_of(:unknown_word(word)) }
+  if unknown_word(:planned(plan)) is some(word) { return wording_of(:unknown_word(word)) }
   if plan.is_empty() {
     return "Begin with her {name_of_part(plan, chosen)}, or choose another part. Then click a square, or use the arrows and Place."
   }

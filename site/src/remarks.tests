@@ -28,6 +28,6 @@ test "wherever she is, a first hint changes the remark, and then names its words
 
   wander(edit walk, after)
   if is_won(walk) or walk.is_stuck() or hint.steps_to_undo(walk) > 0 { return }
-  named = walk.yard.lines.map(line => spelling(hint.goal, line)).join(", ")
+  named = walk.yard.lines.map(line => spelling(:walked(hint.goal), line)).join(", ")
   expect said(walk, hint) == "Hint: {named}. Take another hint to see the way."
 }

@@ -4,6 +4,7 @@ import ../rules/grid { Direction, Spot }
 import ../rules/hint { Hint }
 import ../rules/plan { Plan }
 import ../rules/plan_letters
+import ../rules/pose { Pose }
 import ../rules/reach { cut_short }
 import ../rules/spelling { Verdict }
 import ../rules/walk { Walk }
@@ -99,7 +100,7 @@ fn Scene.draw_gaps(self, brush: Brush) {
 // gliding between.
 fn Scene.draw_plan_letters(self, brush: Brush, motion: Motion) {
   claim before Brush.penciled(_, drawn, square) {
-    plan_letters.is_planned(@plan, drawn, square)
+    Pose.planned(@plan).has_letter_on(square, drawn)
       and plan_letters.in_yard(@plan, @walk, @hint, square) == drawn
   }
 

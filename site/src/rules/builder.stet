@@ -40,7 +40,7 @@ pub fn build(size: DogSize, seed: Int) -> Built {
   spec solution = result.puzzle.solution
   claim is_polite(solution.yard)
   claim result.puzzle.par() >= solution.yard.sweater.size + 4
-  claim every line in solution.yard.lines { words.everyday.has(spelling(solution, line)) }
+  claim every line in solution.yard.lines { words.everyday.has(spelling(:walked(solution), line)) }
 
   var rng = random.new(seed), replaces = 0
   loop {
@@ -57,7 +57,7 @@ pub fn build(size: DogSize, seed: Int) -> Built {
 fn is_worth_playing(puzzle: Puzzle) -> Bool {
   yard = puzzle.solution.yard
   puzzle.par() >= yard.dog_length() + 3
-    and yard.lines.all(line => words.everyday.has(spelling(puzzle.solution, line)))
+    and yard.lines.all(line => words.everyday.has(spelling(:walked(puzzle.solution), line)))
 }
 
 fn propose(size: DogSize, edit rng: Rng) -> Yard? {

@@ -19,7 +19,7 @@ test "every word has two blocks or more, one or two gaps, and an everyday answer
   for line in yard.lines {
     gaps = line.spots().count(spot => yard.ground.at(spot) == :gap)
     expect 1 <= gaps <= 2 and line.size - gaps >= 2
-    expect words.everyday.has(spelling(puzzle.solution, line))
+    expect words.everyday.has(spelling(:walked(puzzle.solution), line))
   }
 }
 

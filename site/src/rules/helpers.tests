@@ -77,7 +77,9 @@ pub fn every_pose(start: Walk) -> List<Walk> {
 
 // Tries every pose that she can reach, and gives each way that a word of the yard can read.
 pub fn every_spelling(start: Walk) -> Set<Text> {
-  Set.of(every_pose(start).flat_map(walk => walk.yard.lines.map(line => spelling(walk, line))))
+  Set.of(
+    every_pose(start).flat_map(walk => walk.yard.lines.map(line => spelling(:walked(walk), line)))
+  )
 }
 
 // Gives the sweater, the par, and the yard in the marks of sketch.stet.

@@ -2,11 +2,10 @@
 import ./grid { Spot }
 import ./lines { Line }
 import ./plan { Plan, lies_on }
-import ./plan_spelling { is_finished }
 import ./reach { can_get_to, cut_short, is_within_reach, steps_worth_keeping }
 import ./rudeness { is_polite, shows }
 import ./solver { can_win_on, solve_onto, wins_on }
-import ./spelling { can_win, is_won, letter_at }
+import ./spelling { can_win, is_finished, is_won, letter_at }
 import ./walk { Walk }
 import ./words
 
@@ -88,18 +87,20 @@ spec fn Hint.keeps_steps_of(self, walk: Walk, shows_way: Bool) -> Bool {
 // The letter that's shown faintly in a gap that she hasn't filled. It's held back while it would
 // make a rude word, as the H of CHAT would with her S before it.
 pub fn Hint.faint_letter(self, walk: Walk, spot: Spot) -> Char? {
-  claim result is none or (letter_at(walk, spot) is none and result == letter_at(@goal, spot))
+  claim result is none
+    or (letter_at(:walked(walk), spot) is none and result == letter_at(:walked(@goal), spot))
 
-  if letter_at(walk, spot) is not none { return none }
+  if letter_at(:walked(walk), spot) is not none { return none }
   lines = walk.yard.lines.filter(line => line.spots().has(spot))
   if lines.any(line => words.rude.any(word => @would_show(walk, line, word))) { return none }
-  letter_at(@goal, spot)
+  letter_at(:walked(@goal), spot)
 }
 
 fn Hint.would_show(self, walk: Walk, line: Line, word: [Char]) -> Bool {
   word.size == line.size
     and (every i, letter in word {
-      (letter_at(walk, line.spot(i)) else letter_at(@goal, line.spot(i))) == letter
+      (letter_at(:walked(walk), line.spot(i)) else letter_at(:walked(@goal), line.spot(i)))
+        == letter
     })
 }
 
@@ -109,11 +110,12 @@ pub proof fn hints_are_polite(hint: Hint, walk: Walk, line: Line) {
   claim every word in words.rude {
     word.size != line.size
       or (any i, letter in word {
-        letter_at(walk, line.spot(i)) != letter and hint.faint_letter(walk, line.spot(i)) != letter
+        letter_at(:walked(walk), line.spot(i)) != letter
+          and hint.faint_letter(walk, line.spot(i)) != letter
       })
   } by {
     // Her letters alone can't spell it, so one of them would have to be faint.
-    prove not shows(walk, line, word)
+    prove not shows(:walked(walk), line, word)
     if hint.would_show(walk, line, word) {
       prove every i in 0..line.size {
         line.spots()[i] == line.spot(i) and hint.faint_letter(walk, line.spot(i)) is none

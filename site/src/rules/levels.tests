@@ -11,7 +11,7 @@ test "no yard starts out won, and matching its par takes only everyday words" {
     puzzle = level.puzzle()
     expect not is_won(puzzle.start())
     for line in puzzle.solution.yard.lines {
-      expect words.everyday.has(spelling(puzzle.solution, line))
+      expect words.everyday.has(spelling(:walked(puzzle.solution), line))
     }
   }
 }
@@ -20,6 +20,6 @@ test "the last yard has a long sweater, five words and a par of 30 or more" {
   puzzle = levels[17].puzzle()
   yard = puzzle.solution.yard
   expect yard.sweater.size >= 10 and puzzle.par() >= 30
-  expect yard.lines.map(line => spelling(puzzle.solution, line))
+  expect yard.lines.map(line => spelling(:walked(puzzle.solution), line))
     == ["HARE", "TOY", "SNOW", "NORTH", "ELF"]
 }

@@ -4,6 +4,7 @@ import ./grid { Spot }
 import ./hint { Hint, hints_are_polite }
 import ./lines { Line }
 import ./plan { Plan }
+import ./pose { Pose }
 import ./rudeness { is_polite }
 import ./spelling { is_won, letter_at }
 import ./walk { Walk }
@@ -12,8 +13,9 @@ import ./words
 // The plan's letter for a square that has no letter of hers or a hint's. It's held back while it
 // would make a rude word with theirs, as the H of CHAT would with her S before it.
 pub fn in_words(plan: Plan, walk: Walk, hint: Hint?, spot: Spot) -> Char? {
-  claim if result is some(letter) { is_planned(plan, letter, spot) }
-  claim if letter_at(walk, spot) is not none or hint?.faint_letter(walk, spot) is not none {
+  claim if result is some(letter) { Pose.planned(plan).has_letter_on(spot, letter) }
+  claim if letter_at(:walked(walk), spot) is not none
+      or hint?.faint_letter(walk, spot) is not none {
     result is none
   }
 
@@ -34,7 +36,7 @@ pub fn in_words(plan: Plan, walk: Walk, hint: Hint?, spot: Spot) -> Char? {
     }
   }
 
-  letter = try planned_for(plan, spot)
+  letter = try Pose.planned(plan).letter_on(spot)
   if shown_first(walk, hint, spot) is not none { return none }
   lines = walk.yard.lines.filter(line => line.spots().has(spot))
   if lines.any(line => would_be_rude(plan, walk, hint, line)) { none } else { letter }
@@ -51,15 +53,8 @@ pub fn in_yard(plan: Plan, walk: Walk, hint: Hint?, spot: Spot) -> Char? {
   if walk.pose().has(spot) or is_won(walk) { none } else { in_words(plan, walk, hint, spot) }
 }
 
-// Her head has no letter.
-fn planned_for(plan: Plan, spot: Spot) -> Char? {
-  claim every letter: Char { (result == letter) == is_planned(plan, letter, spot) }
-
-  plan.yard.sweater.get(plan.first + (try plan.spots.find(spot)) - 1)
-}
-
 fn shown_first(walk: Walk, hint: Hint?, spot: Spot) -> Char? {
-  letter_at(walk, spot) else hint?.faint_letter(walk, spot)
+  letter_at(:walked(walk), spot) else hint?.faint_letter(walk, spot)
 }
 
 fn would_be_rude(plan: Plan, walk: Walk, hint: Hint?, line: Line) -> Bool {
@@ -78,12 +73,7 @@ fn spells(letters: [Char?], word: [Char]) -> Bool {
 }
 
 fn would_show(plan: Plan, walk: Walk, hint: Hint?, spot: Spot) -> Char? {
-  shown_first(walk, hint, spot) else planned_for(plan, spot)
-}
-
-// Whether this is the letter of a segment that's planned for this square.
-pub spec fn is_planned(plan: Plan, letter: Char, spot: Spot) -> Bool {
-  any i in 0..plan.yard.sweater.size { plan.part(i + 1) == spot and plan.yard.sweater[i] == letter }
+  shown_first(walk, hint, spot) else Pose.planned(plan).letter_on(spot)
 }
 
 spec fn would_spell(plan: Plan, walk: Walk, hint: Hint?, line: Line, word: [Char]) -> Bool {
@@ -104,7 +94,7 @@ pub proof fn plan_letters_are_polite(plan: Plan, walk: Walk, hint: Hint?, line: 
 spec fn is_in_view(plan: Plan, walk: Walk, hint: Hint?, line: Line, word: [Char]) -> Bool {
   word.size == line.size
     and (every i, letter in word {
-      letter_at(walk, line.spot(i)) == letter
+      letter_at(:walked(walk), line.spot(i)) == letter
         or hint?.faint_letter(walk, line.spot(i)) == letter
         or in_words(plan, walk, hint, line.spot(i)) == letter
     })
@@ -115,7 +105,8 @@ proof fn a_letter_is_missing(walk: Walk, hint: Hint?, line: Line, word: [Char]) 
   require any listed in words.rude { listed == word }
   claim word.size != line.size
     or (any i, letter in word {
-      letter_at(walk, line.spot(i)) != letter and hint?.faint_letter(walk, line.spot(i)) != letter
+      letter_at(:walked(walk), line.spot(i)) != letter
+        and hint?.faint_letter(walk, line.spot(i)) != letter
     })
 
   if hint is some(given) { hints_are_polite(given, walk, line) }

@@ -16,7 +16,7 @@ fn listed(plan: Plan, walk: Walk, hint: Hint? = none) -> List<Text> {
       .map(spot => {
         match in_words(plan, walk, hint, spot) {
           some(letter) => "{letter}".lower_ascii()
-          none => "{letter_at(walk, spot) else hint?.faint_letter(walk, spot) else '_'}"
+          none => "{letter_at(:walked(walk), spot) else hint?.faint_letter(walk, spot) else '_'}"
         }
       })
       .join("")

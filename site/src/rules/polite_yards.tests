@@ -35,7 +35,7 @@ test "a route that spelled a rude word in a yard doesn't in its replacement" {
 
   var walk = start_in(id)
   for direction in route_of(route) { _ = walk.step(direction) }
-  expect not walk.yard.lines.map(line => spelling(walk, line)).has(word)
+  expect not walk.yard.lines.map(line => spelling(:walked(walk), line)).has(word)
 }
 
 // Reads the sweater both ways, and each row and column of the yard, as plain text.

@@ -1,8 +1,8 @@
 // Whether she can get to a plan, and how much of her walk is any use for it.
 import ./grid { Spot }
 import ./plan { Plan, lies_on }
-import ./plan_spelling { completes_every_word, getting_there_wins, is_finished }
 import ./solver { can_win_on, solve_onto }
+import ./spelling { completes_every_word, getting_there_wins, is_finished }
 import ./walk { Walk }
 import ./yard { Yard }
 
@@ -21,7 +21,7 @@ pub fn reach_of(walk: Walk, plan: Plan) -> Reach? {
   claim (result is none) == not is_finished(plan)
   claim if identical(walk.yard, plan.yard) and result is some(reach) { is_true(reach, walk, plan) }
 
-  if not completes_every_word(plan) { return none }
+  if not completes_every_word(:planned(plan)) { return none }
   if not is_within_reach(walk.yard, plan) { return :out_of_reach }
   proof getting_there_wins(plan)
   steps = walk.steps() - steps_worth_keeping(walk, plan)
@@ -36,7 +36,7 @@ pub fn is_within_reach(yard: Yard, plan: Plan) -> Bool {
   }
 
   proof getting_there_wins(plan)
-  completes_every_word(plan) and solve_onto(Walk(yard), plan) is not none
+  completes_every_word(:planned(plan)) and solve_onto(Walk(yard), plan) is not none
 }
 
 pub spec fn is_true(reach: Reach, walk: Walk, plan: Plan) -> Bool {

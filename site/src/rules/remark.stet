@@ -1,7 +1,7 @@
 // Chooses what to tell the player about how things stand. ../remarks.stet has the wording.
 import ./hint { Hint }
 import ./solver { can_win_on }
-import ./spelling { can_win, is_won, spelling, verdict }
+import ./spelling { can_win, is_won, spelling, unknown_word }
 import ./walk { Obstacle, Walk, stuck_is_the_end }
 import ./words { is_built_in }
 
@@ -44,7 +44,7 @@ pub fn remark_on(walk: Walk, obstacle: Obstacle?, hint: Hint?) -> Remark? {
     hint is some(given)
       and named.size == given.goal.yard.lines.size
       and (every i, line in given.goal.yard.lines {
-        named[i] == spelling(given.goal, line) and is_built_in(named[i])
+        named[i] == spelling(:walked(given.goal), line) and is_built_in(named[i])
       })
   }
 
@@ -69,15 +69,8 @@ pub fn remark_on(walk: Walk, obstacle: Obstacle?, hint: Hint?) -> Remark? {
   if obstacle is some(thing) { return :blocked(thing) }
   if hint is some(given) {
     if not given.prints(walk).is_empty() { return :follow_prints }
-    return :hinted_words(given.goal.yard.lines.map(line => spelling(given.goal, line)))
+    return :hinted_words(given.goal.yard.lines.map(line => spelling(:walked(given.goal), line)))
   }
 
-  :unknown_word(try unknown_word(walk))
-}
-
-// Until every gap is full she's still on her way, and the letters sliding by aren't worth a remark.
-fn unknown_word(walk: Walk) -> Text? {
-  lines = walk.yard.lines
-  if lines.any(line => verdict(walk, line) == :unfinished) { return none }
-  spelling(walk, try lines.first_where(line => verdict(walk, line) == :nonsense))
+  :unknown_word(try unknown_word(:walked(walk)))
 }

@@ -3,7 +3,7 @@ import ./grid { Spot }
 import ./ground { Ground }
 import ./lines { Heading, Line, is_whole_run }
 import ./plan { Plan }
-import ./plan_spelling
+import ./pose { Pose }
 import ./spelling { letter_at }
 import ./walk { Walk }
 import ./words
@@ -12,10 +12,7 @@ import ./yard { Yard }
 // Whether there's no rude word on the sweater or the blocks, and no pose that she can reach, and no
 // plan at all, makes any of the yard's words a rude one.
 pub spec fn is_polite(yard: Yard) -> Bool {
-  sweater_is_polite(yard.sweater)
-    and blocks_are_polite(yard.ground)
-    and walks_are_polite(yard)
-    and plans_are_polite(yard)
+  sweater_is_polite(yard.sweater) and blocks_are_polite(yard.ground) and poses_are_polite(yard)
 }
 
 // She can lie facing either way, so her letters are read from both ends.
@@ -44,60 +41,37 @@ spec fn has_block(ground: Ground, x: Int, y: Int, letter: Char) -> Bool {
   0 <= y < ground.rows.size and 0 <= x < ground.rows[y].size and ground.rows[y][x] == :block(letter)
 }
 
-spec fn walks_are_polite(yard: Yard) -> Bool {
-  every walk: Walk {
-    every line: Line {
-      every word in words.rude { not (identical(walk.yard, yard) and shows(walk, line, word)) }
-    }
-  }
-}
-
-pub spec fn shows(walk: Walk, line: Line, word: [Char]) -> Bool {
-  is_whole_run(walk.yard.ground, line)
-    and word.size == line.size
-    and (every i, letter in word { letter_at(walk, line.spot(i)) == letter })
-}
-
-spec fn plans_are_polite(yard: Yard) -> Bool {
-  every plan: Plan {
+spec fn poses_are_polite(yard: Yard) -> Bool {
+  every pose: Pose {
     every line: Line {
       every word in words.rude {
-        not (identical(plan.yard, yard) and plan_shows(plan, line, word))
+        not (identical(pose.yard(), yard) and shows(pose, line, word))
       }
     }
   }
 }
 
-spec fn plan_shows(plan: Plan, line: Line, word: [Char]) -> Bool {
-  is_whole_run(plan.yard.ground, line)
+pub spec fn shows(pose: Pose, line: Line, word: [Char]) -> Bool {
+  is_whole_run(pose.yard().ground, line)
     and word.size == line.size
-    and (every i, letter in word { plan_spelling.letter_at(plan, line.spot(i)) == letter })
+    and (every i, letter in word { letter_at(pose, line.spot(i)) == letter })
 }
 
 // This goes by her letters and doesn't search, so it covers plans that she couldn't get into.
 pub fn might_be_rude(yard: Yard) -> Bool {
   claim result or is_polite(yard)
 
-  prove every walk: Walk {
+  prove every pose: Pose {
     every line: Line {
       every word in words.rude {
-        if identical(walk.yard, yard) and shows(walk, line, word) { could_spell(yard, line, word) }
-      }
-    }
-  } by {
-    could_spell_what_shows(walk, line, word)
-  }
-
-  prove every plan: Plan {
-    every line: Line {
-      every word in words.rude {
-        if identical(plan.yard, yard) and plan_shows(plan, line, word) {
+        if identical(pose.yard(), yard) and shows(pose, line, word) {
           could_spell(yard, line, word)
         }
       }
     }
   } by {
-    could_spell_what_is_planned(plan, line, word)
+    if pose is :walked(walk) { could_spell_what_shows(walk, line, word) }
+    if pose is :planned(plan) { could_spell_what_is_planned(plan, line, word) }
   }
 
   is_rude_sweater(yard.sweater)
@@ -161,7 +135,7 @@ fn could_span(segments: Int, squares: Int) -> Bool {
 }
 
 proof fn could_spell_what_shows(walk: Walk, line: Line, word: [Char]) {
-  claim if shows(walk, line, word) { could_spell(walk.yard, line, word) }
+  claim if shows(:walked(walk), line, word) { could_spell(walk.yard, line, word) }
 
   prove every i in 0..walk.yard.dog_length() {
     every j in 0..=i { could_span(i - j, walk.part(i).distance_to(walk.part(j))) }
@@ -179,7 +153,7 @@ proof fn her_parts_span(walk: Walk, front: Int, back: Int) {
 }
 
 proof fn could_spell_what_is_planned(plan: Plan, line: Line, word: [Char]) {
-  claim if plan_shows(plan, line, word) { could_spell(plan.yard, line, word) }
+  claim if shows(:planned(plan), line, word) { could_spell(plan.yard, line, word) }
 
   prove every i in 0..plan.spots.size {
     every j in 0..=i { could_span(i - j, plan.spots[i].distance_to(plan.spots[j])) }

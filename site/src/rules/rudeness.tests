@@ -26,7 +26,7 @@ test "a yard is suspect only if two letters can lie as far apart as their gaps" 
 
 test "a yard is suspect even if only a plan that she can't reach would spell the word" {
   yard = read_yard("XC", "_RAP #### .@<<")
-  expect plan_spelling.letters_of(planned(yard, 2, 1, 1, ""), yard.lines[0]) == "CRAP"
+  expect spelling.spelling(:planned(planned(yard, 2, 1, 1, "")), yard.lines[0]) == "CRAP"
   expect might_be_rude(yard)
 }
 

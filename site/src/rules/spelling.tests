@@ -1,4 +1,5 @@
-import ./helpers { after, sketched, start_of }
+import ./grid { Direction }
+import ./helpers { after, planned, route_of, sketched, start_of }
 
 // She can go up through both gaps, with one segment between them.
 const ladder = """
@@ -17,7 +18,7 @@ fn climbed(sweater: Str, steps: Size) -> Walk {
 }
 
 fn readings(walk: Walk) -> List<(Text, Verdict)> {
-  walk.yard.lines.map(line => (spelling(walk, line), verdict(walk, line)))
+  walk.yard.lines.map(line => (spelling(:walked(walk), line), verdict(:walked(walk), line)))
 }
 
 test "her letters pass through the gaps in order, and her head has none" {
@@ -32,7 +33,7 @@ test "she wins only while all the words are complete together" {
   expect [3, 4, 5].map(steps => is_won(climbed("AXOZ", steps))) == [false, true, false]
 
   // DOG is made first and CAT later, but never both at once.
-  expect verdict(climbed("OAXZ", 2), climbed("OAXZ", 2).yard.lines[1]) == :word
+  expect verdict(:walked(climbed("OAXZ", 2)), climbed("OAXZ", 2).yard.lines[1]) == :word
   expect readings(climbed("OAXZ", 5)) == [("CAT", :word), ("DZG", :nonsense)]
   expect [2, 3, 4, 5, 6].all(steps => not is_won(climbed("OAXZ", steps)))
 }
@@ -60,4 +61,37 @@ test "a shared gap has to suit both its row and its column, which is read downwa
   expect readings(after(sketched("CX", corner), "DL")) == [("CAT", :word), ("CUB", :word)]
   expect readings(after(sketched("MX", corner), "DL")) == [("MAT", :word), ("MUB", :nonsense)]
   expect not is_won(after(sketched("MX", corner), "DL"))
+}
+
+fn words_of(pose: Pose) -> List<Text> { pose.yard().lines.map(line => spelling(pose, line)) }
+
+test "a plan completes the words as it grows" {
+  var plan = planned(start_of(12).yard, 3, 3, 1, "RDDDR")
+  expect words_of(:planned(plan)) == ["FIR", "SNACK", "_IRE", "CIDER"]
+  expect verdicts_of(:planned(plan)) == [:word, :word, :unfinished, :word]
+    and not completes_every_word(:planned(plan))
+  for direction in route_of("DD") { expect plan.grow(:head, direction) is none }
+  expect words_of(:planned(plan)) == ["FIR", "SNACK", "FIRE", "CIDER"]
+    and completes_every_word(:planned(plan))
+}
+
+test "a word that a plan fills has to be in her book, and a planned head fills no gap" {
+  plan = planned(start_of(2).yard, 3, 4, 3, "")
+  expect words_of(:planned(plan)) == ["SNNW", "SL_D"]
+    and verdicts_of(:planned(plan)) == [:nonsense, :unfinished]
+  expect words_of(:planned(planned(start_of(2).yard, 0, 4, 3, "DD"))) == ["SN_W", "SLOD"]
+}
+
+test "a plan of her own pose reads as she does" (wandering: List<Direction>) {
+  var walk = start_of(2)
+  for direction in route_of("URRU") + wandering { _ = walk.step(direction) }
+  var plan = Plan(walk.yard)
+  expect plan.begin(0, walk.nose()) is none
+  for i in 1..walk.yard.dog_length() {
+    direction = walk.part(i - 1).direction_to(walk.part(i)) else panic("the dog is in pieces")
+    expect plan.grow(:tail, direction) is none
+  }
+
+  expect words_of(:planned(plan)) == words_of(:walked(walk))
+    and verdicts_of(:planned(plan)) == verdicts_of(:walked(walk))
 }

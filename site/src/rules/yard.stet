@@ -41,6 +41,9 @@ pub fn Yard.new(take ground: Ground, take sweater: List<Char>, take start: List<
 // How many squares she covers, counting her head.
 pub fn Yard.dog_length(self) -> Int { @start.size }
 
+// Part 0 is her head, which has no letter.
+pub fn Yard.letter_of_part(self, number: Int) -> Char? { @sweater.get(number - 1) }
+
 pub fn is_in_a_line(lines: [Line], spot: Spot) -> Bool { lines.any(line => line.spots().has(spot)) }
 
 // Whether the nose of a dog who covers `length` squares could visit these in turn. It keeps to open
