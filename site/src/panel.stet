@@ -5,12 +5,12 @@ import ./game
 import ./picture/blocks { paint_of_line }
 import ./planning
 import ./progress
-import ./remarks { plan_wording, wording_of }
 import ./rules/grid { Direction }
 import ./rules/lines { Line }
-import ./rules/remark { remark_on }
+import ./rules/remark { remark_on_plan, remark_on_walk }
 import ./rules/spelling { Verdict, spelling }
 import ./victory { Victory }
+import ./wording
 
 // The victory card takes the arrows' place. It waits a moment, so that she can be seen to arrive,
 // and so that one tap too many doesn't land on its button.
@@ -26,11 +26,9 @@ task wait_after_win {
 }
 
 live remark = if planning.is_on {
-  plan_wording(
-    planning.plan, planning.growing_end, planning.chosen, planning.refusal, planning.reach,
-  )
+  wording.of_plan(remark_on_plan(planning.plan, planning.growing_end, planning.chosen, planning.refusal, planning.reach))
 } else {
-  remark_on(game.walk, game.obstacle, game.hint).map(wording_of) else game.choice.tip()
+  remark_on_walk(game.walk, game.obstacle, game.hint).map(wording.of_walk) else game.choice.tip()
 }
 
 pub view Panel() {

@@ -32,6 +32,14 @@ pub fn Plan.number_at(self, end: End) -> Int {
   if end == :head { @first } else { @first + @spots.size - 1 }
 }
 
+// The number of the part that would be added at this end, if one is left there.
+pub fn Plan.next_at(self, end: End) -> Int? {
+  require not @is_empty()
+
+  next = if end == :head { @first - 1 } else { @first + @spots.size }
+  if 0 <= next < @yard.dog_length() { next } else { none }
+}
+
 pub fn Plan.tip(self, end: End) -> Spot? {
   if end == :head { @spots.first() } else { @spots.last() }
 }
@@ -49,8 +57,7 @@ pub fn Plan.refusal(self, end: End, spot: Spot) -> Refusal? {
 
   claim if result is :planned { @spots.has(spot) }
 
-  last = if end == :head { 0 } else { @yard.sweater.size }
-  if @part(last) is not none { return :no_part_left }
+  if not @is_empty() and @next_at(end) is none { return :no_part_left }
   if not @yard.ground.is_open(spot) { return :blocked(@yard.ground.at(spot)) }
   if @spots.has(spot) { :planned } else { none }
 }

@@ -24,6 +24,12 @@ test "a plan grows at either end, until no part is left there" {
   expect plan.first == 0 and squares(plan) == [(3, 0), (3, 1), (2, 1), (2, 2)]
 }
 
+test "the next part at an end is the one beyond it, until none is left" {
+  (front, back) = (planned(yard(), 0, 1, 1, "D"), planned(yard(), 2, 4, 1, "D"))
+  expect front.next_at(:head) is none and front.next_at(:tail) == 2
+  expect back.next_at(:head) == 1 and back.next_at(:tail) is none
+}
+
 test "rubbing out takes the part at the chosen end of a plan" {
   var plan = planned(yard(), 0, 1, 1, "DRR")
   plan.rub_out(:head)

@@ -1,11 +1,13 @@
-// Chooses what to tell the player about how things stand. ../remarks.stet has the wording.
+// Chooses what to tell the player about how things stand. ../wording.stet puts it into words.
 import ./hint { Hint }
+import ./plan { End, Plan, Refusal }
+import ./reach { Reach }
 import ./solver { can_win_on }
 import ./spelling { can_win, is_won, spelling, unknown_word }
 import ./walk { Obstacle, Walk, stuck_is_the_end }
 import ./words { is_built_in }
 
-pub type Remark =
+pub type WalkRemark =
   | won
   | dead_end(steps_to_undo: Int)
   | off_plan(steps_to_undo: Int)
@@ -16,7 +18,7 @@ pub type Remark =
   | unknown_word(Text)
 
 // Returns none if there's nothing to remark on.
-pub fn remark_on(walk: Walk, obstacle: Obstacle?, hint: Hint?) -> Remark? {
+pub fn remark_on_walk(walk: Walk, obstacle: Obstacle?, hint: Hint?) -> WalkRemark? {
   // Someone who has won is told so, and is given no advice.
   claim (result is :won) == is_won(walk)
 
@@ -73,4 +75,27 @@ pub fn remark_on(walk: Walk, obstacle: Obstacle?, hint: Hint?) -> Remark? {
   }
 
   :unknown_word(try unknown_word(:walked(walk)))
+}
+
+// A part is given by its letter, which is none for her head.
+pub type PlanRemark =
+  | refused(Refusal, reach: Reach?)
+  | finished(Reach)
+  | unknown_word(Text)
+  | begin_with(part: Char?)
+  | all_planned
+  | reached(End)
+  | growing(toward: End, next: Char?)
+
+// `chosen` is the part that an empty plan will begin with, and `reach` is none until the plan
+// completes every word.
+pub fn remark_on_plan(plan: Plan, end: End, chosen: Int, refusal: Refusal?, reach: Reach?) -> PlanRemark {
+  // A refusal doesn't hide whether she can get there, since a finished plan often ends with one.
+  if refusal is some(reason) { return :refused(reason, reach) }
+  if reach is some(answer) { return :finished(answer) }
+  if unknown_word(:planned(plan)) is some(word) { return :unknown_word(word) }
+  if plan.is_empty() { return :begin_with(plan.yard.letter_of_part(chosen)) }
+  if plan.spots.size == plan.yard.dog_length() { return :all_planned }
+  next = plan.next_at(end) else return :reached(end)
+  :growing(end, plan.yard.letter_of_part(next))
 }

@@ -1,7 +1,7 @@
 import ./rules/grid { Direction }
 import ./rules/helpers { hint_for, start_of }
 import ./rules/hint { Hint }
-import ./rules/remark { remark_on }
+import ./rules/remark { remark_on_walk }
 import ./rules/spelling { is_won, spelling }
 import ./rules/walk { Walk }
 
@@ -13,7 +13,7 @@ fn wander(edit walk: Walk, route: [Direction]) {
   }
 }
 
-fn said(walk: Walk, hint: Hint?) -> Text? { remark_on(walk, none, hint).map(wording_of) }
+fn said(walk: Walk, hint: Hint?) -> Text? { remark_on_walk(walk, none, hint).map(of_walk) }
 
 test "wherever she is, a first hint changes the remark, and then names its words or a dead end" (
   yard: EarlyYard,

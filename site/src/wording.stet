@@ -1,11 +1,10 @@
-// The sentence beside the yard that says how things stand.
-import ./rules/plan { End, Plan, Refusal }
+// Puts the remark beside the yard into words. rules/remark.stet chooses it.
+import ./rules/plan { Refusal }
 import ./rules/reach { Reach }
-import ./rules/remark { Remark }
-import ./rules/spelling { unknown_word }
+import ./rules/remark { PlanRemark, WalkRemark }
 import ./rules/walk { Obstacle }
 
-pub fn wording_of(remark: Remark) -> Text {
+pub fn of_walk(remark: WalkRemark) -> Text {
   match remark {
     :won => "Every word is complete!"
     :dead_end(steps) => "She can’t win from here. Undo {steps.with_noun("step", "steps")}."
@@ -14,8 +13,29 @@ pub fn wording_of(remark: Remark) -> Text {
     :blocked(obstacle) => complaint_about(obstacle)
     :follow_prints => "Follow the paw prints."
     :hinted_words(words) => "Hint: {words.join(", ")}. Take another hint to see the way."
-    :unknown_word(letters) => "Every gap is full, but {letters} isn’t a word that she knows."
+    :unknown_word(letters) => not_in_her_book(letters)
   }
+}
+
+pub fn of_plan(remark: PlanRemark) -> Text {
+  match remark {
+    :refused(refusal, none) => reason_for(refusal)
+    :refused(refusal, some(reach)) => "{reason_for(refusal)} {news_of(reach)}"
+    :finished(reach) => news_of(reach)
+    :unknown_word(letters) => not_in_her_book(letters)
+    :begin_with(part) => "Begin with her {name_of(part)}, or choose another part. Then click a square, or use the arrows and Place."
+    :all_planned => "All of her is planned, but a gap has no letter."
+    :reached(end) => "The plan has reached her {end.name}. Switch ends to add more."
+    :growing(end, next) => "The plan grows toward her {end.name}. Her {name_of(next)} is next."
+  }
+}
+
+fn not_in_her_book(letters: Str) -> Text {
+  "Every gap is full, but {letters} isn’t a word that she knows."
+}
+
+fn name_of(part: Char?) -> Text {
+  if part is some(letter) { "{letter}" } else { "head" }
 }
 
 table complaint_about(obstacle: Obstacle) -> Str {
@@ -25,31 +45,6 @@ table complaint_about(obstacle: Obstacle) -> Str {
   :thing(:snowman)  => "The snowman won’t budge."
   :thing(:block(_)) => "The blocks are frozen to the ground."
   :thing(_)         => "That’s the fence."
-}
-
-// A refusal doesn't hide whether she can get there, since a finished plan often ends with one.
-pub fn plan_wording(plan: Plan, end: End, chosen: Int, refusal: Refusal?, reach: Reach?) -> Text {
-  news = [refusal.map(reason_for), reach.map(news_of)].filter_map(it => it)
-  if not news.is_empty() { return news.join(" ") }
-  if unknown_word(:planned(plan)) is some(word) { return wording_of(:unknown_word(word)) }
-  if plan.is_empty() {
-    return "Begin with her {name_of_part(plan, chosen)}, or choose another part. Then click a square, or use the arrows and Place."
-  }
-
-  if plan.spots.size == plan.yard.dog_length() {
-    return "All of her is planned, but a gap has no letter."
-  }
-
-  next = plan.number_at(end) + (if end == :head { -1 } else { 1 })
-  if not (0 <= next < plan.yard.dog_length()) {
-    return "The plan has reached her {end.name}. Switch ends to add more."
-  }
-
-  "The plan grows toward her {end.name}. Her {name_of_part(plan, next)} is next."
-}
-
-fn name_of_part(plan: Plan, number: Int) -> Text {
-  if number == 0 { "head" } else { "{plan.yard.sweater[number - 1]}" }
 }
 
 fn reason_for(refusal: Refusal) -> Text {
