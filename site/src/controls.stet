@@ -1,12 +1,9 @@
-// The controls steer her, or while planning they draw instead. The words follow suit.
+// The controls steer her, or while planning they draw instead.
 import ./game
 import ./planning
 import ./progress
 import ./rules/choice { Choice }
 import ./rules/grid { Direction, Spot }
-import ./rules/lines { Line }
-import ./rules/plan_letters
-import ./rules/spelling
 
 // Whether there's no step, or no part of a plan, to take back.
 pub live is_at_start = if planning.is_on {
@@ -16,32 +13,6 @@ pub live is_at_start = if planning.is_on {
 }
 
 pub live can_undo = if planning.is_on { planning.can_undo } else { game.can_undo }
-pub live verdicts = if planning.is_on { planning.verdicts } else { game.verdicts }
-
-// A hint waits out of sight while planning, so that the gaps have the plan's letters alone.
-pub live hint = if planning.is_on { none } else { game.hint }
-
-pub fn letter_at(spot: Spot) -> Char? {
-  if planning.is_on {
-    spelling.letter_at(:planned(planning.plan), spot)
-  } else {
-    spelling.letter_at(:walked(game.walk), spot)
-  }
-}
-
-// While planning, the plan's letters are the words' own, so none of them is faint.
-pub fn faint_plan_letter(spot: Spot) -> Char? {
-  if planning.is_on { return none }
-  plan_letters.in_words(planning.plan, game.walk, game.hint, spot)
-}
-
-pub fn letters_of(line: Line) -> Text {
-  if planning.is_on {
-    spelling.spelling(:planned(planning.plan), line)
-  } else {
-    spelling.spelling(:walked(game.walk), line)
-  }
-}
 
 // Choosing the yard that's already open leaves everything as it is.
 pub fn open(chosen: Choice) {

@@ -6,10 +6,10 @@ import ./picture/blocks { paint_of_line }
 import ./planning
 import ./progress
 import ./rules/grid { Direction }
-import ./rules/lines { Line }
 import ./rules/remark { remark_on_plan, remark_on_walk }
-import ./rules/spelling { Verdict, spelling }
+import ./rules/spelling { Verdict }
 import ./victory { Victory }
+import ./word_list { Word }
 import ./wording
 
 // The victory card takes the arrows' place. It waits a moment, so that she can be seen to arrive,
@@ -26,7 +26,11 @@ task wait_after_win {
 }
 
 live remark = if planning.is_on {
-  wording.of_plan(remark_on_plan(planning.plan, planning.growing_end, planning.chosen, planning.refusal, planning.reach))
+  wording.of_plan(
+    remark_on_plan(
+      planning.plan, planning.growing_end, planning.chosen, planning.refusal, planning.reach,
+    )
+  )
 } else {
   remark_on_walk(game.walk, game.obstacle, game.hint).map(wording.of_walk) else game.choice.tip()
 }
@@ -45,7 +49,7 @@ pub view Panel() {
     </header>
     if planning.is_on { <Parts/> } else { <Sweater/> }
     <ul class="words" aria-label="Words">
-      for i, line in game.walk.yard.lines key i { <Word number={i} line={line}/> }
+      for i, word in word_list.words key i { <WordRow number={i} word={word}/> }
     </ul>
     if @shows_victory {
       <Victory/>
@@ -97,22 +101,21 @@ view Parts() {
   </ol>
 }
 
-view Word(number: Int, line: Line) {
-  verdict = controls.verdicts.get(number) else return
+view WordRow(number: Int, word: Word) {
+  verdict = word_list.verdicts.get(number) else return
 
   <li
     class="is-{verdict.name}"
     style.color={paint_of_line(number).color}
-    aria-label="{controls.letters_of(line)}, {line.heading.name}, {description_of(verdict)}{spoken_hint(line)}{spoken_plan(line)}"
+    aria-label={spoken_name(word, verdict)}
   >
-    for i, spot in line.spots() key i {
-      <b class.gap={game.walk.yard.ground.at(spot) == :gap}>
-        if controls.letter_at(spot) is some(letter) {
-          "{letter}"
-        } else if controls.hint?.faint_letter(game.walk, spot) is some(hinted) {
-          <span class="hinted">"{hinted}"</span>
-        } else if controls.faint_plan_letter(spot) is some(planned) {
-          <span class="planned">"{planned}"</span>
+    for i, shown in word.letters key i {
+      <b class.gap={game.walk.yard.ground.at(word.line.spot(i)) == :gap}>
+        match shown {
+          some(:own(letter)) => "{letter}"
+          some(:hinted(letter)) => <span class="hinted">"{letter}"</span>
+          some(:planned(letter)) => <span class="planned">"{letter}"</span>
+          none => {}
         }
       </b>
     }
@@ -122,15 +125,11 @@ view Word(number: Int, line: Line) {
 }
 
 // A word's name is read out in place of its letters, so it has to tell of the faint ones too.
-fn spoken_hint(line: Line) -> Text {
-  hint = controls.hint else return ""
-  is_shown = line.spots().any(spot => hint.faint_letter(game.walk, spot) is not none)
-  if is_shown { ", hint: {spelling(:walked(hint.goal), line)}" } else { "" }
-}
-
-fn spoken_plan(line: Line) -> Text {
-  is_shown = line.spots().any(spot => controls.faint_plan_letter(spot) is not none)
-  if is_shown { ", plan: {spelling(:planned(planning.plan), line)}" } else { "" }
+fn spoken_name(word: Word, verdict: Verdict) -> Text {
+  var name = "{word.spelling}, {word.line.heading.name}, {description_of(verdict)}"
+  if word.hinted is some(hinted) { name.add(", hint: {hinted}") }
+  if word.planned is some(planned) { name.add(", plan: {planned}") }
+  name
 }
 
 table description_of(verdict: Verdict) -> Str {

@@ -13,6 +13,7 @@ import ./planning
 import ./rules/grid { Spot }
 import ./rules/leash
 import ./rules/plan { End }
+import ./word_list
 
 var screen = Point {}
 var is_calm = Window.matches_media("(prefers-reduced-motion: reduce)")
@@ -48,8 +49,9 @@ fn squares_toward(target: Spot) -> List<Spot> {
 
 live scene = Scene {
   walk: game.walk,
-  verdicts: controls.verdicts,
-  hint: controls.hint,
+  verdicts: word_list.verdicts,
+  // A hint waits out of sight while planning, so that the gaps have the plan's letters alone.
+  hint: if planning.is_on { none } else { game.hint },
   plan: planning.plan,
   cursor: if planning.is_on {
     planning.plan.tip(planning.growing_end) else planning.marker

@@ -3,9 +3,9 @@ import math { pi }
 import ../rules/grid { Direction, Spot }
 import ../rules/hint { Hint }
 import ../rules/plan { Plan }
-import ../rules/plan_letters
 import ../rules/pose { Pose }
 import ../rules/reach { cut_short }
+import ../rules/showing
 import ../rules/spelling { Verdict }
 import ../rules/walk { Walk }
 import ./blocks { paint_at }
@@ -90,8 +90,8 @@ fn Scene.draw_trays(self, brush: Brush, motion: Motion) {
 fn Scene.draw_gaps(self, brush: Brush) {
   for spot in @walk.yard.ground.spots() {
     if @walk.yard.ground.at(spot) != :gap { continue }
-    is_empty = not @walk.pose().has(spot)
-    hinted = if is_empty { @hint?.faint_letter(@walk, spot) } else { none }
+    shown = showing.in_yard(@plan, @walk, @hint, spot)
+    hinted = if shown is some(:hinted(letter)) { letter } else { none }
     brush.at(center_of(spot), () => blocks.draw_gap(brush, paint_at(@walk.yard, spot), hinted))
   }
 }
@@ -101,7 +101,7 @@ fn Scene.draw_gaps(self, brush: Brush) {
 fn Scene.draw_plan_letters(self, brush: Brush, motion: Motion) {
   claim before Brush.penciled(_, drawn, square) {
     Pose.planned(@plan).has_letter_on(square, drawn)
-      and plan_letters.in_yard(@plan, @walk, @hint, square) == drawn
+      and showing.in_yard(@plan, @walk, @hint, square) == :planned(drawn)
   }
 
   if @plan.is_empty() { return }
@@ -109,8 +109,8 @@ fn Scene.draw_plan_letters(self, brush: Brush, motion: Motion) {
   as_drawn =
     [steps.floor(), steps.ceil()].map(it => cut_short(@walk, it.to_int_clamped(0, @walk.steps())))
   for spot in @plan.spots {
-    letter = plan_letters.in_yard(@plan, @walk, @hint, spot) else continue
-    if as_drawn.all(walk => plan_letters.in_yard(@plan, walk, @hint, spot) is not none) {
+    some(:planned(letter)) = showing.in_yard(@plan, @walk, @hint, spot) else continue
+    if as_drawn.all(walk => showing.in_yard(@plan, walk, @hint, spot) == :planned(letter)) {
       brush.penciled(letter, spot)
     }
   }

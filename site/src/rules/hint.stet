@@ -1,13 +1,10 @@
 // Help for a player who's stuck. A hint first shows which letters go in the gaps, and then the way.
 import ./grid { Spot }
-import ./lines { Line }
 import ./plan { Plan, lies_on }
 import ./reach { can_get_to, cut_short, is_within_reach, steps_worth_keeping }
-import ./rudeness { is_polite, shows }
 import ./solver { can_win_on, solve_onto, wins_on }
-import ./spelling { can_win, is_finished, is_won, letter_at }
+import ./spelling { can_win, is_finished, is_won }
 import ./walk { Walk }
-import ./words
 
 const prints_shown = 4
 
@@ -82,46 +79,6 @@ spec fn Hint.keeps_steps_of(self, walk: Walk, shows_way: Bool) -> Bool {
     and walk.yard.start.size <= kept <= walk.trail.size
     and @goal.trail.starts_with(walk.trail[..kept])
     and (if shows_way { @first_print == kept } else { @first_print is none })
-}
-
-// The letter that's shown faintly in a gap that she hasn't filled. It's held back while it would
-// make a rude word, as the H of CHAT would with her S before it.
-pub fn Hint.faint_letter(self, walk: Walk, spot: Spot) -> Char? {
-  claim result is none
-    or (letter_at(:walked(walk), spot) is none and result == letter_at(:walked(@goal), spot))
-
-  if letter_at(:walked(walk), spot) is not none { return none }
-  lines = walk.yard.lines.filter(line => line.spots().has(spot))
-  if lines.any(line => words.rude.any(word => @would_show(walk, line, word))) { return none }
-  letter_at(:walked(@goal), spot)
-}
-
-fn Hint.would_show(self, walk: Walk, line: Line, word: [Char]) -> Bool {
-  word.size == line.size
-    and (every i, letter in word {
-      (letter_at(:walked(walk), line.spot(i)) else letter_at(:walked(@goal), line.spot(i)))
-        == letter
-    })
-}
-
-// Faint letters never make a rude word, even mixed with hers.
-pub proof fn hints_are_polite(hint: Hint, walk: Walk, line: Line) {
-  require is_polite(walk.yard) and walk.yard.lines.has(line)
-  claim every word in words.rude {
-    word.size != line.size
-      or (any i, letter in word {
-        letter_at(:walked(walk), line.spot(i)) != letter
-          and hint.faint_letter(walk, line.spot(i)) != letter
-      })
-  } by {
-    // Her letters alone can't spell it, so one of them would have to be faint.
-    prove not shows(:walked(walk), line, word)
-    if hint.would_show(walk, line, word) {
-      prove every i in 0..line.size {
-        line.spots()[i] == line.spot(i) and hint.faint_letter(walk, line.spot(i)) is none
-      }
-    }
-  }
 }
 
 // The squares to go to next. There are none once she has left the way, or has passed them all.

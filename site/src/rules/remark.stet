@@ -89,7 +89,13 @@ pub type PlanRemark =
 
 // `chosen` is the part that an empty plan will begin with, and `reach` is none until the plan
 // completes every word.
-pub fn remark_on_plan(plan: Plan, end: End, chosen: Int, refusal: Refusal?, reach: Reach?) -> PlanRemark {
+pub fn remark_on_plan(
+  plan: Plan,
+  end: End,
+  chosen: Int,
+  refusal: Refusal?,
+  reach: Reach?,
+) -> PlanRemark {
   // A refusal doesn't hide whether she can get there, since a finished plan often ends with one.
   if refusal is some(reason) { return :refused(reason, reach) }
   if reach is some(answer) { return :finished(answer) }

@@ -1,9 +1,10 @@
 import ./helpers { after, every_pose, hint_for, planned, sketched, start_in, start_of }
 
-// Each letter in the yard with its column and row, in reading order.
+// Each of the plan's letters in the yard, with its column and row, in reading order.
 fn in_view(plan: Plan, walk: Walk, hint: Hint? = none) -> Text {
   shown = walk.yard.ground.spots().filter_map(spot => {
-    in_yard(plan, walk, hint, spot).map(letter => "{letter}{spot.x + 1}{spot.y + 1}")
+    some(:planned(letter)) = in_yard(plan, walk, hint, spot) else return none
+    "{letter}{spot.x + 1}{spot.y + 1}"
   })
 
   shown.join(" ")
@@ -15,8 +16,9 @@ fn listed(plan: Plan, walk: Walk, hint: Hint? = none) -> List<Text> {
     line => line.spots()
       .map(spot => {
         match in_words(plan, walk, hint, spot) {
-          some(letter) => "{letter}".lower_ascii()
-          none => "{letter_at(:walked(walk), spot) else hint?.faint_letter(walk, spot) else '_'}"
+          some(:planned(letter)) => "{letter}".lower_ascii()
+          some(:own(letter) | :hinted(letter)) => "{letter}"
+          none => "_"
         }
       })
       .join("")
