@@ -23,6 +23,7 @@ pub var refusal: Refusal? = none
 var rubbed_out: (Plan, End)? = none
 
 pub live is_choosing = @is_on and @plan.is_empty()
+pub live cursor = @plan.tip(@growing_end) else @marker
 pub live verdicts = verdicts_of(:planned(@plan))
 live complete_words = @verdicts.count(verdict => verdict == :word)
 pub live can_undo = not @plan.is_empty() or @rubbed_out is not none

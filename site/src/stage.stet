@@ -48,16 +48,10 @@ fn squares_toward(target: Spot) -> List<Spot> {
 }
 
 live scene = Scene {
+  mode: if planning.is_on { :planning(planning.cursor) } else { :walking(game.hint) },
   walk: game.walk,
-  verdicts: word_list.verdicts,
-  // A hint waits out of sight while planning, so that the gaps have the plan's letters alone.
-  hint: if planning.is_on { none } else { game.hint },
   plan: planning.plan,
-  cursor: if planning.is_on {
-    planning.plan.tip(planning.growing_end) else planning.marker
-  } else {
-    none
-  },
+  verdicts: word_list.verdicts,
   preview: @preview,
   pushing: game.pushing,
   is_calm: @is_calm,

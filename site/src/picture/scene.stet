@@ -20,14 +20,15 @@ import ./scenery
 import ./spine { Spine }
 import ./trimmings
 
+// A hint waits out of sight while planning. `cursor` is the square that the plan is being drawn from.
+pub type Mode = walking(hint: Hint?) | planning(cursor: Spot)
+
 // All that the picture is told about the game.
 pub data Scene {
+  mode: Mode,
   walk: Walk,
-  verdicts: List<Verdict>,
-  hint: Hint?,
   plan: Plan,
-  // The square that the plan is being drawn from, which is none unless planning is on.
-  cursor: Spot?,
+  verdicts: List<Verdict>,
   preview: List<Spot>,
   pushing: Direction?,
   // Whether the player has asked their device for less motion.
@@ -36,44 +37,58 @@ pub data Scene {
 
 pub fn Scene.advance(self, edit motion: Motion, seconds: F64) {
   if not @is_calm { motion.clock += seconds }
-  if @cursor is none { motion.follow(@walk, seconds) } else { motion.nose = Motion(@walk).nose }
+  match @mode {
+    :walking(_) => motion.follow(@walk, seconds)
+    :planning(_) => motion.nose = Motion(@walk).nose
+  }
+
   motion.light_words(@walk, @verdicts, seconds)
   motion.push(@pushing, seconds)
 }
 
 pub fn Scene.draw(self, brush: Brush, camera: Camera, motion: Motion) {
-  extent = extent_of(@walk.yard.ground)
-
-  // A plan lights up the words, but it's no win.
-  won_for = if @cursor is none { motion.won_for() } else { 0.0 }
-  trimmings.draw_lights(brush, extent.x, motion.clock, won_for > 0.0)
-  spine = Spine(@walk, motion.nose)
-  marks.draw_tracks(brush, spine)
-  @draw_trays(brush, motion)
-  @draw_gaps(brush)
-  if @cursor is none {
-    marks.draw_preview(brush, @preview)
-    draw_dog(brush, @walk.yard, spine, motion)
-    outline.draw_outline(brush, @plan)
-    @draw_plan_letters(brush, motion)
-  } else {
-    brush.faded(0.2, () => draw_dog(brush, @walk.yard, spine, Motion(@walk), fills_gaps: false))
-    marks.draw_preview(brush, @preview)
-    outline.draw_plan(brush, @plan)
+  match @mode {
+    :walking(hint) => @draw_walking(brush, motion, hint)
+    :planning(cursor) => @draw_planning(brush, motion, cursor)
   }
 
-  for spot in @walk.yard.ground.spots() { @draw_standing_thing(brush, spot, motion) }
-  if @cursor is some(spot) { outline.draw_cursor(brush, spot) }
+  if not @is_calm { trimmings.draw_snowfall(brush, camera, motion.clock) }
+}
+
+fn Scene.draw_walking(self, brush: Brush, motion: Motion, hint: Hint?) {
+  (extent, spine) = (extent_of(@walk.yard.ground), Spine(@walk, motion.nose))
+  won_for = motion.won_for()
+  trimmings.draw_lights(brush, extent.x, motion.clock, is_racing: won_for > 0.0)
+  @draw_ground(brush, spine, motion, hint)
+  marks.draw_preview(brush, @preview)
+  draw_dog(brush, @walk.yard, spine, motion)
+  outline.draw_outline(brush, @plan)
+  @draw_plan_letters(brush, motion, hint)
+  @draw_standing_things(brush, motion)
 
   // These lie on top, since the way may lead through squares that she hasn't left yet.
-  if @hint is some(hint) {
-    marks.draw_prints(brush, @walk.nose(), hint.prints(@walk), motion.clock)
-  }
-
+  if hint is some(given) { marks.draw_prints(brush, @walk.nose(), given.prints(@walk), motion.clock) }
   if @is_calm { return }
   trimmings.draw_hearts(brush, spine.at(spine.nose), won_for)
   trimmings.draw_confetti(brush, extent / 2.0, won_for)
-  trimmings.draw_snowfall(brush, camera, motion.clock)
+}
+
+// She lies still and faded. A plan lights up the words, but it's no win, so nothing celebrates.
+fn Scene.draw_planning(self, brush: Brush, motion: Motion, cursor: Spot) {
+  (extent, spine) = (extent_of(@walk.yard.ground), Spine(@walk, motion.nose))
+  trimmings.draw_lights(brush, extent.x, motion.clock, is_racing: false)
+  @draw_ground(brush, spine, motion, none)
+  brush.faded(0.2, () => draw_dog(brush, @walk.yard, spine, Motion(@walk), fills_gaps: false))
+  marks.draw_preview(brush, @preview)
+  outline.draw_plan(brush, @plan)
+  @draw_standing_things(brush, motion)
+  outline.draw_cursor(brush, cursor)
+}
+
+fn Scene.draw_ground(self, brush: Brush, spine: Spine, motion: Motion, hint: Hint?) {
+  marks.draw_tracks(brush, spine)
+  @draw_trays(brush, motion)
+  @draw_gaps(brush, hint)
 }
 
 fn Scene.draw_trays(self, brush: Brush, motion: Motion) {
@@ -87,10 +102,10 @@ fn Scene.draw_trays(self, brush: Brush, motion: Motion) {
   }
 }
 
-fn Scene.draw_gaps(self, brush: Brush) {
+fn Scene.draw_gaps(self, brush: Brush, hint: Hint?) {
   for spot in @walk.yard.ground.spots() {
     if @walk.yard.ground.at(spot) != :gap { continue }
-    shown = showing.in_yard(@plan, @walk, @hint, spot)
+    shown = if hint is none { none } else { showing.in_yard(@plan, @walk, hint, spot) }
     hinted = if shown is some(:hinted(letter)) { letter } else { none }
     brush.at(center_of(spot), () => blocks.draw_gap(brush, paint_at(@walk.yard, spot), hinted))
   }
@@ -98,10 +113,10 @@ fn Scene.draw_gaps(self, brush: Brush) {
 
 // She's drawn a little behind the game, so a letter also keeps clear of the two poses that she's
 // gliding between.
-fn Scene.draw_plan_letters(self, brush: Brush, motion: Motion) {
+fn Scene.draw_plan_letters(self, brush: Brush, motion: Motion, hint: Hint?) {
   claim before Brush.penciled(_, drawn, square) {
     Pose.planned(@plan).has_letter_on(square, drawn)
-      and showing.in_yard(@plan, @walk, @hint, square) == :planned(drawn)
+      and showing.in_yard(@plan, @walk, hint, square) == :planned(drawn)
   }
 
   if @plan.is_empty() { return }
@@ -109,11 +124,15 @@ fn Scene.draw_plan_letters(self, brush: Brush, motion: Motion) {
   as_drawn =
     [steps.floor(), steps.ceil()].map(it => cut_short(@walk, it.to_int_clamped(0, @walk.steps())))
   for spot in @plan.spots {
-    some(:planned(letter)) = showing.in_yard(@plan, @walk, @hint, spot) else continue
-    if as_drawn.all(walk => showing.in_yard(@plan, walk, @hint, spot) == :planned(letter)) {
+    some(:planned(letter)) = showing.in_yard(@plan, @walk, hint, spot) else continue
+    if as_drawn.all(walk => showing.in_yard(@plan, walk, hint, spot) == :planned(letter)) {
       brush.penciled(letter, spot)
     }
   }
+}
+
+fn Scene.draw_standing_things(self, brush: Brush, motion: Motion) {
+  for spot in @walk.yard.ground.spots() { @draw_standing_thing(brush, spot, motion) }
 }
 
 fn Scene.draw_standing_thing(self, brush: Brush, spot: Spot, motion: Motion) {
