@@ -1,8 +1,6 @@
 // The controls steer her, or while planning they draw instead.
 import ./game
 import ./planning
-import ./progress
-import ./rules/choice { Choice }
 import ./rules/grid { Direction, Spot }
 
 // Whether there's no step, or no part of a plan, to take back.
@@ -13,21 +11,6 @@ pub live is_at_start = if planning.is_on {
 }
 
 pub live can_undo = if planning.is_on { planning.can_undo } else { game.can_undo }
-
-// Choosing the yard that's already open leaves everything as it is.
-pub fn open(chosen: Choice) {
-  if chosen == game.choice { return }
-  progress.read_again()
-  game.open(chosen)
-  planning.open()
-}
-
-// Takes up the open yard as it was last saved, just as a reload would.
-pub fn resume() {
-  progress.read_again()
-  game.resume()
-  planning.open()
-}
 
 pub fn step(direction: Direction) {
   if planning.is_on { planning.step(direction) } else { game.step(direction) }

@@ -1,6 +1,6 @@
 // The game that's being played.
 import ./progress
-import ./rules/choice { Choice }
+import ./rules/choice { Choice, Opened }
 import ./rules/grid { Direction, Spot }
 import ./rules/hint { Hint }
 import ./rules/leash
@@ -10,7 +10,7 @@ import ./rules/spelling
 import ./rules/walk { Obstacle, Walk }
 import ./sound
 
-var opened = Choice.numbered(1).open()
+pub var opened = Choice.numbered(1).open()
 pub live edition = @opened.edition
 pub live choice = @edition.choice
 pub live puzzle = @opened.puzzle
@@ -34,12 +34,9 @@ pub live is_won = spelling.is_won(@walk)
 pub live can_undo = @walk.steps() > 0 or @dropped is not none
 pub live score = Score { steps: @walk.steps(), par: @puzzle.par() }
 
-pub fn open(chosen: Choice) {
-  @opened = chosen.open()
-  resume()
-}
-
-pub fn resume() {
+// Begins in this yard with the walk that was last saved there, and forgets everything else.
+pub fn take_up(take opened: Opened) {
+  @opened = opened
   @walk = progress.walk_in(@opened)
   @dropped = none
   @hint = none

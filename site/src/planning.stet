@@ -31,8 +31,8 @@ pub live can_undo = not @plan.is_empty() or @rubbed_out is not none
 // This takes a search, so it isn't worked out while she's walking.
 pub live reach = if @is_on { reach_of(game.walk, @plan) } else { none }
 
-// Follows the game into the yard that it has just opened.
-pub fn open() {
+// Does the same for the plan as `game.take_up` has just done for the walk.
+pub fn take_up() {
   @is_on = false
   @plan = progress.plan_in(game.edition, game.walk.yard)
   @growing_end = :tail
