@@ -1,5 +1,5 @@
 import random { Rng }
-import test_tabs { BrowserTab, css, wait }
+import test_tabs { BrowserTab, css }
 import ./helpers { choose, heading, open_page, remark, steer, steps, win }
 import ./rules/helpers as rules_helpers { winning_route }
 

@@ -20,6 +20,11 @@ pub fn lead_to(target: Spot) {
   if planning.is_on { planning.lead_to(target) } else { game.lead_to(target) }
 }
 
+// The squares that `lead_to` would take her through, or add to the plan.
+pub fn squares_toward(target: Spot) -> List<Spot> {
+  if planning.is_on { planning.squares_toward(target) } else { game.squares_toward(target) }
+}
+
 pub fn undo() {
   if planning.is_on { planning.undo() } else { game.undo() }
 }

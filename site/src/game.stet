@@ -58,6 +58,16 @@ pub fn lead_to(target: Spot) {
   if has_moved { sound_step(complete_before) }
 }
 
+pub fn squares_toward(target: Spot) -> List<Spot> {
+  var spot = @walk.nose(), squares = List<Spot>()
+  for direction in leash.steps_toward(@walk, target) {
+    spot = spot.toward(direction)
+    squares.push(spot)
+  }
+
+  squares
+}
+
 // She settles down as soon as she has won, so that a held key can't carry her past the answer.
 fn move(direction: Direction) -> Bool {
   if @is_won { return false }

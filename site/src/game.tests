@@ -1,4 +1,4 @@
-import test_tabs { BrowserTab, css, open_blank_tab, wait }
+import test_tabs { BrowserTab, css, open_blank_tab }
 import ./helpers { Board, choose, nose, open_page, steer, steps, tile, win }
 
 with test_tabs

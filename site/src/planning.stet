@@ -82,8 +82,13 @@ pub fn lead_to(target: Spot) {
   draw(why_not, grown)
 }
 
+pub fn squares_toward(target: Spot) -> List<Spot> {
+  added = after_click(target).0.spots.filter(spot => not @plan.spots.has(spot))
+  if @growing_end == :head { added.reversed() } else { added }
+}
+
 // The plan as a click on this square would leave it, and why it would fall short, if it would.
-pub fn after_click(target: Spot) -> (Plan, Refusal?) {
+fn after_click(target: Spot) -> (Plan, Refusal?) {
   var grown = copy @plan
   why_not = if grown.is_empty() {
     grown.begin(@chosen, target)

@@ -20,7 +20,8 @@ import ./scenery
 import ./spine { Spine }
 import ./trimmings
 
-// A hint waits out of sight while planning. `cursor` is the square that the plan is being drawn from.
+// A hint waits out of sight while planning. `cursor` is the square that the plan is being drawn
+// from.
 pub type Mode = walking(hint: Hint?) | planning(cursor: Spot)
 
 // All that the picture is told about the game.
@@ -67,7 +68,10 @@ fn Scene.draw_walking(self, brush: Brush, motion: Motion, hint: Hint?) {
   @draw_standing_things(brush, motion)
 
   // These lie on top, since the way may lead through squares that she hasn't left yet.
-  if hint is some(given) { marks.draw_prints(brush, @walk.nose(), given.prints(@walk), motion.clock) }
+  if hint is some(given) {
+    marks.draw_prints(brush, @walk.nose(), given.prints(@walk), motion.clock)
+  }
+
   if @is_calm { return }
   trimmings.draw_hearts(brush, spine.at(spine.nose), won_for)
   trimmings.draw_confetti(brush, extent / 2.0, won_for)

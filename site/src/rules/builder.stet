@@ -2,7 +2,7 @@
 // only if the solver finds a way to win it from the start.
 import random { Rng }
 import ./grid { Direction, Spot }
-import ./ground { Ground, Square }
+import ./ground { Ground }
 import ./lines { Heading, Line, find_lines }
 import ./puzzle { Puzzle }
 import ./rudeness { is_polite, might_be_rude }
