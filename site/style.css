@@ -1,4 +1,5 @@
 @import "stet/look";
+@import "./layouts.css";
 
 @palette { color: #b92b3a; gray: warm }
 
@@ -20,11 +21,6 @@
 
 body { margin: 0; color: var(--ink) }
 
-.page { display: grid; grid-template: auto minmax(0, 1fr) / minmax(0, 1fr); height: 100dvh }
-
-/* In 176 pixels each way, the largest yard has squares of 18. */
-.page > main { display: grid; grid-template: minmax(176px, 1fr) / minmax(176px, 1fr) minmax(0, 360px) }
-
 .banner {
   display: flex;
   align-items: center;
@@ -35,29 +31,6 @@ body { margin: 0; color: var(--ink) }
 }
 
 .banner h1 { margin: 0 auto 0 0; font-size: 1.55rem; line-height: 1.5; text-shadow: 0 2px 0 #7d1825 }
-
-@media (orientation: portrait) {
-  .page > main { grid-template: minmax(240px, 1fr) auto / minmax(0, 1fr) }
-}
-
-/* The panel goes under the yard here too. A finger on the yard steers her, so the margins are for
-   scrolling by. */
-@media (orientation: landscape) and (width < 480px) {
-  .page > main { grid-template: max(176px, 100dvh - 170px) auto / minmax(0, 1fr) }
-  .stage { margin-inline: 24px }
-}
-
-@media (max-width: 620px), (max-height: 620px) {
-  .banner { gap: 0; padding: 2px 6px 14px 14px }
-  .banner h1 { font-size: clamp(0.9rem, 4.2vw, 1.2rem); white-space: nowrap; overflow: hidden; text-overflow: ellipsis }
-  .banner button { padding-inline: 9px }
-}
-
-/* This leaves room for a scroll bar. */
-@media (max-width: 340px) {
-  .banner { padding-inline: 8px 2px }
-  .banner button { padding-inline: 6px }
-}
 
 .stage { position: relative; background: #47609a }
 .stage canvas { position: absolute; inset: 0; width: 100%; height: 100% }

@@ -1,3 +1,4 @@
+/* The panel at its full size. ../layouts.css fits it to the window. */
 .panel {
   display: flex;
   flex-direction: column;
@@ -106,56 +107,3 @@ li { margin: 0 }
 .planning { --remark: #fff; --biscuit: #fff; background: #dfeafc }
 .planning .arrows button { box-shadow: 0 3px 0 #17356f }
 .planning .arrows button:not(.corner), .buttons button[aria-pressed="true"]:enabled { color: #fff; background: var(--chalk) }
-
-@media (max-height: 780px) {
-  .panel { gap: 10px; padding-block: 14px }
-  .controls { gap: 12px }
-  .words { gap: 4px }
-  .words b { width: 28px; height: 28px; font-size: 1rem }
-  .remark { padding-block: 8px; font-size: 0.9rem }
-}
-
-/* The counts go under the title, which needs the panel's whole width to keep to one line. */
-@media (orientation: landscape) and (min-height: 621px) {
-  header { flex-direction: column; gap: 2px }
-  .count { gap: 18px }
-  .count div { display: flex; align-items: baseline; gap: 6px }
-}
-
-/* With little room, the yard itself shows the words, and the list is left to screen readers. */
-@media (orientation: portrait), (max-height: 620px) {
-  .panel { position: relative; gap: 8px; padding: 10px 14px 14px }
-  .words { position: absolute; width: 1px; height: 1px; overflow: hidden; clip-path: inset(50%) }
-  h2, .count dd { font-size: 1.1rem }
-  .sweater li { font-size: 1rem; line-height: 28px }
-  .remark { padding: 0; background: none; font-size: 0.88rem; line-height: 1.3 }
-
-  .controls { grid-auto-flow: column; grid-auto-columns: auto 1fr; align-items: end; gap: 10px }
-  .arrows { grid-template: ". up ." 46px "left down right" 46px / 50px 50px 50px; gap: 5px }
-  .buttons { gap: 6px }
-  .buttons button { min-height: 45px; padding-inline: 6px }
-  .arrows + .buttons { display: grid; grid-template-columns: 1fr 1fr }
-  .arrows + .buttons button { font-size: 0.72rem }
-}
-
-/* The height is fixed, or the yard would change size under a finger whenever the remark did. */
-@media (orientation: portrait), (width < 480px) {
-  .panel { box-sizing: border-box; height: 270px; padding-inline: max(14px, 50% - 260px) }
-}
-
-/* There's no room for all of the panel, so the buttons and the remark are kept next to the yard. */
-@media (orientation: landscape) and (width < 480px) {
-  header, .sweater { order: 2 }
-  .remark { order: 1 }
-}
-
-/* In the narrowest panels, Undo and Hint have to go on sharing a row, and a title has to keep to one. */
-@media (max-width: 340px), (orientation: landscape) and (480px <= width < 536px) {
-  .panel { padding-inline: 10px }
-  .arrows { grid-template-columns: 44px 44px 44px }
-  .count { gap: 8px }
-  h2 { font-size: 0.95rem }
-  .remark { font-size: 0.82rem }
-  .buttons button { font-size: 0.85rem }
-  .arrows .corner { font-size: 0.62rem }
-}

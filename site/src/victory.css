@@ -20,12 +20,3 @@ button.primary { width: 100%; min-height: 46px; font-size: 1.05rem; font-weight:
 }
 
 @keyframes arrive { from { opacity: 0; scale: 0.85 } }
-
-@media (max-height: 720px), (orientation: portrait) {
-  .victory { grid-template-columns: auto auto; place-content: center; align-items: center; gap: 2px 12px; padding: 6px 12px 8px }
-  h3 { font-size: 1.25rem }
-  .award { font-size: 1.5rem }
-  p, button.primary { grid-column: 1 / -1 }
-  p { font-size: 0.85rem }
-  button.primary { min-height: 36px; margin-top: 5px }  /* The margin is for its focus ring. */
-}

@@ -40,10 +40,3 @@ h3 { margin: 0; font-size: 1rem }
 .sizes { display: flex; gap: 8px }
 .sizes button { flex: 1; height: auto; min-height: 48px; background: var(--biscuit); font-weight: 700 }
 .sizes button:hover { background: var(--gold) }
-
-@media (max-width: 480px) {
-  .numbered { grid-template-columns: 1fr 1fr; gap: 6px }
-  .tile { gap: 0 6px; padding: 5px 6px }
-  .tile b { width: 30px; height: 30px; font-size: 0.9rem }
-  .title { font-size: 0.78rem }
-}
