@@ -72,7 +72,7 @@
 }
 
 /* Upright and Tiny: the panel goes under the yard. At 480 across, the least yard leaves 304 for a
-   panel beside it, which is about as narrow as the panel's buttons can go. */
+   panel beside it, which is as narrow as it gets under the yard, at 320 with a scroll bar. */
 @media (orientation: portrait), (width < 480px) {
   /* The height is fixed, or the yard would change size under a finger whenever the remark did. What's
      in the panel is at most 520 across. */
