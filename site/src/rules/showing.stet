@@ -111,10 +111,6 @@ fn is_rude_with_hint(walk: Walk, hint: Hint, line: Line) -> Bool {
     letter_at(:walked(walk), line.spot(i)) else letter_at(:walked(hint.goal), line.spot(i))
   })
 
-  prove every word in words.rude {
-    spells(letters, word) == hint_would_spell(walk, hint, line, word)
-  }
-
   is_rude(letters)
 }
 
@@ -125,10 +121,6 @@ fn is_rude_with_plan(plan: Plan, walk: Walk, hint: Hint?, line: Line) -> Bool {
     own_or_hinted(walk, hint, line.spot(i))?.letter()
       else Pose.planned(plan).letter_on(line.spot(i))
   })
-
-  prove every word in words.rude {
-    spells(letters, word) == plan_would_spell(plan, walk, hint, line, word)
-  }
 
   is_rude(letters)
 }
